@@ -1,0 +1,70 @@
+// A water meter, and how much water a reading of it stands for. Readings and volumes are whole
+// numbers of tenths of a cubic meter, so no sum is ever rounded.
+
+// After `capacity` tenths, a register has rolled over and shows what it did before.
+pub table Register | digit_count: Int | capacity: Int {
+  dials            | 4                | 10_000
+  drums            | 5                | 100_000
+  bulk             | 6                | 1_000_000
+}
+
+pub type Reading = Int where 0 <= it <= 999_999
+
+// A meter that was taken out since the last visit. The fitter noted its `final` reading.
+pub data OldMeter { register: Register, start: Reading, final: Reading }
+
+pub data Meter {
+  key label: Text,
+  register: Register,
+  // What it showed at the last visit, or when it was fitted if that was later.
+  start: Reading,
+  // The use in each earlier month, oldest first.
+  history: [u16; 5],
+  replaced: OldMeter? = none,
+}
+
+fn Register.advance(self, from: Reading, to: Reading) -> Int { (to - from).floor_mod(@capacity) }
+
+// The water that has passed since the last visit, if the meter now shows `reading`.
+pub fn Meter.use_at(self, reading: Reading) -> Int {
+  claim result >= 0
+
+  @carried_over() + @register.advance(@start, reading)
+}
+
+// The water that the old meter counted before it was replaced.
+pub fn Meter.carried_over(self) -> Int {
+  removed = @replaced else return 0
+  removed.register.advance(removed.start, removed.final)
+}
+
+pub fn Meter.rolls_over_at(self, reading: Reading) -> Bool { reading < @start }
+
+pub fn Meter.usual_use(self) -> Int { @history.sum(month => Int(month)) / @history.size }
+
+// Whether the use is from half to twice the usual one.
+pub fn Meter.is_ordinary_at(self, reading: Reading) -> Bool {
+  used = @use_at(reading)
+  @usual_use() <= 2 * used and used <= 2 * @usual_use()
+}
+
+// A reading as the register shows it, such as "0457.3".
+pub fn Register.show(self, reading: Reading) -> Text {
+  "{(reading / 10).zero_pad(@digit_count - 1)}.{reading % 10}"
+}
+
+// What the gears do: `water` turns the register from `start` to `end`, less than once round.
+spec fn turns(register: Register, start: Reading, water: Int, end: Reading) -> Bool {
+  0 <= water < register.capacity and end == (start + water) % register.capacity
+}
+
+// The use is the water that really flowed, whether or not either register rolled over.
+pub proof fn use_is_what_flowed(meter: Meter, through_old: Int, through_new: Int, shown: Reading) {
+  require turns(meter.register, meter.start, through_new, shown)
+  require match meter.replaced {
+    some(removed) => turns(removed.register, removed.start, through_old, removed.final)
+    none => through_old == 0
+  }
+
+  claim meter.use_at(shown) == through_old + through_new
+}
