@@ -13,6 +13,10 @@ pub fn Amount.total(parts: [Amount]) -> Amount {
   }
 }
 
+pub fn Amount.plus(self, other: Amount) -> Amount {
+  Amount { tenths: @tenths + other.tenths, is_estimated: @is_estimated or other.is_estimated }
+}
+
 pub fn Amount.minus(self, other: Amount) -> Amount {
   Amount { tenths: @tenths - other.tenths, is_estimated: @is_estimated or other.is_estimated }
 }

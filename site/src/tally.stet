@@ -1,0 +1,103 @@
+// What has been entered for one building, and what it adds up to.
+import json { Json }
+import ./amount { Amount }
+import ./building { Building, main_label }
+import ./meter { Meter, Reading }
+
+pub data Taken {
+  reading: Reading,
+  // This differs from `reading` once a recheck has corrected it.
+  first_reading: Reading,
+  // Whether the last two looks at the meter agreed.
+  is_confirmed: Bool,
+}
+
+pub type Entry = taken(Taken) | estimated
+
+// The entries are kept by their meters' labels.
+pub type Tally { pub readonly entries: Map<Text, Entry> }
+  // The main meter comes first, and is never estimated.
+  claim @entries.is_empty() or @entries.get(main_label) is some(:taken(_))
+
+pub Tally is Json
+
+pub fn Tally.new() -> Tally { Tally { entries: Map() } }
+
+pub fn Tally.has(self, meter: Meter) -> Bool { @entries.has(meter.label) }
+
+pub fn Tally.taken(self, meter: Meter) -> Taken? {
+  if @entries.get(meter.label) is some(:taken(taken)) { taken } else { none }
+}
+
+pub fn Tally.is_confirmed(self, meter: Meter) -> Bool { @taken(meter)?.is_confirmed else false }
+
+pub fn Tally.can_read(self, meter: Meter) -> Bool {
+  meter.label == main_label or @entries.has(main_label)
+}
+
+// Does nothing for a home until the main meter has been read. A reading that differs from the last
+// isn't confirmed, since the second look can slip as easily as the first.
+pub fn Tally.record(edit self, meter: Meter, reading: Reading) {
+  claim if old @can_read(meter) { @taken(meter)?.reading == reading }
+  claim @is_confirmed(meter) == ((old @taken(meter))?.reading == reading)
+  claim every label: Text {
+    label == meter.label or @entries.get(label) == old @entries.get(label)
+  }
+
+  if not @can_read(meter) { return }
+  earlier = @taken(meter)
+  @entries[meter.label] = :taken(Taken {
+    reading,
+    first_reading: earlier?.first_reading else reading,
+    is_confirmed: earlier?.reading == reading,
+  })
+}
+
+// Does nothing for the main meter, or until that has been read, or for a home that has an entry.
+pub fn Tally.estimate(edit self, meter: Meter) {
+  claim every label, entry in old @entries { @entries.get(label) == entry }
+
+  if @entries.has(main_label) and not @has(meter) { @entries[meter.label] = :estimated }
+}
+
+// A meter with no entry counts for nothing yet.
+pub fn Tally.use_of(self, meter: Meter) -> Amount {
+  match @entries.get(meter.label) {
+    some(:taken(taken)) => Amount.measured(meter.use_at(taken.reading))
+    some(:estimated) => Amount.estimated(meter.usual_use())
+    none => Amount.measured(0)
+  }
+}
+
+pub data Totals { main: Amount, homes: Amount, gap: Amount, tolerance: Amount }
+
+pub fn Tally.totals(self, building: Building) -> Totals {
+  claim result.homes.tenths + result.gap.tenths == result.main.tenths
+  claim result.main.tenths == water_through(self, building.main)
+  claim result.homes.tenths == building.homes.sum(home => water_through(self, home))
+  spec has_estimate = any home in building.homes { @entries.get(home.label) is some(:estimated) }
+  claim result.homes.is_estimated == has_estimate and result.gap.is_estimated == has_estimate
+  claim result.tolerance.is_estimated == has_estimate and not result.main.is_estimated
+
+  main = @use_of(building.main)
+  uses = building.homes.map(home => @use_of(home))
+  homes = Amount.total(uses)
+  tolerance = Amount.measured(building.tolerance).plus(Amount.total(uses.map(leeway)))
+  Totals { main, homes, gap: main.minus(homes), tolerance }
+}
+
+// An estimate may be off by a quarter, and widens the tolerance by that much.
+fn leeway(used: Amount) -> Amount {
+  if used.is_estimated { Amount.estimated(used.tenths / 4) } else { Amount.measured(0) }
+}
+
+spec fn water_through(tally: Tally, meter: Meter) -> Int {
+  if tally.taken(meter) is some(taken) { return meter.use_at(taken.reading) }
+  if tally.has(meter) { meter.usual_use() } else { 0 }
+}
+
+pub fn Totals.is_within_tolerance(self) -> Bool { @gap.tenths.abs() <= @tolerance.tenths }
+
+pub fn Tally.is_complete(self, building: Building) -> Bool {
+  @has(building.main) and building.homes.all(home => @has(home))
+}
