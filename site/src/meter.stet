@@ -9,6 +9,7 @@ pub table Register | digit_count: Int | capacity: Int {
 }
 
 pub type Reading = Int where 0 <= it <= 999_999
+pub type Digit = Int where 0 <= it <= 9
 
 // A meter that was taken out since the last visit. The fitter noted its `final` reading.
 pub data OldMeter { register: Register, start: Reading, final: Reading }
@@ -51,6 +52,17 @@ pub fn Meter.is_ordinary_at(self, reading: Reading) -> Bool {
 // A reading as the register shows it, such as "0457.3".
 pub fn Register.show(self, reading: Reading) -> Text {
   "{(reading / 10).zero_pad(@digit_count - 1)}.{reading % 10}"
+}
+
+// A reading's digits from left to right, with the leading zeros.
+pub fn Register.digits(self, reading: Reading) -> List<Digit> {
+  List.filled_by(@digit_count, place => Digit(reading / 10.pow(@digit_count - 1 - place) % 10))
+}
+
+pub fn reading_of(digits: [Digit]) -> Reading {
+  var reading = 0
+  for digit in digits { reading = reading * 10 + digit }
+  reading
 }
 
 // What the gears do: `water` turns the register from `start` to `end`, less than once round.

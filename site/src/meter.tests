@@ -28,3 +28,5 @@ test "an ordinary use is from half to twice the average" {
 
 expect Register.drums.show(4573) == "0457.3"
 expect Register.dials.show(0) == "000.0"
+expect Register.drums.digits(4573) == [0, 4, 5, 7, 3]
+expect reading_of([0, 4, 5, 7, 3]) == 4573

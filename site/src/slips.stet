@@ -1,0 +1,151 @@
+// The search for ordinary slips that would explain a gap. It only reads the tally.
+import ./building { Building }
+import ./meter { Meter, Reading, Register, reading_of }
+import ./tally { Tally, Totals }
+
+// A rarer slip has to make a home's use more usual before it ranks as high as a common one. The
+// rarity is in the same unit as `oddness`.
+pub table Slip        | rarity: Int | title: Str {
+  swapped_digits      | 10          | "Two digits swapped"
+  hand_off_by_one     | 10          | "A dial hand read one off"
+  neighbors_swapped   | 10          | "Neighbors’ meters confused"
+  neighbor_read_twice | 10          | "The neighbor’s meter read twice"
+  wrong_digit         | 40          | "One digit misread"
+}
+
+// A guess that a meter which was entered as one reading really shows another.
+pub data Guess { meter: Meter, slip: Slip, entered: Reading, likely: Reading }
+
+// Guesses that stand or fall together.
+pub data Explanation { guesses: List<Guess> }
+
+// Returns the slips that would bring the gap within the tolerance, the likeliest first. Two at once
+// are only tried when no single one will do.
+pub fn explain(building: Building, tally: Tally) -> List<Explanation> {
+  claim every found in result { found.totals_if_right(building, tally).is_within_tolerance() }
+
+  candidates = single_slips(building, tally)
+  singles = candidates.filter(one => one.closes_gap(building, tally))
+  closing = if singles.is_empty() {
+    double_slips(candidates).filter(two => two.closes_gap(building, tally))
+  } else {
+    singles
+  }
+
+  closing.sorted_by(found => found.guesses.sum(guess => guess.cost()))
+}
+
+pub fn Explanation.totals_if_right(self, building: Building, tally: Tally) -> Totals {
+  var imagined = copy tally
+  for guess in @guesses { imagined.record(guess.meter, guess.likely) }
+  imagined.totals(building)
+}
+
+fn Explanation.closes_gap(self, building: Building, tally: Tally) -> Bool {
+  @totals_if_right(building, tally).is_within_tolerance()
+}
+
+fn single_slips(building: Building, tally: Tally) -> List<Explanation> {
+  var found = building.meters().flat_map(meter => digit_slips(meter, tally))
+  gap = tally.totals(building).gap.tenths
+  for i in 1..building.homes.size {
+    found.append(neighbor_slips(building.homes[i - 1], building.homes[i], tally, gap))
+  }
+
+  found.filter(one => one.guesses.all(guess => guess.is_plausible()))
+}
+
+// Some two slips can explain nearly any gap, even a real leak. So both have to be at meters whose
+// readings look wrong by themselves.
+fn double_slips(singles: [Explanation]) -> List<Explanation> {
+  strong = singles.filter(one => one.guesses.all(guess => guess.makes_ordinary()))
+  var pairs = List<Explanation>()
+  for i, first in strong {
+    for second in strong[i + 1..] {
+      overlaps = first.guesses.any(a => second.guesses.any(b => a.meter.label == b.meter.label))
+      if not overlaps {
+        pairs.push(Explanation { guesses: first.guesses + second.guesses })
+      }
+    }
+  }
+
+  pairs
+}
+
+// Estimates and confirmed readings are above suspicion.
+pub fn doubted_reading(meter: Meter, tally: Tally) -> Reading? {
+  taken = try tally.taken(meter)
+  if taken.is_confirmed { none } else { taken.reading }
+}
+
+fn digit_slips(meter: Meter, tally: Tally) -> List<Explanation> {
+  entered = doubted_reading(meter, tally) else return []
+  misreadings(meter.register, entered).map(((slip, likely)) => {
+    Explanation { guesses: [Guess { meter, slip, entered, likely }] }
+  })
+}
+
+// Every reading that one slip of the eye or the thumb would turn into `entered`.
+fn misreadings(register: Register, entered: Reading) -> List<(Slip, Reading)> {
+  digits = register.digits(entered)
+  var found = List<(Slip, Reading)>()
+  for place, digit in digits {
+    if place > 0 and digits[place - 1] != digit {
+      var swapped = copy digits
+      swapped.swap(place - 1, place)
+      found.push((:swapped_digits, reading_of(swapped)))
+    }
+
+    for other in 0..10 {
+      if other == digit { continue }
+      var changed = copy digits
+      changed[place] = other
+      is_next_on_dial = register == :dials and (other - digit).abs() is 1 | 9
+      found.push(
+        (if is_next_on_dial { :hand_off_by_one } else { :wrong_digit }, reading_of(changed))
+      )
+    }
+  }
+
+  found
+}
+
+fn neighbor_slips(left: Meter, right: Meter, tally: Tally, gap: Int) -> List<Explanation> {
+  if left.register != right.register { return [] }
+  on_left = doubted_reading(left, tally)
+  on_right = doubted_reading(right, tally)
+  if tally.taken(left)?.reading == tally.taken(right)?.reading {
+    return [left, right].filter_map(meter => read_twice(meter, tally, gap))
+  }
+
+  (some(a), some(b)) = (on_left, on_right) else return []
+  guesses: List<Guess> = [
+    Guess { meter: left, slip: :neighbors_swapped, entered: a, likely: b },
+    Guess { meter: right, slip: :neighbors_swapped, entered: b, likely: a },
+  ]
+  [Explanation { guesses }]
+}
+
+// This meter was never looked at, so the guess is whatever reading would take up the whole gap.
+fn read_twice(meter: Meter, tally: Tally, gap: Int) -> Explanation? {
+  entered = try doubted_reading(meter, tally)
+  likely = (entered + gap).floor_mod(meter.register.capacity)
+  Explanation { guesses: [Guess { meter, slip: :neighbor_read_twice, entered, likely }] }
+}
+
+// How far the use is from the usual, as a percentage of that.
+fn oddness(meter: Meter, reading: Reading) -> Int {
+  100 * (meter.use_at(reading) - meter.usual_use()).abs() / max(meter.usual_use(), 1)
+}
+
+fn Guess.is_plausible(self) -> Bool {
+  @meter.is_ordinary_at(@likely) or oddness(@meter, @likely) < oddness(@meter, @entered)
+}
+
+fn Guess.makes_ordinary(self) -> Bool {
+  @meter.is_ordinary_at(@likely) and not @meter.is_ordinary_at(@entered)
+}
+
+fn Guess.cost(self) -> Int {
+  @slip.rarity + oddness(@meter, @likely) - oddness(@meter, @entered)
+}

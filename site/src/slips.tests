@@ -1,0 +1,66 @@
+// Read rightly, the sample's meters show 500_300, 1348, 42_162 and 7280, which leaves no gap.
+import ./samples { home_a, home_c, sample, tally_of }
+
+fn likeliest(tally: Tally) -> List<Text> {
+  best = explain(sample, tally).first() else return []
+  best.guesses.map(guess => "{guess.meter.label} {guess.slip.name} {guess.likely}")
+}
+
+test "finds two digits that were swapped" {
+  expect likeliest(tally_of([500_300, 1438, 42_162, 7280])) == ["A swapped_digits 1348"]
+}
+
+test "finds a slip that looks like a rollover" {
+  expect likeliest(tally_of([500_300, 1348, 24_162, 7280])) == ["B swapped_digits 42162"]
+}
+
+test "finds a slip at the main meter" {
+  expect likeliest(tally_of([500_800, 1348, 42_162, 7280])) == ["Main wrong_digit 500300"]
+}
+
+test "finds a dial hand that was read as the number it hadn't reached" {
+  expect likeliest(tally_of([500_300, 1348, 42_162, 7380])) == ["C hand_off_by_one 7280"]
+}
+
+test "finds neighbors that were confused" {
+  expect likeliest(tally_of([500_300, 42_162, 1348, 7280]))
+    == ["A neighbors_swapped 1348", "B neighbors_swapped 42162"]
+}
+
+test "finds which of two neighbors was never read" {
+  expect likeliest(tally_of([500_300, 1348, 1348, 7280])) == ["B neighbor_read_twice 42162"]
+}
+
+test "finds two slips at once" {
+  expect likeliest(tally_of([500_300, 3148, 42_162, 8280]))
+    == ["A swapped_digits 1348", "C hand_off_by_one 7280"]
+}
+
+test "of several homes that could close the gap, the one with an odd use comes first" {
+  expect likeliest(tally_of([500_300, 1348, 42_112, 7280])) == ["B wrong_digit 42162"]
+}
+
+test "a confirmed reading and an estimate are never blamed" {
+  var tally = tally_of([500_300, 1438, 42_162])
+  tally.estimate(home_c)
+  expect likeliest(tally) == ["A swapped_digits 1348"]
+  tally.record(home_a, 1438)
+  for found in explain(sample, tally) {
+    expect found.guesses.all(guess => guess.meter.label is "Main" | "B")
+  }
+}
+
+test "any swap of two digits that opens a gap is among the explanations" {
+  truth: List<Reading> = [500_300, 1348, 42_162, 7280]
+  at = each(0..4)
+  var digits = sample.meters()[at].register.digits(truth[at])
+  place = each(1..digits.size)
+  digits.swap(place - 1, place)
+
+  var entered = copy truth
+  entered[at] = reading_of(digits)
+  tally = tally_of(entered)
+  if tally.totals(sample).is_within_tolerance() { return }
+  expect explain(sample, tally)
+    .any(found => found.guesses.map(guess => guess.likely) == [truth[at]])
+}
