@@ -1,0 +1,61 @@
+import ./meter { Reading }
+import ./samples { main_meter, sample, tally_of }
+
+fn stops(tally: Tally) -> List<Text> {
+  if judge(sample, tally) is :recheck(walk) { walk.stops } else { [] }
+}
+
+// Follows every walk that's offered, and finds each reading to be as it was entered.
+fn verdict_after_rechecks(take tally: Tally) -> Verdict {
+  while not stops(tally).is_empty() {
+    for label in stops(tally) {
+      meter = sample.meter(label) else panic("the walk leaves the building")
+      expect not tally.is_confirmed(meter)
+      tally.record(meter, tally.taken(meter)?.reading else panic("the walk visits an estimate"))
+    }
+  }
+
+  judge(sample, tally)
+}
+
+test "there's no verdict until every meter has an entry, even with no gap" {
+  expect judge(sample, tally_of([])) == :unfinished
+  expect judge(sample, tally_of([500_200, 1348, 42_162])) == :unfinished
+  expect judge(sample, tally_of([500_300, 1348, 42_162, 7280])) == :balanced
+}
+
+test "the walk begins at the likeliest slip" {
+  expect stops(tally_of([500_300, 1348, 24_162, 7280])) == ["B", "Main"]
+  expect stops(tally_of([500_300, 42_162, 1348, 7280])) == ["A", "B", "Main"]
+}
+
+test "a wild reading is visited even if no slip explains it" {
+  expect stops(tally_of([500_300, 1348, 42_162, 5555])) == ["C", "Main"]
+}
+
+test "missing water is a leak only once the main meter has been confirmed" {
+  var tally = tally_of([500_625, 1348, 42_162, 7280])
+  expect stops(tally) == ["Main"]
+  tally.record(main_meter, 500_626)
+  expect stops(tally) == ["Main"]
+  tally.record(main_meter, 500_626)
+  expect judge(sample, tally) == :possible_leak
+}
+
+test "rechecking always ends, and a gap that survives it is reported" (
+  supplied: u8,
+  uses: [u8; 3],
+) {
+  homes = List.filled_by(3, i => Reading(sample.homes[i].start + uses[i]))
+  tally = tally_of([Reading(500_000 + 3 * Int(supplied))] + homes)
+  gap = 3 * Int(supplied) - uses.sum(used => Int(used))
+  expected: Verdict = if gap > 10 {
+    :possible_leak
+  } else if gap < -10 {
+    :overcount
+  } else {
+    :balanced
+  }
+
+  expect verdict_after_rechecks(tally) == expected
+}
