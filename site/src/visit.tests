@@ -1,0 +1,57 @@
+import ./samples { home_a, home_b, home_c, main_meter, sample }
+
+fn read(edit visit: Visit, meter: Meter, reading: Reading?) {
+  visit.enter(sample, [Finding { meter, reading }])
+}
+
+test "she starts at the main meter, and comes back for a home that she skipped" {
+  var visit = Visit()
+  visit.go_to(home_b)
+  expect visit.now.at == "Main"
+  read(edit visit, main_meter, 500_300)
+  expect visit.now.at == "A"
+  visit.go_to(home_b)
+  read(edit visit, home_b, 42_162)
+  expect visit.now.at == "C"
+  read(edit visit, home_c, none)
+  expect visit.now.at == "A"
+  read(edit visit, home_a, 1348)
+  expect visit.now.at is none
+}
+
+test "a walk goes from stop to stop, and ends as soon as the gap closes" {
+  var visit = Visit()
+  for i, reading in [500_300, 1438, 42_162, 7280] { read(edit visit, sample.meters()[i], reading) }
+  visit.start_walk(["C", "A", "Main"])
+  expect visit.now.at == "C"
+  read(edit visit, home_c, 7280)
+  expect visit.now.at == "A" and visit.now.walk == ["A", "Main"]
+  read(edit visit, home_a, 1348)
+  expect visit.now.at is none and visit.now.walk.is_empty()
+  visit.undo()
+  expect visit.now.at == "A" and visit.now.walk == ["A", "Main"]
+}
+
+type Position = Int where 0 <= it <= 3
+type Step = enter(Position, Reading?) | go_to(Position) | walk | result | undo | reload
+
+test "undo goes back through every earlier tally" (steps: List<Step>) {
+  var visit = Visit(), earlier = List<Text>()
+  for step in [Step.enter(0, 500_300)] + steps {
+    before = json.encode(visit.now.tally)
+    match step {
+      :enter(at, reading) => read(edit visit, sample.meters()[at], reading)
+      :go_to(at) => visit.go_to(sample.meters()[at])
+      :walk => visit.start_walk(["Main"])
+      :result => visit.show_result()
+      :undo => visit.undo()
+      :reload => visit = json.decode<Visit>(json.encode(visit))
+    }
+
+    match step {
+      :enter(_, _) => earlier.push(before)
+      :undo => expect json.encode(visit.now.tally) == (earlier.pop() else before)
+      else => expect json.encode(visit.now.tally) == before
+    }
+  }
+}
