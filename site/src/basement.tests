@@ -1,0 +1,33 @@
+import ./street { buildings }
+import ./verdict { Verdict, judge }
+import ./visit { Visit }
+
+const gaps: List<Text> = ["0.4", "0.5", "≈ 0.9", "≈ 9.8", "≈ −0.6"]
+const verdicts: List<Verdict> = [:balanced, :balanced, :balanced, :possible_leak, :balanced]
+
+test "every meter has a label of its own, and a reading that fits its register" {
+  building = buildings[each(0..buildings.size)]
+  meters = building.meters()
+  expect Set.of(meters.map(meter => meter.label)).size == meters.size
+  expect sights(building).size == meters.size
+  for meter in meters {
+    expect max(meter.start, look_at(building, meter).reading else 0) < meter.register.capacity
+  }
+}
+
+test "after a hurried visit, one careful walk gets to the truth" {
+  i = each(0..buildings.size)
+  building = buildings[i]
+  var visit = Visit()
+  visit.enter(building, hurried_findings(building, visit.now.tally))
+  :recheck(walk) = judge(building, visit.now.tally) else panic("no walk was offered")
+
+  visit.start_walk(walk.stops)
+  while visit.now.at is some(label) {
+    meter = building.meter(label) else panic("the walk leaves the building")
+    visit.enter(building, [Finding { meter, reading: look_at(building, meter).reading }])
+  }
+
+  expect visit.now.tally.totals(building).gap.figure() == gaps[i]
+  expect judge(building, visit.now.tally) == verdicts[i]
+}
