@@ -1,9 +1,9 @@
 // What the made-up meters really show. The page draws this for the reader to copy, and the tally
 // and its search never see it.
-import ./building { Building }
-import ./meter { Meter, Reading }
-import ./tally { Tally }
-import ./visit { Finding }
+import ./rules/building { Building }
+import ./rules/meter { Meter, Reading }
+import ./rules/tally { Tally }
+import ./rules/visit { Finding }
 
 pub type Condition = clear | fogged | upside_down
 

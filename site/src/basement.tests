@@ -1,6 +1,6 @@
 import ./street { buildings }
-import ./verdict { Verdict, judge }
-import ./visit { Visit }
+import ./rules/verdict { Verdict, judge }
+import ./rules/visit { Visit }
 
 const gaps: List<Text> = ["0.4", "0.5", "≈ 0.9", "≈ 9.8", "≈ −0.6"]
 const verdicts: List<Verdict> = [:balanced, :balanced, :balanced, :possible_leak, :balanced]

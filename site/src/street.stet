@@ -1,6 +1,6 @@
 // The made-up buildings on the round, as the office's records have them.
-import ./building { Building, main_label }
-import ./meter { Meter, OldMeter, Reading, Register }
+import ./rules/building { Building, main_label }
+import ./rules/meter { Meter, OldMeter, Reading, Register }
 
 pub const buildings: List<Building> = [alder, foundry, heron, juniper, tannery]
 

@@ -1,0 +1,32 @@
+main { display: grid; gap: 1.1rem; max-width: 30rem; margin: auto; padding: 1.25rem 1rem 2rem }
+
+h1 {
+  margin: 0 0 0.4rem;
+  font: 500 1.35rem var(--mono);
+  letter-spacing: 0.04em;
+  text-transform: uppercase;
+  color: var(--water);
+  text-shadow: 0 0 14px #4fe3e088;
+}
+
+p { margin: 0; color: var(--dim) }
+ul { display: grid; gap: 0.5rem; margin: 0; padding: 0; list-style: none }
+li { margin: 0 }
+
+a {
+  display: flex;
+  align-items: center;
+  gap: 0.5rem;
+  padding: 0.7rem 0.6rem 0.7rem 0.9rem;
+  border: 1px solid var(--edge);
+  border-radius: var(--radius);
+  background: var(--plate);
+  color: var(--ink);
+  text-decoration: none;
+}
+
+a:hover { border-color: var(--tone) }
+small { display: block; color: var(--dim); font-size: 0.75rem }
+.name { flex: 1 }
+.standing { font: 0.8125rem/1.5 var(--mono); color: var(--tone); text-align: end }
+.standing.waiting { color: var(--dim) }

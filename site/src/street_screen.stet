@@ -1,0 +1,56 @@
+import icons { Icon }
+import ./rules/building { Building }
+import ./round
+import ./skyline { Skyline }
+import ./street
+import ./rules/verdict { judge }
+import ./volume { Volume }
+import ./wording
+
+pub view StreetScreen() {
+  <main>
+    <Skyline/>
+    <header>
+      <h1>"Building Water Tally"</h1>
+      <p>
+        "Read the main meter, then each home’s. If the water doesn’t add up, find the slip while "
+        "you’re still in the basement."
+      </p>
+    </header>
+    <ul aria-label="Buildings">
+      for building in street.buildings { <li><BuildingLink building={building}/></li> }
+    </ul>
+  </main>
+}
+
+view BuildingLink(building: Building) {
+  tally = round.visit_to(building).now.tally
+  verdict = judge(building, tally)
+  meters = building.meters()
+  entered = meters.count(meter => tally.has(meter))
+
+  <a href="?building={building.id}" class={wording.tone(verdict)}>
+    <span class="name">
+      <strong>{building.name}</strong>
+      <small>{description(building)}</small>
+    </span>
+    <span class="standing" class.waiting={entered == 0}>
+      if entered == 0 {
+        "To read"
+      } else if verdict is :unfinished {
+        "{entered} of {meters.size}"
+      } else {
+        "{wording.headline(verdict)} "
+        <small>"gap " <Volume amount={tally.totals(building).gap}/></small>
+      }
+    </span>
+    <Icon name={icons.chevron_right}/>
+  </a>
+}
+
+fn description(building: Building) -> Text {
+  var parts: List<Text> = ["{building.homes.size} homes"]
+  if building.homes.any(home => home.register == :dials) { parts.push("dials") }
+  if building.homes.any(home => home.replaced is not none) { parts.push("new meter") }
+  parts.join(" · ")
+}
