@@ -8,6 +8,7 @@ import ./volume { Volume }
 import ./wording
 
 pub view StreetScreen() {
+  <title>"Building Water Tally"</title>
   <main>
     <Skyline/>
     <header>

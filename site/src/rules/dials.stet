@@ -6,6 +6,8 @@ import ./meter { Digit, Reading }
 pub type Hand = Int where 0 <= it <= 99
 pub type Hands = [Hand; 4]
 
+pub const names: List<Text> = ["Hundreds", "Tens", "Ones", "Tenths"]
+
 pub fn hands_at(reading: Reading) -> Hands {
   [reading / 100 % 100, reading / 10 % 100, reading % 100, reading % 10 * 10]
 }

@@ -51,6 +51,8 @@ fn Progress.next_stop(self, building: Building, from: Meter) -> Text? {
   (meters[here..] + meters[..here]).first_where(meter => not @tally.has(meter))?.label
 }
 
+pub fn Visit.meter_in(self, building: Building) -> Meter? { building.meter(try @now.at) }
+
 pub fn Visit.go_to(edit self, meter: Meter) {
   claim identical(@now.tally, old @now.tally) and identical(@past, old @past)
 

@@ -1,0 +1,31 @@
+main {
+  display: flex;
+  flex-direction: column;
+  gap: 0.5rem;
+  width: min(100%, 26.5rem);
+  height: clamp(38.5rem, 100dvh, 54rem);
+  margin: auto;
+  padding: 0 0.75rem 0.75rem;
+}
+
+header { display: flex; flex: none; align-items: center; margin: 0 -0.5rem -0.5rem }
+header :global(.icon) { width: 2.75rem; height: 2.75rem }
+
+h1 {
+  flex: 1;
+  margin: 0;
+  font: 500 0.9rem var(--mono);
+  letter-spacing: 0.08em;
+  text-transform: uppercase;
+}
+
+.beam { position: relative; flex: 1; min-height: 6rem; overflow: hidden; border-radius: var(--radius) }
+
+/* The torch's light falls off toward the edges. */
+.beam::after {
+  content: "";
+  position: absolute;
+  inset: 0;
+  background: radial-gradient(farthest-corner at 46% 44%, #ffe9b814 20%, transparent 50%, #020607b0);
+  pointer-events: none;
+}
