@@ -17,6 +17,7 @@
   --guess: #c3a6ff;
   --mono: ui-monospace, "SF Mono", Menlo, Consolas, "DejaVu Sans Mono", monospace;
   --radius: 10px;
+  --keypad-height: clamp(12.25rem, 29dvh, 15.5rem);
 }
 
 html { background: var(--night) }
@@ -35,6 +36,33 @@ button, a { touch-action: manipulation }
   text-transform: uppercase;
   color: var(--dim);
 }
+
+.key {
+  height: auto;
+  min-height: 2.75rem;
+  padding: 0 0.5rem;
+  border: 1px solid var(--edge);
+  border-radius: var(--radius);
+  background: linear-gradient(#112226, #0a1518);
+  box-shadow: inset 0 1px #ffffff0d;
+  color: var(--ink);
+  font: 400 1.4rem var(--mono);
+  text-shadow: 0 0 10px #4fe3e066;
+  user-select: none;
+}
+
+.key.go, .key.word { font-size: 0.8125rem; letter-spacing: 0.06em; text-transform: uppercase }
+
+.key.go:not(:disabled) {
+  border-color: #ffbd5c99;
+  background: linear-gradient(#3d2b0f, #251a08);
+  box-shadow: 0 0 16px #ffbd5c2b;
+  color: var(--amber);
+  text-shadow: 0 0 10px currentColor;
+}
+
+.key:active { filter: brightness(1.6) }
+.key:disabled { opacity: 0.45 }
 
 .estimated { color: var(--guess) }
 

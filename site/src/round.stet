@@ -2,7 +2,7 @@
 import json { Json }
 import storage
 import ./rules/building { Building }
-import ./rules/visit { Visit }
+import ./rules/visit { Finding, Visit }
 
 data Saved { visits: Map<Text, Visit> = Map() }
 Saved is Json
@@ -10,3 +10,13 @@ Saved is Json
 live saved = storage.slot("round", Saved {})
 
 pub fn visit_to(building: Building) -> Visit { @saved.value.visits.get(building.id) else Visit() }
+
+fn change_visit(building: Building, change: pure fn(edit Visit)) {
+  @saved.change(it => change(edit it.visits.get_or_insert(building.id, Visit())))
+}
+
+pub fn enter(building: Building, findings: [Finding]) {
+  change_visit(building, visit => visit.enter(building, findings))
+}
+
+pub fn undo(building: Building) { change_visit(building, visit => visit.undo()) }

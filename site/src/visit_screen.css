@@ -9,7 +9,7 @@ main {
 }
 
 header { display: flex; flex: none; align-items: center; margin: 0 -0.5rem -0.5rem }
-header :global(.icon) { width: 2.75rem; height: 2.75rem }
+header :global(.ghost) { min-width: 2.75rem; height: 2.75rem }
 
 h1 {
   flex: 1;

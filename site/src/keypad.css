@@ -1,0 +1,11 @@
+.keypad {
+  display: grid;
+  flex: none;
+  grid-template: repeat(4, minmax(0, 1fr)) / repeat(4, minmax(0, 1fr));
+  gap: 0.375rem;
+  height: var(--keypad-height);
+}
+
+.zero { grid-area: 4 / 2 / 5 / 4 }
+.erase { grid-area: 1 / 4 }
+.enter { grid-area: 2 / 4 / 5 }

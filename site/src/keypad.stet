@@ -1,0 +1,27 @@
+import icons { Icon }
+import ./notepad
+import ./rules/building { Building }
+import ./rules/meter { Meter }
+
+pub view Keypad(building: Building, meter: Meter) {
+  draft = notepad.draft_for(meter)
+
+  <div class="keypad" role="group" aria-label="Keypad">
+    for digit in [1, 2, 3, 4, 5, 6, 7, 8, 9, 0] {
+      <button class="key" class.zero={digit == 0} on.click={notepad.type_digit(meter, digit)}>
+        "{digit}"
+      </button>
+    }
+    <button class="key erase" aria-label="Erase" on.click={notepad.erase(meter)}>
+      <Icon name={icons.delete}/>
+    </button>
+    <button
+      id="enter"
+      class="key go enter"
+      disabled={draft.reading(meter.register) is none}
+      on.click={notepad.enter(building, meter)}
+    >
+      "Enter"
+    </button>
+  </div>
+}

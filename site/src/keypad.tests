@@ -1,0 +1,35 @@
+import test_tabs { css }
+import ./reader { enter, open_building, shown, tap_digits }
+
+with test_tabs
+
+test "a reading can be entered once all its digits are typed" {
+  tab = open_building("alder")
+  tap_digits(tab, "12877")
+  expect shown(tab, ".draft") == "12877._" and tab.is_disabled("Enter")
+  tab.click("Erase")
+  tap_digits(tab, "591")
+  expect shown(tab, ".draft") == "12875.9"
+  expect shown(tab, ".readout p") == "Last 12840.6 | usually 34.6 | Used 35.3 m³"
+
+  tab.double_click("Enter")
+  expect tab.texts(css(".drum text")) == ["0", "4", "6", "5", "7"]
+  expect shown(tab, ".draft") == "____._"
+  tab.click("Undo")
+  expect tab.is_disabled("Undo")
+}
+
+test "a reading below the last one is shown as a rollover before it's entered" {
+  tab = open_building("alder")
+  enter(tab, ["128759"])
+  tap_digits(tab, "04567")
+  expect shown(tab, ".preview") == "Used 9999.4 m³, rolled over, unusual"
+}
+
+test "half a reading doesn't follow her to another building" {
+  tab = open_building("alder")
+  tap_digits(tab, "128")
+  tab.click("All buildings")
+  tab.click(css("strong", text: "Heron Wharf"))
+  expect shown(tab, ".draft") == "_____._"
+}
