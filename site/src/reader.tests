@@ -20,3 +20,7 @@ pub fn enter(tab: BrowserTab, readings: [Str]) {
 
 // The text of all that the selector matches.
 pub fn shown(tab: BrowserTab, selector: Str) -> Text { tab.texts(css(selector)).join(" | ") }
+
+pub fn gap(tab: BrowserTab) -> Text { shown(tab, ".gap .segments") }
+
+pub fn current_meter(tab: BrowserTab) -> Text { shown(tab, ".lamp[aria-current] span") }

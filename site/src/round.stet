@@ -3,6 +3,7 @@ import json { Json }
 import storage
 import ./rules/building { Building }
 import ./rules/visit { Finding, Visit }
+import ./rules/meter { Meter }
 
 data Saved { visits: Map<Text, Visit> = Map() }
 Saved is Json
@@ -20,3 +21,9 @@ pub fn enter(building: Building, findings: [Finding]) {
 }
 
 pub fn undo(building: Building) { change_visit(building, visit => visit.undo()) }
+
+pub fn go_to(building: Building, meter: Meter) {
+  change_visit(building, visit => visit.go_to(meter))
+}
+
+pub fn show_result(building: Building) { change_visit(building, visit => visit.show_result()) }

@@ -2,7 +2,7 @@
 
 // The bars go clockwise from the top, and the middle one is last.
 const bars: List<Text> = [
-  "M4 1h8", "M15 4v8", "M15 18v8", "M4 29h8", "M1 18v8", "M1 4v8", "M4 15h8",
+  "M3.5 1h9", "M15 3.5v9", "M15 17.5v9", "M3.5 29h9", "M1 17.5v9", "M1 3.5v9", "M3.5 15h9",
 ]
 
 table lit_bars(symbol: Char) -> Str {
@@ -56,7 +56,7 @@ pub view Segments(text: Str) {
   </span>
 }
 
-expect strokes('1') == "M15 4v8M15 18v8"
+expect strokes('1') == "M15 3.5v9M15 17.5v9"
 
 expect "0123456789".chars.list().map(digit => strokes(digit).bytes.count(b => b == 'M'))
   == [6, 2, 5, 5, 4, 5, 6, 3, 7, 6]

@@ -1,14 +1,22 @@
 import icons { Icon }
 import ./basement
+import ./gauge { Gauge }
 import ./keypad { Keypad }
+import ./lamps { Lamps }
+import ./locked { Locked }
 import ./notepad
 import ./readout { Readout }
 import ./round
 import ./rules/building { Building }
+import ./rules/meter { Meter }
+import ./rules/verdict { judge }
+import ./rules/visit { Progress }
 import ./torch { Torch }
+import ./wording
 
 pub view VisitScreen(building: Building) {
   live visit = round.visit_to(building)
+  live verdict = judge(building, @visit.now.tally)
 
   fn undo() {
     notepad.clear()
@@ -16,7 +24,7 @@ pub view VisitScreen(building: Building) {
   }
 
   <title>"{building.name} · Building Water Tally"</title>
-  <main>
+  <main class={wording.tone(@verdict)}>
     <header>
       <a class="button ghost icon" href="./" aria-label="All buildings">
         <Icon name={icons.chevron_left}/>
@@ -26,12 +34,22 @@ pub view VisitScreen(building: Building) {
         <Icon name={icons.undo_2}/>"Undo"
       </button>
     </header>
+    <Gauge building={building} tally={@visit.now.tally}/>
+    <Lamps building={building} now={@visit.now}/>
     if @visit.meter_in(building) is some(meter) {
-      <div class="beam">
-        <Torch key={meter.label} meter={meter} sight={basement.look_at(building, meter)}/>
-      </div>
-      <Readout meter={meter} draft={notepad.draft_for(meter)}/>
-      <Keypad building={building} meter={meter}/>
+      <AtMeter building={building} meter={meter} now={@visit.now}/>
     }
   </main>
+}
+
+view AtMeter(building: Building, meter: Meter, now: Progress) {
+  sight = basement.look_at(building, meter)
+
+  <div class="beam"><Torch key={meter.label} meter={meter} sight={sight}/></div>
+  if sight.reading is none {
+    <Locked building={building} meter={meter} is_estimated={now.tally.has(meter)}/>
+  } else {
+    <Readout meter={meter} draft={notepad.draft_for(meter)}/>
+    <Keypad building={building} meter={meter}/>
+  }
 }

@@ -18,7 +18,15 @@ pub table tone(verdict: Verdict) -> Literal {
   :possible_leak or :overcount => "verdict-alarm"
 }
 
-pub type Status = unread | read | unusual | corrected | confirmed | estimated
+// The mark tells the lamps apart for someone who can't see their colors.
+pub table Status | mark: Str {
+  unread         | ""
+  read           | ""
+  unusual        | "!"
+  corrected      | "±"
+  confirmed      | "✓"
+  estimated      | "≈"
+}
 
 pub fn status(meter: Meter, tally: Tally) -> Status {
   if not tally.has(meter) { return :unread }
