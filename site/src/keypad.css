@@ -6,6 +6,8 @@
   height: var(--keypad-height);
 }
 
-.zero { grid-area: 4 / 2 / 5 / 4 }
+.zero { grid-area: 4 / 1 / 5 / 4 }
+.keypad:has(.switch) .zero { grid-column-start: 2 }
+.switch { grid-area: 4 / 1 }
 .erase { grid-area: 1 / 4 }
 .enter { grid-area: 2 / 4 / 5 }

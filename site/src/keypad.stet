@@ -4,8 +4,6 @@ import ./rules/building { Building }
 import ./rules/meter { Meter }
 
 pub view Keypad(building: Building, meter: Meter) {
-  draft = notepad.draft_for(meter)
-
   <div class="keypad" role="group" aria-label="Keypad">
     for digit in [1, 2, 3, 4, 5, 6, 7, 8, 9, 0] {
       <button class="key" class.zero={digit == 0} on.click={notepad.type_digit(meter, digit)}>
@@ -15,13 +13,21 @@ pub view Keypad(building: Building, meter: Meter) {
     <button class="key erase" aria-label="Erase" on.click={notepad.erase(meter)}>
       <Icon name={icons.delete}/>
     </button>
-    <button
-      id="enter"
-      class="key go enter"
-      disabled={draft.reading(meter.register) is none}
-      on.click={notepad.enter(building, meter)}
-    >
-      "Enter"
-    </button>
+    if meter.register == :dials {
+      <button class="key word switch" on.click={notepad.switch_input(meter)}>"Dials"</button>
+    }
+    <EnterKey class="enter" building={building} meter={meter}/>
   </div>
+}
+
+pub view EnterKey(building: Building, meter: Meter, ...button) {
+  <button
+    id="enter"
+    class="key go"
+    disabled={notepad.draft_for(meter).reading(meter.register) is none}
+    on.click={notepad.enter(building, meter)}
+    ...
+  >
+    "Enter"
+  </button>
 }

@@ -1,15 +1,19 @@
 // The reading that's being typed or dialed. It belongs to one meter, and never shows at another.
 import ./round
 import ./rules/building { Building }
+import ./rules/dials { Hand }
 import ./rules/draft { Draft }
 import ./rules/meter { Digit, Meter }
 import ./rules/visit { Finding }
 
 var jotted: (Meter, Draft)? = none
 
+// Whichever way she chose to enter the last dial meter, the next one starts that way.
+var prefers_dials = true
+
 pub fn draft_for(meter: Meter) -> Draft {
   if @jotted is some((owner, draft)) and owner == meter { return draft }
-  :typed([])
+  if meter.register == :dials and @prefers_dials { :dialed(none) } else { :typed([]) }
 }
 
 pub fn write(meter: Meter, take draft: Draft) { @jotted = (meter, draft) }
@@ -24,6 +28,15 @@ pub fn type_digit(meter: Meter, digit: Digit) {
 }
 
 pub fn erase(meter: Meter) { write(meter, draft_for(meter).erased()) }
+
+pub fn turn_hand(meter: Meter, place: Int, hand: Hand) {
+  write(meter, draft_for(meter).with_hand(place, hand))
+}
+
+pub fn switch_input(meter: Meter) {
+  write(meter, draft_for(meter).switched())
+  @prefers_dials = draft_for(meter) is :dialed(_)
+}
 
 pub fn enter(building: Building, meter: Meter) {
   reading = draft_for(meter).reading(meter.register) else return

@@ -1,5 +1,6 @@
 import icons { Icon }
 import ./basement
+import ./dial_pad { DialPad }
 import ./gauge { Gauge }
 import ./keypad { Keypad }
 import ./lamps { Lamps }
@@ -49,7 +50,11 @@ view AtMeter(building: Building, meter: Meter, now: Progress) {
   if sight.reading is none {
     <Locked building={building} meter={meter} is_estimated={now.tally.has(meter)}/>
   } else {
-    <Readout meter={meter} draft={notepad.draft_for(meter)}/>
-    <Keypad building={building} meter={meter}/>
+    draft = notepad.draft_for(meter)
+    <Readout meter={meter} draft={draft}/>
+    match draft {
+      :typed(_) => <Keypad building={building} meter={meter}/>
+      :dialed(_) => <DialPad key={meter.label} building={building} meter={meter}/>
+    }
   }
 }

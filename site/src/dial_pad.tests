@@ -1,0 +1,78 @@
+import test_tabs { BrowserTab, css, open_blank_tab }
+import ./reader { current_meter, enter, gap, open_building, shown, tap_digits }
+
+with test_tabs
+
+// A spot on a dial, at an angle that's clockwise from the top. A reach over 0.5 is outside it.
+fn spot(tab: BrowserTab, dial: Str, degrees: F64, reach: F64) -> (F64, F64) {
+  size = tab.bounding_box(dial).width
+  radians = degrees.to_radians()
+  (size * (0.5 + reach * radians.sin()), size * (0.5 - reach * radians.cos()))
+}
+
+fn point(tab: BrowserTab, dial: Str, degrees: F64, reach: F64 = 0.4) {
+  (x, y) = spot(tab, dial, degrees, reach)
+  tab.point_at(dial, x, y)
+}
+
+fn drag(tab: BrowserTab, dial: Str, degrees: F64) {
+  point(tab, dial, 0.0)
+  tab.pointer_down()
+  point(tab, dial, degrees, reach: 0.6)
+  tab.pointer_up()
+}
+
+fn rotations(tab: BrowserTab, dial: Str) -> List<Text?> {
+  List.filled_by(4, i => tab.attribute(css("{dial}:nth-of-type({i + 1}) .hand"), "transform"))
+}
+
+test "hands that roughly match the meter's give its reading" {
+  tab = open_building("foundry")
+  enter(tab, ["61682"])
+  expect tab.is_disabled("Enter")
+  expect rotations(tab, ".dial")
+    == ["rotate(-97.2)", "rotate(280.8)", "rotate(-320.4)", "rotate(324.0)"]
+  drag(tab, "Hundreds", -105.0)
+  drag(tab, "Tens", 288.0)
+  drag(tab, "Ones", -312.0)
+  drag(tab, "Tenths", 331.0)
+  point(tab, "Tenths", 90.0)
+  expect shown(tab, ".draft") == "278.9"
+  tab.click("Enter")
+  expect gap(tab) == "37.1" and tab.is_disabled("Enter")
+}
+
+test "a drag that's interrupted puts its hand back, and a second finger is ignored" {
+  tab = open_blank_tab()
+  tab.add_touch_screen()
+  tab.visit("/?building=foundry")
+  enter(tab, ["61682"])
+  tab.click("Keys")
+  tap_digits(tab, "2789")
+  tab.click("Dials")
+  expect rotations(tab, ".knob") == rotations(tab, ".dial")
+
+  (x, y) = spot(tab, "Tenths", 288.0, 0.4)
+  tab.finger_down("Tenths", x, y)
+  tab.finger_down("Tenths", 70.0, 60.0, finger: 2)
+  expect shown(tab, ".draft") == "278.8" and tab.count(css(".loupe")) == 1
+  tab.cancel_touch()
+  expect shown(tab, ".draft") == "278.9" and tab.count(css(".loupe")) == 0
+  tab.click("Reset")
+  expect tab.is_disabled("Enter")
+  tab.finger_down("Tenths", x, y)
+  tab.cancel_touch()
+  expect tab.is_disabled("Enter")
+}
+
+test "the keyboard turns the hands, here through a rollover" {
+  tab = open_building("foundry")
+  enter(tab, ["61682"])
+  tab.click("1B, unread")
+  for _ in 0..5 { tab.press_in("Ones", "PageUp") }
+  tab.press_in("Ones", "left")
+  for _ in 0..3 { tab.press_in("Tenths", "PageDown") }
+  expect shown(tab, ".preview") == "Used 8.5 m³, rolled over"
+  tab.press("enter")
+  expect gap(tab) == "35.7" and current_meter(tab) == "2A"
+}
