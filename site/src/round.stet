@@ -27,3 +27,7 @@ pub fn go_to(building: Building, meter: Meter) {
 }
 
 pub fn show_result(building: Building) { change_visit(building, visit => visit.show_result()) }
+
+pub fn start_walk(building: Building, stops: List<Text>) {
+  change_visit(building, visit => visit.start_walk(stops))
+}

@@ -29,3 +29,14 @@ h1 {
   background: radial-gradient(farthest-corner at 46% 44%, #ffe9b814 20%, transparent 50%, #020607b0);
   pointer-events: none;
 }
+
+.tag {
+  position: absolute;
+  z-index: 1;
+  margin: 0;
+  padding: 0 0.7rem;
+  border-radius: 0 0 var(--radius);
+  background: #020607d9;
+  color: var(--amber);
+  font: 0.75rem/1.6rem var(--mono);
+}

@@ -7,6 +7,7 @@ import ./lamps { Lamps }
 import ./locked { Locked }
 import ./notepad
 import ./readout { Readout }
+import ./result { Result }
 import ./round
 import ./rules/building { Building }
 import ./rules/meter { Meter }
@@ -39,6 +40,8 @@ pub view VisitScreen(building: Building) {
     <Lamps building={building} now={@visit.now}/>
     if @visit.meter_in(building) is some(meter) {
       <AtMeter building={building} meter={meter} now={@visit.now}/>
+    } else {
+      <Result building={building} tally={@visit.now.tally} verdict={@verdict}/>
     }
   </main>
 }
@@ -46,7 +49,15 @@ pub view VisitScreen(building: Building) {
 view AtMeter(building: Building, meter: Meter, now: Progress) {
   sight = basement.look_at(building, meter)
 
-  <div class="beam"><Torch key={meter.label} meter={meter} sight={sight}/></div>
+  <div class="beam">
+    <Torch key={meter.label} meter={meter} sight={sight}/>
+    // On a walk, the earlier entry and the guess are both out of sight, so neither sways her eye.
+    if now.walk.has(meter.label) {
+      <p class="tag">"Read it afresh · {now.walk.size.with_noun("stop", "stops")} left"</p>
+    } else if now.tally.taken(meter) is some(taken) {
+      <p class="tag">"Entered as {meter.register.show(taken.reading)}"</p>
+    }
+  </div>
   if sight.reading is none {
     <Locked building={building} meter={meter} is_estimated={now.tally.has(meter)}/>
   } else {

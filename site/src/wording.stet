@@ -1,6 +1,7 @@
 // The words and lamp colors that the page uses for what the rules find.
+import ./rules/building { Building }
 import ./rules/meter { Meter }
-import ./rules/tally { Tally }
+import ./rules/tally { Tally, Totals }
 import ./rules/verdict { Verdict }
 
 pub table headline(verdict: Verdict) -> Str {
@@ -34,4 +35,53 @@ pub fn status(meter: Meter, tally: Tally) -> Status {
   if taken.is_confirmed { return :confirmed }
   if not meter.is_ordinary_at(taken.reading) { return :unusual }
   if taken.reading == taken.first_reading { :read } else { :corrected }
+}
+
+pub fn advice(verdict: Verdict, totals: Totals) -> Text {
+  size = totals.gap.abs().with_unit()
+  finding = if totals.gap.tenths < 0 {
+    "The homes add up to {size} more than came in"
+  } else {
+    "{size} came in that no home accounts for"
+  }
+
+  match verdict {
+    :unfinished => "Some meters have no entry yet."
+    :balanced => "The gap of {totals.gap.with_unit()} is within what’s allowed."
+    :recheck(_) => "{finding}. Look again before you go. The walk ends as soon as the gap closes."
+    :possible_leak => "{finding}, even after rechecking. Have the shared pipes inspected."
+    :overcount =>
+      "{finding}, even after rechecking. No leak can do that, so have the meters tested."
+  }
+}
+
+// What the office should know about particular meters.
+pub fn remarks(building: Building, tally: Tally) -> List<Text> {
+  building.meters()
+    .flat_map(meter => remarks_on(meter, tally).map(words => "{meter.label} {words}."))
+}
+
+fn remarks_on(meter: Meter, tally: Tally) -> List<Text> {
+  if not tally.has(meter) { return [] }
+  used = tally.use_of(meter).with_unit()
+  taken =
+    tally.taken(meter) else return ["was locked, so {used} is an estimate, and the gap rests on it"]
+
+  var found = List<Text>()
+  if taken.reading != taken.first_reading {
+    (from, to) = (meter.register.show(taken.first_reading), meter.register.show(taken.reading))
+    found.push("was corrected from {from} to {to}")
+  }
+
+  if taken.is_confirmed { found.push("read the same twice") }
+  if meter.rolls_over_at(taken.reading) {
+    found.push("is below its last reading, which counts as a rollover")
+  }
+
+  if meter.replaced is not none {
+    found.push("has a new meter, and the old one’s water is included")
+  }
+
+  if not meter.is_ordinary_at(taken.reading) { found.push("used {used}, which is far from usual") }
+  found
 }

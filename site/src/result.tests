@@ -1,0 +1,64 @@
+import test_tabs { css }
+import ./reader { current_meter, enter, gap, open_building, shown }
+
+with test_tabs
+
+test "a careful visit balances, and lights the building up" {
+  tab = open_building("alder")
+  enter(tab, ["128759", "04657", "13034", "08397", "20869"])
+  expect shown(tab, ".findings h2") == "Balanced" and gap(tab) == "0.4"
+  tab.click("Leave the building")
+  expect tab.texts(css(".standing"))[..2] == ["Balanced gap 0.4 m³", "To read"]
+  expect tab.count(css(".window.read")) == 5
+}
+
+test "swapped digits are suggested, and nothing changes until the meter is read again" {
+  tab = open_building("alder")
+  enter(tab, ["128759", "04657", "13304", "08397", "20869"])
+  expect shown(tab, ".advice").starts_with("The homes add up to 26.6 m³ more than came in.")
+  expect shown(tab, "ol li:first-child > *")
+    == "Two digits swapped? | 1B 1330.4 may be 1303.4 | That would leave 0.4 m³"
+  expect shown(tab, "li:first-child .differs") == "3 | 0 | 0 | 3"
+
+  tab.click("Recheck 1B → Main")
+  expect gap(tab) == "−26.6" and current_meter(tab) == "1B" and shown(tab, ".draft") == "____._"
+  expect shown(tab, ".tag") == "Read it afresh · 2 stops left"
+  on_walk = tab.screen()
+  enter(tab, ["13034"])
+  expect shown(tab, ".findings h2") == "Balanced"
+  expect shown(tab, ".remarks li") == "1B was corrected from 1330.4 to 1303.4."
+  tab.click("Undo")
+  expect tab.screen() == on_walk
+}
+
+test "a gap that survives the walk is a possible leak, but not if the walk is given up" {
+  tab = open_building("juniper")
+  enter(tab, ["00135", "40303"])
+  tab.click("Keys")
+  enter(tab, ["3398", "11843", "6741"])
+  tab.click("Use the estimate")
+  enter(tab, ["52481"])
+  expect shown(tab, ".gauge dd") == "52.1 m³ | ≈ 42.3 m³ | ≈ 3.0 m³"
+  expect tab.texts(css("ol p:last-child")).all(line => line.starts_with("That would leave ≈"))
+
+  tab.click("Recheck Main → 1A → 2A")
+  enter(tab, ["00135"])
+  tab.click("Result")
+  expect shown(tab, ".findings h2") == "Recheck needed"
+  tab.click("Recheck 1A → 2A")
+  enter(tab, ["40303"])
+  tab.reload()
+  enter(tab, ["11843"])
+  expect shown(tab, ".findings h2") == "Possible leak"
+  expect shown(tab, ".advice").starts_with("≈ 9.8 m³ came in that no home accounts for, even after")
+}
+
+test "homes that still add up to too much aren't called a leak" {
+  tab = open_building("alder")
+  enter(tab, ["128611", "04657", "13034", "08397", "20869"])
+  tab.click("Recheck Main")
+  enter(tab, ["128611"])
+  expect shown(tab, ".findings h2") == "Possible meter fault" and gap(tab) == "−14.4"
+  tab.click("Main, confirmed")
+  expect shown(tab, ".tag") == "Entered as 12861.1"
+}
