@@ -23,6 +23,10 @@
 html { background: var(--night) }
 
 .app {
+  display: flex;
+  justify-content: center;
+  align-items: center;
+  gap: 3.5rem;
   min-height: 100dvh;
   color: var(--ink);
   background: radial-gradient(60rem 32rem at 50% 0, #0b2428, transparent) no-repeat var(--night);
@@ -70,6 +74,12 @@ button, a { touch-action: manipulation }
 .verdict-balanced { --tone: var(--good) }
 .verdict-recheck { --tone: var(--amber) }
 .verdict-alarm { --tone: var(--alarm) }
+
+.toasts { --toasts-inset: auto 1rem 5.5rem auto }
+
+/* A wide window has room for the ledger beside the panel. */
+@media (width < 60rem) { .desk-only { display: none } }
+@media (width >= 60rem) { .phone-only { display: none } }
 
 @media (prefers-reduced-motion: reduce) {
   *, ::before, ::after { animation: none !important; transition: none !important }

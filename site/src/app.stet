@@ -1,5 +1,6 @@
 import router
 import site
+import widgets/toasts
 import ./street
 import ./street_screen { StreetScreen }
 import ./visit_screen { VisitScreen }
@@ -16,5 +17,6 @@ view Page() {
     } else {
       <StreetScreen/>
     }
+    <toasts.ToastList/>
   </div>
 }

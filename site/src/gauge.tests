@@ -59,5 +59,9 @@ test "she can skip ahead to a replaced meter, whose old one's water counts too" 
   expect shown(tab, ".records") == "New at 0000.3, old one used 5.3 m³"
   expect shown(tab, ".preview") == "Used 9.8 m³"
   tab.click("Enter")
-  expect gap(tab) == "43.1" and current_meter(tab) == "3B" and tab.is_disabled("Result")
+  expect gap(tab) == "43.1" and current_meter(tab) == "3B"
+  tab.click("Result")
+  expect shown(tab, ".findings h2") == "Not finished"
+  tab.click("Go on to 1A")
+  expect current_meter(tab) == "1A"
 }

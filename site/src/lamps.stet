@@ -25,7 +25,7 @@ pub view Lamps(building: Building, now: Progress) {
       class="plain lamp result"
       aria-label="Result"
       aria-current={if now.at is none { "step" }}
-      disabled={not now.tally.is_complete(building)}
+      disabled={not now.tally.has(building.main)}
       on.click={round.show_result(building)}
     >
       <Icon name={icons.flag}/>

@@ -1,11 +1,24 @@
 // What the finished tally says, and what to do next.
+import widgets/toasts
 import ./leads { Leads }
+import ./ledger { Ledger }
 import ./notepad
+import ./report
 import ./round
 import ./rules/building { Building }
 import ./rules/tally { Tally }
 import ./rules/verdict { Verdict }
 import ./wording
+
+action copy_report(text: Text) {
+  skip if running
+
+  if await Clipboard.write(text) {
+    toasts.show("The report is copied.", kind: :success)
+  } else {
+    toasts.show("This browser wouldn’t copy the report.", kind: :error)
+  }
+}
 
 pub view Result(building: Building, tally: Tally, verdict: Verdict) {
   fn start_walk(stops: List<Text>) {
@@ -22,13 +35,21 @@ pub view Result(building: Building, tally: Tally, verdict: Verdict) {
     <ul class="remarks">
       for remark in wording.remarks(building, tally) { <li>{remark}</li> }
     </ul>
+    <div class="phone-only"><Ledger building={building} tally={tally}/></div>
   </section>
   <div class="next">
     if verdict is :recheck(walk) {
       <button class="key go" on.click={start_walk(walk.stops)}>
         "Recheck {walk.stops.join(" → ")}"
       </button>
+    } else if building.meters().first_where(meter => not tally.has(meter)) is some(unread) {
+      <button class="key go" on.click={round.go_to(building, unread)}>
+        "Go on to {unread.label}"
+      </button>
     } else {
+      <button class="key word" on.click={copy_report(report.write(building, tally))}>
+        "Copy report"
+      </button>
       <a class="button key go" href="./">"Leave the building"</a>
     }
   </div>

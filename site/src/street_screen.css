@@ -1,4 +1,4 @@
-main { display: grid; gap: 1.1rem; max-width: 30rem; margin: auto; padding: 1.25rem 1rem 2rem }
+main { display: grid; gap: 1.1rem; width: min(100%, 32rem); padding: 1.25rem 1rem 2rem }
 
 h1 {
   margin: 0 0 0.4rem;

@@ -4,7 +4,6 @@ main {
   gap: 0.5rem;
   width: min(100%, 26.5rem);
   height: clamp(38.5rem, 100dvh, 54rem);
-  margin: auto;
   padding: 0 0.75rem 0.75rem;
 }
 
@@ -40,3 +39,6 @@ h1 {
   color: var(--amber);
   font: 0.75rem/1.6rem var(--mono);
 }
+
+aside { width: 26rem }
+aside > :global(svg) { margin-bottom: 1.5rem }

@@ -4,6 +4,7 @@ import ./dial_pad { DialPad }
 import ./gauge { Gauge }
 import ./keypad { Keypad }
 import ./lamps { Lamps }
+import ./ledger { Ledger }
 import ./locked { Locked }
 import ./notepad
 import ./readout { Readout }
@@ -13,6 +14,7 @@ import ./rules/building { Building }
 import ./rules/meter { Meter }
 import ./rules/verdict { judge }
 import ./rules/visit { Progress }
+import ./skyline { Skyline }
 import ./torch { Torch }
 import ./wording
 
@@ -44,6 +46,10 @@ pub view VisitScreen(building: Building) {
       <Result building={building} tally={@visit.now.tally} verdict={@verdict}/>
     }
   </main>
+  <aside class="desk-only" aria-label="Ledger">
+    <Skyline/>
+    <Ledger building={building} tally={@visit.now.tally}/>
+  </aside>
 }
 
 view AtMeter(building: Building, meter: Meter, now: Progress) {

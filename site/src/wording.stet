@@ -1,4 +1,5 @@
 // The words and lamp colors that the page uses for what the rules find.
+import ./rules/amount { Amount }
 import ./rules/building { Building }
 import ./rules/meter { Meter }
 import ./rules/tally { Tally, Totals }
@@ -35,6 +36,16 @@ pub fn status(meter: Meter, tally: Tally) -> Status {
   if taken.is_confirmed { return :confirmed }
   if not meter.is_ordinary_at(taken.reading) { return :unusual }
   if taken.reading == taken.first_reading { :read } else { :corrected }
+}
+
+pub fn last_reading(meter: Meter) -> Text {
+  start = meter.register.show(meter.start)
+  if meter.replaced is none { start } else { "new {start}" }
+}
+
+pub fn entry(meter: Meter, tally: Tally) -> Text {
+  if tally.taken(meter) is some(taken) { return meter.register.show(taken.reading) }
+  if tally.has(meter) { "locked" } else { "–" }
 }
 
 pub fn advice(verdict: Verdict, totals: Totals) -> Text {
@@ -79,7 +90,8 @@ fn remarks_on(meter: Meter, tally: Tally) -> List<Text> {
   }
 
   if meter.replaced is not none {
-    found.push("has a new meter, and the old one’s water is included")
+    carried = Amount.measured(meter.carried_over()).with_unit()
+    found.push("has a new meter, and its use includes {carried} from the old one")
   }
 
   if not meter.is_ordinary_at(taken.reading) { found.push("used {used}, which is far from usual") }

@@ -1,0 +1,52 @@
+import test_tabs { BrowserTab, css }
+import ./reader { enter, open_building, shown }
+
+with test_tabs
+
+fn read_heron_wharf() -> BrowserTab {
+  tab = open_building("heron")
+  enter(tab, ["402647", "33242"])
+  tab.click("Use the estimate")
+  enter(tab, ["27723", "29547", "00048", "15143"])
+  tab
+}
+
+test "the ledger has a line for each meter, on a phone and on a desk" {
+  tab = read_heron_wharf()
+  tab.resize(each(390, 1280), 800)
+  expect tab.texts(css("td")).chunks(4).map(cells => cells.join(" | ")) == [
+    "Main | 40211.8 | 40264.7 | 52.9",
+    "1A | 3315.0 | 3324.2 | 9.2",
+    "1B | 1880.4 | locked | ≈ 7.4",
+    "2A | 2761.5 | 2772.3 | 10.8",
+    "2B | 2948.0 | 2954.7 | 6.7",
+    "3A | new 0000.3 | 0004.8 | 9.8",
+    "3B | 1506.2 | 1514.3 | 8.1",
+  ]
+  expect shown(tab, ".sum") == "Homes ≈ 52.0 m³ + Gap ≈ 0.9 m³ = Main 52.9 m³"
+}
+
+test "the estimate is still marked in the copied report, and on the street" {
+  tab = read_heron_wharf()
+  tab.click("Copy report")
+  expect tab.copied() == """
+    Heron Wharf: Balanced
+    The gap of ≈ 0.9 m³ is within what’s allowed.
+
+    Main: 40211.8 → 40264.7, 52.9 m³
+    1A: 3315.0 → 3324.2, 9.2 m³
+    1B: 1880.4 → locked, ≈ 7.4 m³
+    2A: 2761.5 → 2772.3, 10.8 m³
+    2B: 2948.0 → 2954.7, 6.7 m³
+    3A: new 0000.3 → 0004.8, 9.8 m³
+    3B: 1506.2 → 1514.3, 8.1 m³
+
+    Homes ≈ 52.0 + gap ≈ 0.9 = main 52.9 m³
+
+    1B was locked, so ≈ 7.4 m³ is an estimate, and the gap rests on it.
+    3A has a new meter, and its use includes 5.3 m³ from the old one.
+    """
+  expect tab.is_visible("The report is copied.")
+  tab.click("Leave the building")
+  expect tab.texts(css(".standing"))[2] == "Balanced gap ≈ 0.9 m³"
+}
