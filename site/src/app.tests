@@ -1,4 +1,5 @@
 import test_tabs { css, open_tab }
+import ./reader { current_meter, enter, gap, open_building, tap_digits }
 
 with test_tabs
 
@@ -25,4 +26,75 @@ test "a building opens at its main meter, and there are two ways back" {
 
 test "an unknown building shows the street" {
   expect open_tab("/?building=nowhere").texts(css("h1")) == ["Building Water Tally"]
+}
+
+test "rushing keeps her own readings, makes a slip to find, and is undone in one step" {
+  tab = open_building("heron")
+  enter(tab, ["402647", "33243"])
+  tab.click("Rush the rest »")
+  expect tab.texts(css("ol li:first-child > *")) == [
+    "Neighbors’ meters confused?",
+    "2A 2954.7 may be 2772.3",
+    "2B 2772.3 may be 2954.7",
+    "That would leave ≈ 0.8 m³",
+  ]
+  tab.click("Undo")
+  expect gap(tab) == "43.6" and current_meter(tab) == "1B"
+}
+
+test "starting over can be undone" {
+  tab = open_building("alder")
+  enter(tab, ["128759", "04657"])
+  tab.click("More")
+  tab.click("Start this building over")
+  expect gap(tab) == "__._" and current_meter(tab) == "Main"
+  tab.click("Undo")
+  expect gap(tab) == "26.9" and current_meter(tab) == "1B"
+}
+
+test "clearing the round asks first" {
+  tab = open_building("alder")
+  enter(tab, ["128759", "04657"])
+  tab.click("All buildings")
+  tab.click("Clear the round")
+  tab.press("escape")
+  expect tab.texts(css(".standing"))[0] == "2 of 5"
+  tab.click("Clear the round")
+  tab.click("Clear")
+  expect tab.texts(css(".standing"))[0] == "To read"
+}
+
+test "two tabs share a tally, and digits typed for one meter never land on the next" {
+  (first, second) = (open_building("alder"), open_building("alder"))
+  enter(first, ["128759"])
+  tap_digits(first, "04657")
+  enter(second, ["04657"])
+  expect current_meter(first) == "1B" and first.is_disabled("Enter")
+  enter(first, ["13034"])
+  expect gap(first) == "15.3" and gap(second) == "15.3"
+}
+
+test "a save that breaks the rules is set aside" {
+  tab = open_building("alder")
+  now = `{"tally":{"entries":{"Main":"estimated"}},"at":"1A","walk":[]}`
+  tab.store(:local, "round", `{"visits":{"alder":{"past":[],"now":` + now + "}}}")
+  tab.reload()
+  expect current_meter(tab) == "Main"
+  enter(tab, ["128759"])
+  expect gap(tab) == "35.3"
+}
+
+test "the tally goes on when the browser can't save it" {
+  tab = open_building("alder")
+  tab.set_storage_full(true)
+  enter(tab, ["128759", "04657"])
+  expect gap(tab) == "26.9"
+}
+
+test "random presses break nothing" {
+  tab = open_building("tannery")
+  enter(tab, ["872189"])
+  if each(true, false) { tab.click("Rush the rest »") }
+  tab.run_random_steps(80)
+  expect tab.count(css("h1")) == 1
 }

@@ -35,3 +35,5 @@ svg { display: block; width: 100%; height: auto }
   scale: 1.2;
   pointer-events: none;
 }
+
+:global(.left-handed) .enter { order: -1 }

@@ -33,3 +33,12 @@ test "half a reading doesn't follow her to another building" {
   tab.click(css("strong", text: "Heron Wharf"))
   expect shown(tab, ".draft") == "_____._"
 }
+
+test "Enter moves under the left thumb, and stays there" {
+  tab = open_building("alder")
+  expect tab.bounding_box("Enter").x > tab.bounding_box(css(".zero")).x
+  tab.click("More")
+  tab.click("Keypad for the left thumb")
+  tab.reload()
+  expect tab.bounding_box("Enter").x < tab.bounding_box(css(".zero")).x
+}

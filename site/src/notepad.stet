@@ -43,3 +43,14 @@ pub fn enter(building: Building, meter: Meter) {
   clear()
   round.enter(building, [Finding { meter, reading }])
 }
+
+pub fn undo(building: Building) {
+  if not round.visit_to(building).can_undo() { return }
+  clear()
+  round.undo(building)
+}
+
+pub fn start_over(building: Building) {
+  clear()
+  round.start_over(building)
+}

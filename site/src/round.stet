@@ -4,6 +4,7 @@ import storage
 import ./rules/building { Building }
 import ./rules/visit { Finding, Visit }
 import ./rules/meter { Meter }
+import ./basement
 
 data Saved { visits: Map<Text, Visit> = Map() }
 Saved is Json
@@ -31,3 +32,16 @@ pub fn show_result(building: Building) { change_visit(building, visit => visit.s
 pub fn start_walk(building: Building, stops: List<Text>) {
   change_visit(building, visit => visit.start_walk(stops))
 }
+
+pub fn start_over(building: Building) { change_visit(building, visit => visit.start_over()) }
+
+pub fn hurry(building: Building) {
+  change_visit(building, visit => {
+    findings = basement.hurried_findings(building, visit.now.tally)
+    visit.enter(building, findings)
+  })
+}
+
+pub live has_begun = not @saved.value.visits.is_empty()
+
+pub fn clear() { @saved.set(Saved {}) }

@@ -30,3 +30,4 @@ small { display: block; color: var(--dim); font-size: 0.75rem }
 .name { flex: 1 }
 .standing { font: 0.8125rem/1.5 var(--mono); color: var(--tone); text-align: end }
 .standing.waiting { color: var(--dim) }
+footer { display: grid; justify-items: center; gap: 0.5rem }

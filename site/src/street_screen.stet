@@ -1,4 +1,6 @@
 import icons { Icon }
+import widgets/dialog
+import ./notepad
 import ./rules/building { Building }
 import ./round
 import ./skyline { Skyline }
@@ -6,6 +8,21 @@ import ./street
 import ./rules/verdict { judge }
 import ./volume { Volume }
 import ./wording
+
+action clear_round() {
+  skip if running
+
+  detail = "Every reading in every building is erased. This can’t be undone."
+  if await dialog.confirm(
+    "Clear the round?",
+    detail: detail,
+    accept: "Clear",
+    is_destructive: true,
+  ) {
+    notepad.clear()
+    round.clear()
+  }
+}
 
 pub view StreetScreen() {
   <title>"Building Water Tally"</title>
@@ -21,6 +38,16 @@ pub view StreetScreen() {
     <ul aria-label="Buildings">
       for building in street.buildings { <li><BuildingLink building={building}/></li> }
     </ul>
+    <footer>
+      <small>
+        "These buildings are made up. To watch the page hunt for a slip, read a main meter, and then "
+        "press “Rush the rest” to let a careless reader finish."
+      </small>
+      if round.has_begun {
+        <button class="ghost" on.click={clear_round()}>"Clear the round"</button>
+      }
+    </footer>
+    <dialog.ConfirmDialog/>
   </main>
 }
 

@@ -7,17 +7,6 @@ main {
   padding: 0 0.75rem 0.75rem;
 }
 
-header { display: flex; flex: none; align-items: center; margin: 0 -0.5rem -0.5rem }
-header :global(.ghost) { min-width: 2.75rem; height: 2.75rem }
-
-h1 {
-  flex: 1;
-  margin: 0;
-  font: 500 0.9rem var(--mono);
-  letter-spacing: 0.08em;
-  text-transform: uppercase;
-}
-
 .beam { position: relative; flex: 1; min-height: 6rem; overflow: hidden; border-radius: var(--radius) }
 
 /* The torch's light falls off toward the edges. */
@@ -39,6 +28,8 @@ h1 {
   color: var(--amber);
   font: 0.75rem/1.6rem var(--mono);
 }
+
+.hurry { right: 0; border-radius: 0 0 0 var(--radius); color: var(--ink) }
 
 aside { width: 26rem }
 aside > :global(svg) { margin-bottom: 1.5rem }

@@ -1,4 +1,3 @@
-import icons { Icon }
 import ./basement
 import ./dial_pad { DialPad }
 import ./gauge { Gauge }
@@ -15,6 +14,7 @@ import ./rules/meter { Meter }
 import ./rules/verdict { judge }
 import ./rules/visit { Progress }
 import ./skyline { Skyline }
+import ./top_bar { TopBar }
 import ./torch { Torch }
 import ./wording
 
@@ -22,22 +22,9 @@ pub view VisitScreen(building: Building) {
   live visit = round.visit_to(building)
   live verdict = judge(building, @visit.now.tally)
 
-  fn undo() {
-    notepad.clear()
-    round.undo(building)
-  }
-
   <title>"{building.name} · Building Water Tally"</title>
-  <main class={wording.tone(@verdict)}>
-    <header>
-      <a class="button ghost icon" href="./" aria-label="All buildings">
-        <Icon name={icons.chevron_left}/>
-      </a>
-      <h1>{building.name}</h1>
-      <button class="ghost" disabled={not @visit.can_undo()} on.click={undo()}>
-        <Icon name={icons.undo_2}/>"Undo"
-      </button>
-    </header>
+  <main class={wording.tone(@verdict)} class.left-handed={top_bar.is_left_handed}>
+    <TopBar building={building} visit={@visit}/>
     <Gauge building={building} tally={@visit.now.tally}/>
     <Lamps building={building} now={@visit.now}/>
     if @visit.meter_in(building) is some(meter) {
@@ -62,6 +49,8 @@ view AtMeter(building: Building, meter: Meter, now: Progress) {
       <p class="tag">"Read it afresh · {now.walk.size.with_noun("stop", "stops")} left"</p>
     } else if now.tally.taken(meter) is some(taken) {
       <p class="tag">"Entered as {meter.register.show(taken.reading)}"</p>
+    } else if now.tally.has(building.main) and not now.tally.is_complete(building) {
+      <button class="plain tag hurry" on.click={round.hurry(building)}>"Rush the rest »"</button>
     }
   </div>
   if sight.reading is none {

@@ -75,6 +75,12 @@ pub fn Visit.start_walk(edit self, take stops: List<Text>) {
   @now.walk = stops
 }
 
+pub fn Visit.start_over(edit self) {
+  claim identical(undone(self), old self)
+
+  @past.push(replace(edit @now, Visit().now))
+}
+
 pub fn Visit.can_undo(self) -> Bool { not @past.is_empty() }
 
 pub fn Visit.undo(edit self) {

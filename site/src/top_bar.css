@@ -1,0 +1,10 @@
+header { display: flex; flex: none; align-items: center; margin: 0 -0.5rem -0.5rem }
+header :global(.ghost) { min-width: 2.75rem; height: 2.75rem }
+
+h1 {
+  flex: 1;
+  margin: 0;
+  font: 500 0.9rem var(--mono);
+  letter-spacing: 0.08em;
+  text-transform: uppercase;
+}
