@@ -23,6 +23,11 @@
 html { background: var(--night) }
 
 .app {
+  --popover: #0f1f23;
+  --muted: #0f1f23;
+  --secondary: #173035;
+  --accent: #173035;
+  --border: var(--edge);
   display: flex;
   justify-content: center;
   align-items: center;

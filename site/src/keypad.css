@@ -10,8 +10,8 @@
 .keypad:has(.switch) .zero { grid-column-start: 2 }
 .switch { grid-area: 4 / 1 }
 .erase { grid-area: 1 / 4 }
-.enter { grid-area: 2 / 4 / 5 }
+.keypad .enter { grid-area: 2 / 4 / 5 }
 
-:global(.left-handed) .erase, :global(.left-handed) .enter { grid-column: 1 }
+:global(.left-handed) .erase, :global(.left-handed) .keypad .enter { grid-column: 1 }
 :global(.left-handed) .switch { grid-column: 4 }
 :global(.left-handed) .keypad:not(:has(.switch)) .zero { grid-column: 2 / 5 }

@@ -26,7 +26,7 @@ pub view Result(building: Building, tally: Tally, verdict: Verdict) {
     round.start_walk(building, stops)
   }
 
-  <section class="findings" aria-labelledby="headline" tabindex="-1" autofocus>
+  <section class="findings" aria-labelledby="headline" tabindex="0" autofocus>
     <h2 id="headline">{wording.headline(verdict)}</h2>
     <p class="advice">{wording.advice(verdict, tally.totals(building))}</p>
     if verdict is :recheck(walk) {

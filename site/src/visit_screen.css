@@ -26,7 +26,7 @@ main {
   border-radius: 0 0 var(--radius);
   background: #020607d9;
   color: var(--amber);
-  font: 0.75rem/1.6rem var(--mono);
+  font: 0.75rem/1.5rem var(--mono);
 }
 
 .hurry { right: 0; border-radius: 0 0 0 var(--radius); color: var(--ink) }
