@@ -24,6 +24,7 @@ p { margin: 0; font-size: 0.75rem; line-height: 1.2; text-align: center; color: 
   user-select: none;
 }
 
+.knob.unset { --dial-hand: #5d7c7e }
 .knob.held { cursor: grabbing }
 svg { display: block; width: 100%; height: auto }
 

@@ -27,7 +27,8 @@ pub view DialPad(building: Building, meter: Meter) {
 data Grip { pointer: Int, place: Int, before: Draft }
 
 view Dial(meter: Meter, place: Int, edit grip: Grip?) {
-  live hand = notepad.draft_for(meter).hands()[place]
+  live setting = notepad.draft_for(meter).hands()[place]
+  live hand = @setting else 0
   live is_held = @grip?.place == place
 
   fn follow(pointer: PointerEvent) {
@@ -42,6 +43,7 @@ view Dial(meter: Meter, place: Int, edit grip: Grip?) {
 
   <div
     class="knob"
+    class.unset={@setting is none}
     class.held={@is_held}
     role="slider"
     tabindex="0"
@@ -49,6 +51,7 @@ view Dial(meter: Meter, place: Int, edit grip: Grip?) {
     aria-valuemin="0"
     aria-valuemax="9.9"
     aria-valuenow={F64(@hand) / 10.0}
+    aria-valuetext={if @setting is none { "Not set" }}
     on.pointerdown={
       if event.button != 0 or @grip is not none { return }
       @grip = Grip { pointer: event.id, place, before: notepad.draft_for(meter) }

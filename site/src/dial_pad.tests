@@ -35,6 +35,7 @@ test "hands that roughly match the meter's give its reading" {
   drag(tab, "Hundreds", -105.0)
   drag(tab, "Tens", 288.0)
   drag(tab, "Ones", -312.0)
+  expect tab.is_disabled("Enter") and shown(tab, ".preview").ends_with(", 1 to go")
   drag(tab, "Tenths", 331.0)
   point(tab, "Tenths", 90.0)
   expect shown(tab, ".draft") == "278.9"
@@ -69,6 +70,7 @@ test "the keyboard turns the hands, here through a rollover" {
   tab = open_building("foundry")
   enter(tab, ["61682"])
   tab.click("1B, unread")
+  for dial in ["Hundreds", "Tens"] { tab.press_in(dial, "up") }
   for _ in 0..5 { tab.press_in("Ones", "PageUp") }
   tab.press_in("Ones", "left")
   for _ in 0..3 { tab.press_in("Tenths", "PageDown") }

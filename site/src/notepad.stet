@@ -13,7 +13,7 @@ var prefers_dials = true
 
 pub fn draft_for(meter: Meter) -> Draft {
   if @jotted is some((owner, draft)) and owner == meter { return draft }
-  if meter.register == :dials and @prefers_dials { :dialed(none) } else { :typed([]) }
+  if meter.register == :dials and @prefers_dials { Draft.blank_dials() } else { :typed([]) }
 }
 
 pub fn write(meter: Meter, take draft: Draft) { @jotted = (meter, draft) }

@@ -26,7 +26,7 @@ pub view Readout(meter: Meter, draft: Draft) {
       } else if draft is :typed(_) {
         "Type all {meter.register.digit_count} digits that the meter shows"
       } else {
-        "Drag each hand to match the meter"
+        "Drag each hand to match the meter, {draft.hands().count(hand => hand is none)} to go"
       }
     </p>
   </section>

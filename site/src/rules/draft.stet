@@ -1,20 +1,22 @@
 // A reading that hasn't been entered yet.
-import ./dials { Hand, Hands }
+import ./dials { Hand }
 import ./meter { Digit, Reading, Register, reading_of }
 
-// The hands are none until one has been moved, so that a stray tap can't enter a row of zeros.
-pub type Draft = typed(List<Digit>) | dialed(Hands?)
+// A hand is none until it has been set, so that one which was forgotten isn't taken for a zero.
+pub type Draft = typed(List<Digit>) | dialed([Hand?; 4])
+
+pub fn Draft.blank_dials() -> Draft { :dialed([none; 4]) }
 
 pub fn Draft.digits(self) -> List<Digit> {
   match self {
     :typed(digits) => digits
-    :dialed(some(hands)) => Register.dials.digits(dials.read(hands))
-    :dialed(none) => []
+    :dialed([some(a), some(b), some(c), some(d)]) => Register.dials.digits(dials.read([a, b, c, d]))
+    :dialed(_) => []
   }
 }
 
-pub fn Draft.hands(self) -> Hands {
-  if self is :dialed(some(hands)) { hands } else { [0; 4] }
+pub fn Draft.hands(self) -> [Hand?; 4] {
+  if self is :dialed(hands) { hands } else { [none; 4] }
 }
 
 // Leading zeros have to be typed too, which catches a dropped digit.
@@ -28,7 +30,7 @@ pub fn Draft.with_digit(self, register: Register, digit: Digit) -> Draft {
 }
 
 pub fn Draft.erased(self) -> Draft {
-  :typed(digits) = self else return :dialed(none)
+  :typed(digits) = self else return Draft.blank_dials()
   :typed(digits[..max(digits.size - 1, 0)])
 }
 
@@ -40,8 +42,7 @@ pub fn Draft.with_hand(self, place: Int, hand: Hand) -> Draft {
 
 // Changes between the keypad and the dials. A whole reading is carried across.
 pub fn Draft.switched(self) -> Draft {
-  match self {
-    :typed(_) => :dialed(@reading(:dials).map(dials.hands_at))
-    :dialed(_) => :typed(@digits())
-  }
+  if self is :dialed(_) { return :typed(@digits()) }
+  [a, b, c, d] = dials.hands_at(@reading(:dials) else return Draft.blank_dials())
+  :dialed([a, b, c, d])
 }
