@@ -1,6 +1,7 @@
 import router
 import site
 import widgets/toasts
+import ./keyboard
 import ./street
 import ./street_screen { StreetScreen }
 import ./visit_screen { VisitScreen }
@@ -11,7 +12,10 @@ const config = site.Config { base: "./" }
 live building = street.buildings.first_where(other => router.query("building") == other.id)
 
 view Page() {
-  <div class="app dark">
+  <div
+    class="app dark"
+    on.keydown={if @building is some(building) { keyboard.press(building, event) }}
+  >
     if @building is some(building) {
       <VisitScreen key={building.id} building={building}/>
     } else {

@@ -1,5 +1,5 @@
-import test_tabs { css }
-import ./reader { enter, open_building, shown, tap_digits }
+import test_tabs { browser_only, css }
+import ./reader { current_meter, enter, gap, open_building, shown, tap_digits }
 
 with test_tabs
 
@@ -41,4 +41,22 @@ test "Enter moves under the left thumb, and stays there" {
   tab.click("Keypad for the left thumb")
   tab.reload()
   expect tab.bounding_box("Enter").x < tab.bounding_box(css(".zero")).x
+}
+
+test "a visit can be typed on a keyboard, even at a dial meter" {
+  tab = open_building("foundry")
+  for key in "6 1 6 9 backspace 8 2 enter enter 2 7 8 9 enter 0 0 4 7 enter".words() {
+    tab.press(key)
+  }
+
+  expect gap(tab) == "28.6" and current_meter(tab) == "2A"
+  tab.press("ctrl+z")
+  expect gap(tab) == "37.1" and current_meter(tab) == "1B"
+}
+
+test "the keyboard still works once the Enter key that had the focus is disabled" {
+  browser_only()
+  tab = open_building("alder")
+  for key in "1 2 8 7 5 9 enter 0 4 6 5 5 backspace 7 enter".words() { tab.press(key) }
+  expect gap(tab) == "26.9"
 }
