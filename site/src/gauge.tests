@@ -65,3 +65,18 @@ test "she can skip ahead to a replaced meter, whose old one's water counts too" 
   tab.click("Go on to 1A")
   expect current_meter(tab) == "1A"
 }
+
+test "the glowing figure draws the gap, with its estimate mark" {
+  tab = open_building("heron")
+  enter(tab, ["402209"])
+  tab.click("1B, unread")
+  tab.click("Use the estimate")
+  expect gap(tab) == "≈ 1.7"
+  drawn = [1, 3, 4, 5].map(n => tab.attribute(css(".gap g:nth-of-type({n}) .lit"), "d") else "")
+  expect drawn == [
+    "M1 12q3.5 -4 7 0t7 0M1 20q3.5 -4 7 0t7 0",
+    "M15 3.5v9M15 17.5v9",
+    "M0 29h.1",
+    "M3.5 1h9M15 3.5v9M15 17.5v9",
+  ]
+}

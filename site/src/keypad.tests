@@ -1,4 +1,4 @@
-import test_tabs { browser_only, css }
+import test_tabs { css }
 import ./reader { current_meter, enter, gap, open_building, shown, tap_digits }
 
 with test_tabs
@@ -55,8 +55,20 @@ test "a visit can be typed on a keyboard, even at a dial meter" {
 }
 
 test "the keyboard still works once the Enter key that had the focus is disabled" {
-  browser_only()
   tab = open_building("alder")
+
+  // This moves the test to Chromium, whose focus is what matters here.
+  tab.set_reduced_motion(true)
   for key in "1 2 8 7 5 9 enter 0 4 6 5 5 backspace 7 enter".words() { tab.press(key) }
   expect gap(tab) == "26.9"
+}
+
+test "the history's bars are the last five months, and then this one" {
+  tab = open_building("alder")
+  tab.set_reduced_motion(true)
+  enter(tab, ["128759"])
+  tap_digits(tab, "04673")
+  full = tab.bounding_box(css(".history")).height
+  heights = tab.bounding_boxes(css(".history i")).map(bar => (100.0 * bar.height / full).round())
+  expect heights == [70.0, 90.0, 80.0, 85.0, 79.0, 100.0]
 }
