@@ -6,7 +6,8 @@ import ./street
 import ./street_screen { StreetScreen }
 import ./visit_screen { VisitScreen }
 
-const config = site.Config { base: "./" }
+// A basement seldom has a signal, so the page keeps a copy of itself.
+const config = site.Config { base: "./", offline: site.Offline {} }
 
 // The building is in the query, so that any host of plain files can serve every address.
 live building = street.buildings.first_where(other => router.query("building") == other.id)
