@@ -89,6 +89,7 @@ test "the tally goes on when the browser can't save it" {
   tab.set_storage_full(true)
   enter(tab, ["128759", "04657"])
   expect gap(tab) == "26.9"
+  expect not tab.bounding_box(css(".unsaved")).overlaps(tab.bounding_box(css(".keypad")))
 }
 
 test "random presses break nothing" {

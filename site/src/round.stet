@@ -9,7 +9,10 @@ import ./basement
 data Saved { visits: Map<Text, Visit> = Map() }
 Saved is Json
 
-live saved = storage.slot("round", Saved {})
+// The usual notice of a failed save would cover the keypad, so the screen has its own.
+live saved = storage.slot("round", Saved {}, shows_notice: false)
+pub live has_save_failed = @saved.has_failed
+pub live has_begun = not @saved.value.visits.is_empty()
 
 pub fn visit_to(building: Building) -> Visit { @saved.value.visits.get(building.id) else Visit() }
 
@@ -41,7 +44,5 @@ pub fn hurry(building: Building) {
     visit.enter(building, findings)
   })
 }
-
-pub live has_begun = not @saved.value.visits.is_empty()
 
 pub fn clear() { @saved.set(Saved {}) }

@@ -7,6 +7,8 @@ main {
   padding: 0 0.75rem 0.75rem;
 }
 
+.unsaved { margin: 0; font-size: 0.8125rem; color: var(--alarm) }
+
 .beam { position: relative; flex: 1; min-height: 6rem; overflow: hidden; border-radius: var(--radius) }
 
 /* The torch's light falls off toward the edges. */

@@ -25,6 +25,9 @@ pub view VisitScreen(building: Building) {
   <title>"{building.name} · Building Water Tally"</title>
   <main class={wording.tone(@verdict)} class.left-handed={top_bar.is_left_handed}>
     <TopBar building={building} visit={@visit}/>
+    if round.has_save_failed {
+      <p class="unsaved" role="alert">"This browser can’t save. Keep the page open."</p>
+    }
     <Gauge building={building} tally={@visit.now.tally}/>
     <Lamps building={building} now={@visit.now}/>
     if @visit.meter_in(building) is some(meter) {
