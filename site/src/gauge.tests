@@ -43,7 +43,7 @@ test "an estimate marks the totals, and undo takes the mark away" {
   tab.click("Use the estimate")
   enter(tab, ["27723"])
   expect gap(tab) == "≈ 25.5" and shown(tab, ".gauge dd") == "52.9 m³ | ≈ 27.4 m³ | ≈ 3.3 m³"
-  expect shown(tab, ".share.hatched") == "1B"
+  expect shown(tab, ".share.hatched") == "1B" and tab.count(css(".water.hatched")) == 1
 
   tab.reload()
   tab.click("Undo")

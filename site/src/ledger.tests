@@ -49,4 +49,5 @@ test "the estimate is still marked in the copied report, and on the street" {
   expect tab.is_visible("The report is copied.")
   tab.click("Leave the building")
   expect tab.texts(css(".standing"))[2] == "Balanced gap ≈ 0.9 m³"
+  expect tab.count(css(".window.estimated")) == 1 and tab.count(css(".window.read")) == 6
 }

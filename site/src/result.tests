@@ -23,6 +23,7 @@ test "swapped digits are suggested, and nothing changes until the meter is read 
   tab.click("Recheck 1B → Main")
   expect gap(tab) == "−26.6" and current_meter(tab) == "1B" and shown(tab, ".draft") == "____._"
   expect shown(tab, ".tag") == "Read it afresh · 2 stops left"
+  expect shown(tab, ".on-walk span") == "Main | 1B"
   on_walk = tab.screen()
   enter(tab, ["13034"])
   expect shown(tab, ".findings h2") == "Balanced"
@@ -61,4 +62,25 @@ test "homes that still add up to too much aren't called a leak" {
   expect shown(tab, ".findings h2") == "Possible meter fault" and gap(tab) == "−14.4"
   tab.click("Main, confirmed")
   expect shown(tab, ".tag") == "Entered as 12861.1"
+}
+
+test "two slips are found together, and a home that was away stays flagged but isn't blamed" {
+  tab = open_building("tannery")
+  enter(tab, ["872189"])
+  tab.click("Rush the rest »")
+  expect tab.texts(css("ol li > *")) == [
+    "Two digits swapped? A dial hand read one off?",
+    "1A 0363.1 may be 0633.1",
+    "3B 921.7 may be 821.7",
+    "That would leave ≈ −0.6 m³",
+    "Far from its usual use",
+    "3A used 0.7 m³",
+    "Confirm the main meter",
+    "The whole tally rests on that one reading",
+  ]
+  tab.click("Recheck 1A → 3B → 3A → Main")
+  enter(tab, ["06331"])
+  tab.click("Keys")
+  enter(tab, ["8217"])
+  expect shown(tab, ".findings h2") == "Balanced" and tab.is_visible("3A, unusual")
 }
