@@ -17,7 +17,15 @@ dd { font-family: var(--mono) }
 }
 
 .bar > div { position: absolute; inset-block: 0; transition: left 0.6s, width 0.6s }
-.bar p { margin: 0; font-size: 0.8125rem; line-height: 1.9rem; text-align: center; color: var(--water) }
+
+.bar p {
+  margin: 0;
+  font-size: 0.8125rem;
+  line-height: 1.9rem;
+  text-align: center;
+  color: var(--water);
+}
+
 .water { background-color: var(--tone); box-shadow: inset 0 -22px 18px -6px #020607a0 }
 
 .share {
@@ -28,6 +36,15 @@ dd { font-family: var(--mono) }
   text-align: center;
 }
 
-.hatched { background-image: repeating-linear-gradient(135deg, #8f66e640 0 3px, transparent 3px 8px) }
+.hatched {
+  background-image: repeating-linear-gradient(135deg, #8f66e640 0 3px, transparent 3px 8px);
+}
+
 .excess { background: repeating-linear-gradient(45deg, #ff7a6b88 0 4px, #ff7a6b33 4px 8px) }
-.target { min-width: 2px; background: #7bf0a226; box-shadow: inset 0 0 0 1px var(--good); border-radius: 5px }
+
+.target {
+  min-width: 2px;
+  background: #7bf0a226;
+  box-shadow: inset 0 0 0 1px var(--good);
+  border-radius: 5px;
+}

@@ -35,7 +35,13 @@ i {
 .unusual { --glow: var(--amber) }
 .confirmed, .corrected { --glow: var(--good) }
 .estimated { --glow: var(--guess) }
-.on-walk i { outline: 2px solid var(--amber); outline-offset: 2px; animation: beckon 1s infinite alternate }
+
+.on-walk i {
+  outline: 2px solid var(--amber);
+  outline-offset: 2px;
+  animation: beckon 1s infinite alternate;
+}
+
 .result { align-content: center; padding: 0; background: var(--plate); font-size: 1rem }
 .result:not(:disabled) { color: var(--tone) }
 .lamp:disabled { opacity: 1; color: #4c6668 }

@@ -10,7 +10,9 @@
   border: 1px solid color-mix(in srgb, var(--tone) 40%, transparent);
   border-radius: var(--radius);
   outline: none;
-  background: linear-gradient(color-mix(in srgb, var(--tone) 12%, transparent), transparent 7rem) var(--well);
+  background:
+    linear-gradient(color-mix(in srgb, var(--tone) 12%, transparent), transparent 7rem)
+    var(--well);
 }
 
 h2 {

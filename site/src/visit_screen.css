@@ -9,14 +9,21 @@ main {
 
 .unsaved { margin: 0; font-size: 0.8125rem; color: var(--alarm) }
 
-.beam { position: relative; flex: 1; min-height: 6rem; overflow: hidden; border-radius: var(--radius) }
+.beam {
+  position: relative;
+  flex: 1;
+  min-height: 6rem;
+  overflow: hidden;
+  border-radius: var(--radius);
+}
 
 /* The torch's light falls off toward the edges. */
 .beam::after {
   content: "";
   position: absolute;
   inset: 0;
-  background: radial-gradient(farthest-corner at 46% 44%, #ffe9b814 20%, transparent 50%, #020607b0);
+  background:
+    radial-gradient(farthest-corner at 46% 44%, #ffe9b814 20%, transparent 50%, #020607b0);
   pointer-events: none;
 }
 
