@@ -21,7 +21,11 @@ pub fn Amount.minus(self, other: Amount) -> Amount {
   Amount { tenths: @tenths - other.tenths, is_estimated: @is_estimated or other.is_estimated }
 }
 
-pub fn Amount.abs(self) -> Amount { Amount { ..self, tenths: @tenths.abs() } }
+pub fn Amount.abs(self) -> Amount {
+  claim result.tenths == max(@tenths, -@tenths) and result.is_estimated == @is_estimated
+
+  Amount { ..self, tenths: @tenths.abs() }
+}
 
 // The number of cubic meters, such as "8.4" or "≈ 8.4".
 pub fn Amount.figure(self) -> Text {

@@ -41,10 +41,19 @@ pub fn Meter.carried_over(self) -> Int {
 
 pub fn Meter.rolls_over_at(self, reading: Reading) -> Bool { reading < @start }
 
-pub fn Meter.usual_use(self) -> Int { @history.sum(month => Int(month)) / @history.size }
+pub fn Meter.usual_use(self) -> Int {
+  claim result == (@history[0] + @history[1] + @history[2] + @history[3] + @history[4]) / 5
+
+  // A home is never estimated at more than its heaviest month, or less than its lightest.
+  claim (any month in @history { month >= result }) and (any month in @history { month <= result })
+
+  @history.sum(month => Int(month)) / @history.size
+}
 
 // Whether the use is from half to twice the usual one.
 pub fn Meter.is_ordinary_at(self, reading: Reading) -> Bool {
+  claim result == (@usual_use().ceil_div(2) <= @use_at(reading) <= 2 * @usual_use())
+
   used = @use_at(reading)
   @usual_use() <= 2 * used and used <= 2 * @usual_use()
 }

@@ -39,7 +39,14 @@ pub fn Tally.can_read(self, meter: Meter) -> Bool {
 // isn't confirmed, since the second look can slip as easily as the first.
 pub fn Tally.record(edit self, meter: Meter, reading: Reading) {
   claim if old @can_read(meter) { @taken(meter)?.reading == reading }
+  claim if not old @can_read(meter) { identical(self, old self) }
   claim @is_confirmed(meter) == ((old @taken(meter))?.reading == reading)
+
+  // The report's "corrected from" is what she entered first, however many looks have followed.
+  claim if @taken(meter) is some(now) {
+    now.first_reading == if old @taken(meter) is some(was) { was.first_reading } else { reading }
+  }
+
   claim every label: Text {
     label == meter.label or @entries.get(label) == old @entries.get(label)
   }
@@ -55,13 +62,25 @@ pub fn Tally.record(edit self, meter: Meter, reading: Reading) {
 
 // Does nothing for the main meter, or until that has been read, or for a home that has an entry.
 pub fn Tally.estimate(edit self, meter: Meter) {
+  claim if old @entries.has(main_label) and not old @has(meter) {
+    @entries.get(meter.label) is some(:estimated)
+  } else {
+    identical(self, old self)
+  }
+
   claim every label, entry in old @entries { @entries.get(label) == entry }
+  claim every label: Text {
+    label == meter.label or @entries.get(label) == old @entries.get(label)
+  }
 
   if @entries.has(main_label) and not @has(meter) { @entries[meter.label] = :estimated }
 }
 
 // A meter with no entry counts for nothing yet.
 pub fn Tally.use_of(self, meter: Meter) -> Amount {
+  claim result.tenths == water_through(self, meter)
+  claim result.is_estimated == (@entries.get(meter.label) is some(:estimated))
+
   match @entries.get(meter.label) {
     some(:taken(taken)) => Amount.measured(meter.use_at(taken.reading))
     some(:estimated) => Amount.estimated(meter.usual_use())
@@ -78,6 +97,11 @@ pub fn Tally.totals(self, building: Building) -> Totals {
   spec has_estimate = any home in building.homes { @entries.get(home.label) is some(:estimated) }
   claim result.homes.is_estimated == has_estimate and result.gap.is_estimated == has_estimate
   claim result.tolerance.is_estimated == has_estimate and not result.main.is_estimated
+  claim result.tolerance.tenths
+    == building.tolerance + building.homes.sum(home => water_estimated(self, home) / 4)
+
+  // No reading, however wild, can widen the allowed gap and so hide a leak.
+  claim if not has_estimate { result.tolerance.tenths == building.tolerance }
 
   main = @use_of(building.main)
   uses = building.homes.map(home => @use_of(home))
@@ -96,8 +120,18 @@ spec fn water_through(tally: Tally, meter: Meter) -> Int {
   if tally.has(meter) { meter.usual_use() } else { 0 }
 }
 
-pub fn Totals.is_within_tolerance(self) -> Bool { @gap.tenths.abs() <= @tolerance.tenths }
+spec fn water_estimated(tally: Tally, meter: Meter) -> Int {
+  if tally.entries.get(meter.label) is some(:estimated) { meter.usual_use() } else { 0 }
+}
+
+pub fn Totals.is_within_tolerance(self) -> Bool {
+  claim result == (-@tolerance.tenths <= @gap.tenths <= @tolerance.tenths)
+
+  @gap.tenths.abs() <= @tolerance.tenths
+}
 
 pub fn Tally.is_complete(self, building: Building) -> Bool {
+  claim result == every meter in building.meters() { @entries.has(meter.label) }
+
   @has(building.main) and building.homes.all(home => @has(home))
 }
