@@ -10,7 +10,22 @@ pub data Building {
   homes: List<Meter>,
   // The gap, in either direction, that's put down to drips and to the meters' own error.
   tolerance: u16,
-} where main.label == main_label
+} where main.label == main_label and has_own_labels(homes)
+
+// A tally is kept by label, so two meters that shared one would share a reading.
+fn has_own_labels(homes: [Meter]) -> Bool {
+  claim result == every i, home in homes {
+    home.label != main_label and every j in 0..i { homes[j].label != home.label }
+  }
+
+  for i, home in homes {
+    if home.label == main_label or homes[..i].any(other => other.label == home.label) {
+      return false
+    }
+  }
+
+  true
+}
 
 pub fn Building.meters(self) -> List<Meter> { [@main] + @homes }
 

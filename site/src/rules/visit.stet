@@ -2,7 +2,7 @@
 import json { Json }
 import ./building { Building, main_label }
 import ./meter { Meter, Reading }
-import ./tally { Tally }
+import ./tally { Entry, Taken, Tally }
 
 pub data Progress {
   tally: Tally,
@@ -28,8 +28,49 @@ pub fn Visit.enter(edit self, building: Building, findings: [Finding]) {
   // Undo brings back the steps before this one too, so it's exact however often it's used.
   claim identical(undone(self), old self)
 
+  // No other meter's entry changes.
+  claim every label: Text {
+    mentions(findings, label) or @now.tally.entries.get(label) == old @now.tally.entries.get(label)
+  }
+
+  // Each finding lands on its own meter. The page never names one twice in a step.
+  claim every i, finding in findings {
+    if old @now.tally.can_read(finding.meter) and is_alone_at_its_meter(findings, i) {
+      @now.tally.entries.get(finding.meter.label) == entry_after(old @now.tally, finding)
+    }
+  }
+
+  // Whatever she finds, a meter that has been read stays read, and its first reading is kept.
+  claim every meter: Meter {
+    if old @now.tally.taken(meter) is some(was) {
+      @now.tally.taken(meter)?.first_reading == was.first_reading
+    }
+  }
+
   @past.push(@now)
   for finding in findings { @now.enter(building, finding) }
+}
+
+spec fn mentions(findings: [Finding], label: Str) -> Bool {
+  any finding in findings { finding.meter.label == label }
+}
+
+spec fn is_alone_at_its_meter(findings: [Finding], at: Int) -> Bool {
+  require 0 <= at < findings.size
+
+  every i, other in findings { i == at or other.meter.label != findings[at].meter.label }
+}
+
+spec fn entry_after(tally: Tally, finding: Finding) -> Entry? {
+  earlier = tally.entries.get(finding.meter.label)
+  match (earlier, finding.reading) {
+    (some(:taken(was)), some(reading)) =>
+      Entry.taken(Taken { ..was, reading, is_confirmed: was.reading == reading })
+    (_, some(reading)) =>
+      Entry.taken(Taken { reading, first_reading: reading, is_confirmed: false })
+    (none, none) if finding.meter.label != main_label => Entry.estimated
+    (_, none) => earlier
+  }
 }
 
 fn Progress.enter(edit self, building: Building, finding: Finding) {
@@ -51,7 +92,14 @@ fn Progress.next_stop(self, building: Building, from: Meter) -> Text? {
   (meters[here..] + meters[..here]).first_where(meter => not @tally.has(meter))?.label
 }
 
-pub fn Visit.meter_in(self, building: Building) -> Meter? { building.meter(try @now.at) }
+pub fn Visit.meter_in(self, building: Building) -> Meter? {
+  claim if result is some(meter) { building.meters().has(meter) and @now.at == meter.label }
+  claim every meter in building.meters() {
+    if @now.at == meter.label { result == meter }
+  }
+
+  building.meter(try @now.at)
+}
 
 pub fn Visit.go_to(edit self, meter: Meter) {
   claim identical(@now.tally, old @now.tally) and identical(@past, old @past)
@@ -77,6 +125,7 @@ pub fn Visit.start_walk(edit self, take stops: List<Text>) {
 
 pub fn Visit.start_over(edit self) {
   claim identical(undone(self), old self)
+  claim @now.tally.entries.is_empty() and @now.at == main_label and @now.walk.is_empty()
 
   @past.push(replace(edit @now, Visit().now))
 }

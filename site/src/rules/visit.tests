@@ -55,3 +55,15 @@ test "undo goes back through every earlier tally" (steps: List<Step>) {
     }
   }
 }
+
+test "a step of several findings puts each on its own meter, in whatever order they come" {
+  var visit = Visit()
+  read(edit visit, main_meter, 500_300)
+  visit.enter(sample, [
+    Finding { meter: home_c, reading: 7280 },
+    Finding { meter: home_a, reading: none },
+  ])
+  expect sample.meters().map(meter => visit.now.tally.use_of(meter).figure())
+    == ["30.0", "≈ 10.0", "0.0", "10.0"]
+  expect visit.meter_in(sample) == home_b
+}
