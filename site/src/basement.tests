@@ -1,4 +1,5 @@
 import ./street { buildings }
+import ./rules/blunders
 import ./rules/verdict { Verdict, judge }
 import ./rules/visit { Visit }
 
@@ -15,19 +16,31 @@ test "every meter has a label of its own, and a reading that fits its register" 
   }
 }
 
-test "after a hurried visit, one careful walk gets to the truth" {
+test "after a hurried visit, one careful walk gets to the truth, and a leak takes a second" {
   i = each(0..buildings.size)
   building = buildings[i]
   var visit = Visit()
   visit.enter(building, hurried_findings(building, visit.now.tally))
-  :recheck(walk) = judge(building, visit.now.tally) else panic("no walk was offered")
-
-  visit.start_walk(walk.stops)
-  while visit.now.at is some(label) {
-    meter = building.meter(label) else panic("the walk leaves the building")
-    visit.enter(building, [Finding { meter, reading: look_at(building, meter).reading }])
+  for _ in 0..(if verdicts[i] == :possible_leak { 2 } else { 1 }) {
+    :recheck(walk) = judge(building, visit.now.tally) else panic("no walk was offered")
+    visit.start_walk(walk.stops)
+    while visit.now.at is some(label) {
+      meter = building.meter(label) else panic("the walk leaves the building")
+      visit.enter(building, [Finding { meter, reading: look_at(building, meter).reading }])
+    }
   }
 
   expect visit.now.tally.totals(building).gap.figure() == gaps[i]
   expect judge(building, visit.now.tally) == verdicts[i]
+}
+
+test "after any single slip that starts a walk, careful rechecks end in the true verdict" {
+  set_time_limit(120s)
+  i = each(0..buildings.size)
+  building = buildings[i]
+  truth = building.meters().map(meter => look_at(building, meter).reading)
+  expect blunders.misreported(building, truth) == []
+
+  // Where water really leaks, putting the slip right doesn't close the gap.
+  if verdicts[i] == :balanced { expect blunders.unexplained(building, truth) == [] }
 }

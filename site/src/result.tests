@@ -50,6 +50,9 @@ test "a gap that survives the walk is a possible leak, but not if the walk is gi
   enter(tab, ["40303"])
   tab.reload()
   enter(tab, ["11843"])
+  tab.click("Recheck 2B → 3B → 1B")
+  tab.click("Keys")
+  enter(tab, ["6741", "52481", "3398"])
   expect shown(tab, ".findings h2") == "Possible leak"
   expect shown(tab, ".advice").starts_with("≈ 9.8 m³ came in that no home accounts for, even after")
 }
@@ -62,6 +65,28 @@ test "homes that still add up to too much aren't called a leak" {
   expect shown(tab, ".findings h2") == "Possible meter fault" and gap(tab) == "−14.4"
   tab.click("Main, confirmed")
   expect shown(tab, ".tag") == "Entered as 12861.1"
+}
+
+test "a home that was away, misread as an ordinary one, is rechecked and not called a meter fault" {
+  tab = open_building("tannery")
+  enter(tab, ["872189", "06331"])
+  tab.click("Keys")
+  enter(tab, ["4958", "00036"])
+  tab.click("Use the estimate")
+  enter(tab, ["38619", "8217", "00072", "24748"])
+  tab.click("Recheck Main")
+  enter(tab, ["872189"])
+  expect shown(tab, ".findings h2") == "Recheck needed"
+  expect tab.texts(css(".guess")) == [
+    "3A 3861.9 may be 3851.9",
+    "4A 0007.2 may be 0000.2",
+    "3B 821.7 may be 812.7",
+    "1A 0633.1 may be 0623.1",
+  ]
+  tab.click("Recheck 3A → 4A → 3B → 1A")
+  enter(tab, ["38519"])
+  expect shown(tab, ".findings h2") == "Balanced" and gap(tab) == "≈ −0.6"
+  expect tab.texts(css(".remarks li")).has("3A was corrected from 3861.9 to 3851.9.")
 }
 
 test "two slips are found together, and a home that was away stays flagged but isn't blamed" {

@@ -20,20 +20,24 @@ pub data Guess { meter: Meter, slip: Slip, entered: Reading, likely: Reading }
 pub data Explanation { guesses: List<Guess> }
 
 // Returns the slips that would bring the gap within the tolerance, the likeliest first. Two at once
-// are only tried when no single one will do.
+// are only tried when no plausible one will do. Long shots come last, but are never dropped, since
+// a home that was really away or had guests can be misread as an ordinary one.
 pub fn explain(building: Building, tally: Tally) -> List<Explanation> {
   claim every found in result { found.totals_if_right(building, tally).is_within_tolerance() }
 
   candidates = single_slips(building, tally)
   singles = candidates.filter(one => one.closes_gap(building, tally))
-  closing = if singles.is_empty() {
-    double_slips(candidates).filter(two => two.closes_gap(building, tally))
+  closing = if singles.all(one => one.is_long_shot()) {
+    singles + double_slips(candidates).filter(two => two.closes_gap(building, tally))
   } else {
     singles
   }
 
-  closing.sorted_by(found => found.guesses.sum(guess => guess.cost()))
+  closing.sorted_by(found => (found.is_long_shot(), found.guesses.sum(guess => guess.cost())))
 }
+
+// Whether it would leave some meter's use unusual, and no nearer to the usual than it was.
+pub fn Explanation.is_long_shot(self) -> Bool { @guesses.any(guess => not guess.is_plausible()) }
 
 pub fn Explanation.totals_if_right(self, building: Building, tally: Tally) -> Totals {
   var imagined = copy tally
@@ -52,7 +56,7 @@ fn single_slips(building: Building, tally: Tally) -> List<Explanation> {
     found.append(neighbor_slips(building.homes[i - 1], building.homes[i], tally, gap))
   }
 
-  found.filter(one => one.guesses.all(guess => guess.is_plausible()))
+  found
 }
 
 // Some two slips can explain nearly any gap, even a real leak. So both have to be at meters whose
@@ -126,10 +130,13 @@ fn neighbor_slips(left: Meter, right: Meter, tally: Tally, gap: Int) -> List<Exp
   [Explanation { guesses }]
 }
 
-// This meter was never looked at, so the guess is whatever reading would take up the whole gap.
+// This meter was never looked at, so the guess is whatever reading would take up the most of the
+// gap. It stops at no use at all, since a tenth less than that would count as a rollover.
 fn read_twice(meter: Meter, tally: Tally, gap: Int) -> Explanation? {
   entered = try doubted_reading(meter, tally)
-  likely = (entered + gap).floor_mod(meter.register.capacity)
+  capacity = meter.register.capacity
+  turned = (meter.use_at(entered) - meter.carried_over() + gap).clamp(0, capacity - 1)
+  likely = (meter.start + turned) % capacity
   Explanation { guesses: [Guess { meter, slip: :neighbor_read_twice, entered, likely }] }
 }
 

@@ -1,4 +1,5 @@
 // Read rightly, the sample's meters show 500_300, 1348, 42_162 and 7280, which leaves no gap.
+import ./blunders
 import ./samples { home_a, home_c, sample, tally_of }
 
 fn likeliest(tally: Tally) -> List<Text> {
@@ -29,6 +30,16 @@ test "finds neighbors that were confused" {
 
 test "finds which of two neighbors was never read" {
   expect likeliest(tally_of([500_300, 1348, 1348, 7280])) == ["B neighbor_read_twice 42162"]
+}
+
+test "finds a neighbor that was never read, though it used less than the others are over by" {
+  expect likeliest(tally_of([500_191, 1348, 1348, 7280])) == ["B neighbor_read_twice 42060"]
+}
+
+test "a slip that would leave a home's use unusual is listed too, after the likelier ones" {
+  found = explain(sample, tally_of([500_200, 1348, 42_162, 7280]))
+  expect found.map(one => one.guesses[0].likely) == [500_300, 500_290, 7180, 42_062]
+  expect found.map(one => one.is_long_shot()) == [false, false, true, true]
 }
 
 test "finds two slips at once" {
@@ -63,4 +74,13 @@ test "any swap of two digits that opens a gap is among the explanations" {
   if tally.totals(sample).is_within_tolerance() { return }
   expect explain(sample, tally)
     .any(found => found.guesses.map(guess => guess.likely) == [truth[at]])
+}
+
+test "every single slip is caught, though a home was away or had guests" {
+  set_time_limit(120s)
+  (a, b, c) = (each(0, 98, 350), each(3, 102, 260), each(7, 2900))
+  gap = each(-10, 10)
+  truth: blunders.Readings = [500_000 + a + b + c + gap, 1250 + a, 42_060 + b, (7180 + c) % 10_000]
+  expect blunders.misreported(sample, truth) == []
+  expect blunders.unexplained(sample, truth) == []
 }

@@ -46,9 +46,14 @@ fn plan_walk(building: Building, tally: Tally) -> Walk {
   claim tally.is_confirmed(building.main) or not result.stops.is_empty()
 
   var walk = Walk {}
-  for found in slips.explain(building, tally) { walk.follow(:slip(found)) }
+  explanations = slips.explain(building, tally)
+  for found in explanations.filter(found => not found.is_long_shot()) { walk.follow(:slip(found)) }
   for meter in odd_meters(building, tally) { walk.follow(:odd_use(meter)) }
   if not tally.is_confirmed(building.main) { walk.follow(:main_unconfirmed(building.main)) }
+  if not walk.stops.is_empty() { return walk }
+
+  // Long shots get a walk of their own, once the only other choice is to report the gap.
+  for found in explanations { walk.follow(:slip(found)) }
   walk
 }
 

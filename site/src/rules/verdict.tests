@@ -33,6 +33,13 @@ test "a wild reading is visited even if no slip explains it" {
   expect stops(tally_of([500_300, 1348, 42_162, 5555])) == ["C", "Main"]
 }
 
+test "long shots wait for a walk of their own" {
+  var tally = tally_of([500_200, 1348, 42_162, 7280])
+  expect stops(tally) == ["Main"]
+  tally.record(main_meter, 500_200)
+  expect stops(tally) == ["C", "B"]
+}
+
 test "missing water is a leak only once the main meter has been confirmed" {
   var tally = tally_of([500_625, 1348, 42_162, 7280])
   expect stops(tally) == ["Main"]
