@@ -24,6 +24,7 @@ pub data Explanation { guesses: List<Guess> }
 // a home that was really away or had guests can be misread as an ordinary one.
 pub fn explain(building: Building, tally: Tally) -> List<Explanation> {
   claim every found in result { found.totals_if_right(building, tally).is_within_tolerance() }
+  claim every found in result { blames_only_suspects(building, tally, found) }
 
   candidates = single_slips(building, tally)
   singles = candidates.filter(one => one.closes_gap(building, tally))
@@ -34,6 +35,20 @@ pub fn explain(building: Building, tally: Tally) -> List<Explanation> {
   }
 
   closing.sorted_by(found => (found.is_long_shot(), found.guesses.sum(guess => guess.cost())))
+}
+
+// A suspect is one of the building's meters that has a reading, which no second look has confirmed.
+pub spec fn is_suspect(building: Building, tally: Tally, meter: Meter, entered: Reading) -> Bool {
+  building.meters().has(meter)
+    and tally.taken(meter)?.reading == entered
+    and not tally.is_confirmed(meter)
+}
+
+pub spec fn blames_only_suspects(building: Building, tally: Tally, found: Explanation) -> Bool {
+  1 <= found.guesses.size <= 4 and every i, guess in found.guesses {
+    is_suspect(building, tally, guess.meter, guess.entered)
+      and every j in 0..i { found.guesses[j].meter.label != guess.meter.label }
+  }
 }
 
 // Whether it would leave some meter's use unusual, and no nearer to the usual than it was.
@@ -50,9 +65,17 @@ fn Explanation.closes_gap(self, building: Building, tally: Tally) -> Bool {
 }
 
 fn single_slips(building: Building, tally: Tally) -> List<Explanation> {
+  claim every one in result {
+    blames_only_suspects(building, tally, one) and one.guesses.size <= 2
+  }
+
   var found = building.meters().flat_map(meter => digit_slips(meter, tally))
   gap = tally.totals(building).gap.tenths
   for i in 1..building.homes.size {
+    invariant every one in found {
+      blames_only_suspects(building, tally, one) and one.guesses.size <= 2
+    }
+
     found.append(neighbor_slips(building.homes[i - 1], building.homes[i], tally, gap))
   }
 
@@ -62,10 +85,16 @@ fn single_slips(building: Building, tally: Tally) -> List<Explanation> {
 // Some two slips can explain nearly any gap, even a real leak. So both have to be at meters whose
 // readings look wrong by themselves.
 fn double_slips(singles: [Explanation]) -> List<Explanation> {
+  claim every two in result { joins_two_of(singles, two) }
+
   strong = singles.filter(one => one.guesses.all(guess => guess.makes_ordinary()))
   var pairs = List<Explanation>()
   for i, first in strong {
+    invariant every two in pairs { joins_two_of(singles, two) }
+
     for second in strong[i + 1..] {
+      invariant every two in pairs { joins_two_of(singles, two) }
+
       overlaps = first.guesses.any(a => second.guesses.any(b => a.meter.label == b.meter.label))
       if not overlaps {
         pairs.push(Explanation { guesses: first.guesses + second.guesses })
@@ -76,6 +105,16 @@ fn double_slips(singles: [Explanation]) -> List<Explanation> {
   pairs
 }
 
+spec fn joins_two_of(singles: [Explanation], two: Explanation) -> Bool {
+  any first in singles {
+    any second in singles {
+      two.guesses == first.guesses + second.guesses and every a in first.guesses {
+        every b in second.guesses { a.meter.label != b.meter.label }
+      }
+    }
+  }
+}
+
 // Estimates and confirmed readings are above suspicion.
 pub fn doubted_reading(meter: Meter, tally: Tally) -> Reading? {
   taken = try tally.taken(meter)
@@ -83,6 +122,12 @@ pub fn doubted_reading(meter: Meter, tally: Tally) -> Reading? {
 }
 
 fn digit_slips(meter: Meter, tally: Tally) -> List<Explanation> {
+  claim every one in result {
+    one.guesses is [guess]
+      and guess.meter == meter
+      and doubted_reading(meter, tally) == guess.entered
+  }
+
   entered = doubted_reading(meter, tally) else return []
   misreadings(meter.register, entered).map(((slip, likely)) => {
     Explanation { guesses: [Guess { meter, slip, entered, likely }] }
@@ -115,6 +160,18 @@ fn misreadings(register: Register, entered: Reading) -> List<(Slip, Reading)> {
 }
 
 fn neighbor_slips(left: Meter, right: Meter, tally: Tally, gap: Int) -> List<Explanation> {
+  claim every one in result {
+    match one.guesses {
+      [only] => only.meter == left or only.meter == right
+      [first, second] => first.meter == left and second.meter == right
+      else => false
+    }
+  }
+
+  claim every one in result {
+    every guess in one.guesses { doubted_reading(guess.meter, tally) == guess.entered }
+  }
+
   if left.register != right.register { return [] }
   on_left = doubted_reading(left, tally)
   on_right = doubted_reading(right, tally)

@@ -23,7 +23,13 @@ pub fn judge(building: Building, tally: Tally) -> Verdict {
   // Nobody sends for a plumber unless water is missing, or on one look at the main meter.
   claim if result is :possible_leak { gap > tolerance and tally.is_confirmed(building.main) }
   claim if result is :overcount { gap < -tolerance and tally.is_confirmed(building.main) }
+
+  // Nor while a slip could still explain the gap, or an unusual use has had only one look.
+  claim if result is :possible_leak | :overcount { is_above_suspicion(building, tally) }
+
+  // A walk is short, and sends her to no meter twice, nor to one that's locked or confirmed.
   claim if result is :recheck(offered) { 1 <= offered.stops.size <= 4 }
+  claim if result is :recheck(offered) { wastes_no_stop(building, tally, offered.stops) }
 
   if not tally.is_complete(building) { return :unfinished }
   totals = tally.totals(building)
@@ -34,31 +40,95 @@ pub fn judge(building: Building, tally: Tally) -> Verdict {
   if totals.gap.tenths > totals.tolerance.tenths { :possible_leak } else { :overcount }
 }
 
+spec fn is_above_suspicion(building: Building, tally: Tally) -> Bool {
+  slips.explain(building, tally).is_empty()
+    and every meter in building.meters() { not is_odd(tally, meter) }
+}
+
+spec fn wastes_no_stop(building: Building, tally: Tally, stops: [Text]) -> Bool {
+  are_distinct(stops) and every label in stops { awaits_second_look(building, tally, label) }
+}
+
+spec fn awaits_second_look(building: Building, tally: Tally, label: Str) -> Bool {
+  any meter in building.meters() {
+    meter.label == label and tally.taken(meter) is some(taken) and not taken.is_confirmed
+  }
+}
+
+spec fn are_distinct(labels: [Text]) -> Bool {
+  every i in 0..labels.size {
+    every j in 0..i { labels[j] != labels[i] }
+  }
+}
+
+spec fn is_odd(tally: Tally, meter: Meter) -> Bool {
+  tally.taken(meter) is some(taken)
+    and not taken.is_confirmed
+    and not meter.is_ordinary_at(taken.reading)
+}
+
 // The meters whose use is far from usual, and that haven't been confirmed.
 pub fn odd_meters(building: Building, tally: Tally) -> List<Meter> {
+  claim every meter: Meter {
+    result.has(meter) == (building.meters().has(meter) and is_odd(tally, meter))
+  }
+
   building.meters().filter(meter => {
     slips.doubted_reading(meter, tally) is some(reading) and not meter.is_ordinary_at(reading)
   })
 }
 
 fn plan_walk(building: Building, tally: Tally) -> Walk {
+  proved require tally.has(building.main)
   claim result.stops.size <= max_stops
   claim tally.is_confirmed(building.main) or not result.stops.is_empty()
+  claim if result.stops.is_empty() { is_above_suspicion(building, tally) }
+  claim wastes_no_stop(building, tally, result.stops)
 
   var walk = Walk {}
   explanations = slips.explain(building, tally)
-  for found in explanations.filter(found => not found.is_long_shot()) { walk.follow(:slip(found)) }
-  for meter in odd_meters(building, tally) { walk.follow(:odd_use(meter)) }
+  for found in explanations.filter(found => not found.is_long_shot()) {
+    invariant wastes_no_stop(building, tally, walk.stops) and walk.stops.size <= max_stops
+
+    proof stops_are_suspects(building, tally, found)
+    walk.follow(:slip(found))
+  }
+
+  for i, meter in odd_meters(building, tally) {
+    invariant i == 0 or not walk.stops.is_empty()
+    invariant wastes_no_stop(building, tally, walk.stops) and walk.stops.size <= max_stops
+
+    walk.follow(:odd_use(meter))
+  }
+
   if not tally.is_confirmed(building.main) { walk.follow(:main_unconfirmed(building.main)) }
   if not walk.stops.is_empty() { return walk }
 
   // Long shots get a walk of their own, once the only other choice is to report the gap.
-  for found in explanations { walk.follow(:slip(found)) }
+  for i, found in explanations {
+    invariant i == 0 or not walk.stops.is_empty()
+    invariant wastes_no_stop(building, tally, walk.stops) and walk.stops.size <= max_stops
+
+    proof stops_are_suspects(building, tally, found)
+    walk.follow(:slip(found))
+  }
+
   walk
+}
+
+proof fn stops_are_suspects(building: Building, tally: Tally, found: Explanation) {
+  require slips.blames_only_suspects(building, tally, found)
+  claim wastes_no_stop(building, tally, Lead.slip(found).labels())
 }
 
 // Adds a lead if it goes somewhere new, and all of it fits in a short walk.
 fn Walk.follow(edit self, lead: Lead) {
+  spec labels = lead.labels()
+  claim @stops.size >= old @stops.size and @stops.size <= max(old @stops.size, max_stops)
+  claim if 1 <= labels.size <= max_stops { not @stops.is_empty() }
+  claim every label in @stops { (old @stops).has(label) or labels.has(label) }
+  claim if are_distinct(old @stops) and are_distinct(labels) { are_distinct(@stops) }
+
   fresh = lead.labels().filter(label => not @stops.has(label))
   if fresh.is_empty() or @stops.size + fresh.size > max_stops { return }
   @leads.push(lead)
