@@ -65,13 +65,22 @@ pub fn Register.show(self, reading: Reading) -> Text {
 
 // A reading's digits from left to right, with the leading zeros.
 pub fn Register.digits(self, reading: Reading) -> List<Digit> {
+  claim result.size == @digit_count and spelled_by(result) == reading % @capacity
+
   List.filled_by(@digit_count, place => Digit(reading / 10.pow(@digit_count - 1 - place) % 10))
 }
 
 pub fn reading_of(digits: [Digit]) -> Reading {
+  claim result == spelled_by(digits)
+
   var reading = 0
   for digit in digits { reading = reading * 10 + digit }
   reading
+}
+
+pub spec fn spelled_by(digits: [Digit]) -> Int {
+  last = digits.last() else return 0
+  10 * spelled_by(digits[..digits.size - 1]) + last
 }
 
 // What the gears do: `water` turns the register from `start` to `end`, less than once round.

@@ -1,7 +1,10 @@
 // The search for ordinary slips that would explain a gap. It only reads the tally.
 import ./building { Building }
-import ./meter { Meter, Reading, Register, reading_of }
-import ./tally { Tally, Totals }
+import ./meter { Digit, Meter, Reading, Register, reading_of, spelled_by }
+import ./suspicion {
+  blames_only_suspects, is_digit_slip, is_suspect, lists_alone, shift_of, would_close,
+}
+import ./tally { Tally, Totals, allowed_in, correction_moves_gap, gap_in, gap_shift, has_estimate }
 
 // A rarer slip has to make a home's use more usual before it ranks as high as a common one. The
 // rarity is in the same unit as `oddness`.
@@ -26,8 +29,21 @@ pub fn explain(building: Building, tally: Tally) -> List<Explanation> {
   claim every found in result { found.totals_if_right(building, tally).is_within_tolerance() }
   claim every found in result { blames_only_suspects(building, tally, found) }
 
+  // It misses no slip of the digits that would close the gap, however unusual the true use.
+  claim every guess: Guess {
+    if is_suspect(building, tally, guess.meter, guess.entered)
+        and is_digit_slip(guess.meter.register, guess.entered, guess.likely)
+        and would_close(building, tally, [guess]) {
+      lists_alone(result, guess)
+    }
+  }
+
   candidates = single_slips(building, tally)
   singles = candidates.filter(one => one.closes_gap(building, tally))
+  prove every one in candidates {
+    if would_close(building, tally, one.guesses) { singles.has(one) }
+  }
+
   closing = if singles.all(one => one.is_long_shot()) {
     singles + double_slips(candidates).filter(two => two.closes_gap(building, tally))
   } else {
@@ -37,30 +53,43 @@ pub fn explain(building: Building, tally: Tally) -> List<Explanation> {
   closing.sorted_by(found => (found.is_long_shot(), found.guesses.sum(guess => guess.cost())))
 }
 
-// A suspect is one of the building's meters that has a reading, which no second look has confirmed.
-pub spec fn is_suspect(building: Building, tally: Tally, meter: Meter, entered: Reading) -> Bool {
-  building.meters().has(meter)
-    and tally.taken(meter)?.reading == entered
-    and not tally.is_confirmed(meter)
-}
-
-pub spec fn blames_only_suspects(building: Building, tally: Tally, found: Explanation) -> Bool {
-  1 <= found.guesses.size <= 4 and every i, guess in found.guesses {
-    is_suspect(building, tally, guess.meter, guess.entered)
-      and every j in 0..i { found.guesses[j].meter.label != guess.meter.label }
-  }
-}
-
 // Whether it would leave some meter's use unusual, and no nearer to the usual than it was.
 pub fn Explanation.is_long_shot(self) -> Bool { @guesses.any(guess => not guess.is_plausible()) }
 
 pub fn Explanation.totals_if_right(self, building: Building, tally: Tally) -> Totals {
+  claim if blames_only_suspects(building, tally, self) {
+    result.gap.tenths == gap_in(building, tally) + shift_of(@guesses)
+      and result.tolerance.tenths == allowed_in(building, tally)
+      and result.gap.is_estimated == has_estimate(building, tally)
+  }
+
   var imagined = copy tally
-  for guess in @guesses { imagined.record(guess.meter, guess.likely) }
+  spec is_fair = blames_only_suspects(building, tally, self)
+  for i, guess in @guesses {
+    invariant if is_fair {
+      gap_in(building, imagined) == gap_in(building, tally) + shift_of(@guesses[..i])
+        and allowed_in(building, imagined) == allowed_in(building, tally)
+        and has_estimate(building, imagined) == has_estimate(building, tally)
+        and every j in i..@guesses.size {
+          imagined.taken(@guesses[j].meter)?.reading == @guesses[j].entered
+        }
+    }
+
+    spec before = imagined
+    imagined.record(guess.meter, guess.likely)
+    proof if is_fair {
+      correction_moves_gap(building, before, imagined, guess.meter, guess.entered, guess.likely)
+    }
+  }
+
   imagined.totals(building)
 }
 
 fn Explanation.closes_gap(self, building: Building, tally: Tally) -> Bool {
+  claim if blames_only_suspects(building, tally, self) {
+    result == would_close(building, tally, @guesses)
+  }
+
   @totals_if_right(building, tally).is_within_tolerance()
 }
 
@@ -69,9 +98,12 @@ fn single_slips(building: Building, tally: Tally) -> List<Explanation> {
     blames_only_suspects(building, tally, one) and one.guesses.size <= 2
   }
 
+  claim has_every_digit_slip(building, tally, result)
+
   var found = building.meters().flat_map(meter => digit_slips(meter, tally))
   gap = tally.totals(building).gap.tenths
   for i in 1..building.homes.size {
+    invariant has_every_digit_slip(building, tally, found)
     invariant every one in found {
       blames_only_suspects(building, tally, one) and one.guesses.size <= 2
     }
@@ -80,6 +112,15 @@ fn single_slips(building: Building, tally: Tally) -> List<Explanation> {
   }
 
   found
+}
+
+spec fn has_every_digit_slip(building: Building, tally: Tally, singles: [Explanation]) -> Bool {
+  every guess: Guess {
+    if is_suspect(building, tally, guess.meter, guess.entered)
+        and is_digit_slip(guess.meter.register, guess.entered, guess.likely) {
+      lists_alone(singles, guess)
+    }
+  }
 }
 
 // Some two slips can explain nearly any gap, even a real leak. So both have to be at meters whose
@@ -128,6 +169,14 @@ fn digit_slips(meter: Meter, tally: Tally) -> List<Explanation> {
       and doubted_reading(meter, tally) == guess.entered
   }
 
+  claim every guess: Guess {
+    if guess.meter == meter
+        and doubted_reading(meter, tally) == guess.entered
+        and is_digit_slip(meter.register, guess.entered, guess.likely) {
+      lists_alone(result, guess)
+    }
+  }
+
   entered = doubted_reading(meter, tally) else return []
   misreadings(meter.register, entered).map(((slip, likely)) => {
     Explanation { guesses: [Guess { meter, slip, entered, likely }] }
@@ -136,9 +185,17 @@ fn digit_slips(meter: Meter, tally: Tally) -> List<Explanation> {
 
 // Every reading that one slip of the eye or the thumb would turn into `entered`.
 fn misreadings(register: Register, entered: Reading) -> List<(Slip, Reading)> {
+  claim every shown: Reading {
+    if is_digit_slip(register, entered, shown) { offers(result, shown) }
+  }
+
   digits = register.digits(entered)
   var found = List<(Slip, Reading)>()
   for place, digit in digits {
+    invariant every done in 0..place {
+      covers_swap(found, digits, done) and covers_digits(found, digits, done, 10)
+    }
+
     if place > 0 and digits[place - 1] != digit {
       var swapped = copy digits
       swapped.swap(place - 1, place)
@@ -146,6 +203,10 @@ fn misreadings(register: Register, entered: Reading) -> List<(Slip, Reading)> {
     }
 
     for other in 0..10 {
+      invariant every done in 0..place { covers_digits(found, digits, done, 10) }
+      invariant every done in 0..=place { covers_swap(found, digits, done) }
+      invariant covers_digits(found, digits, place, other)
+
       if other == digit { continue }
       var changed = copy digits
       changed[place] = other
@@ -157,6 +218,29 @@ fn misreadings(register: Register, entered: Reading) -> List<(Slip, Reading)> {
   }
 
   found
+}
+
+spec fn offers(found: [(Slip, Reading)], shown: Int) -> Bool {
+  any one in found { one.1 == shown }
+}
+
+spec fn covers_swap(found: [(Slip, Reading)], typed: [Digit], place: Int) -> Bool {
+  if 0 < place < typed.size and typed[place - 1] != typed[place] {
+    offers(
+      found,
+      spelled_by(typed.with_item_at(place - 1, typed[place]).with_item_at(place, typed[place - 1])),
+    )
+  } else {
+    true
+  }
+}
+
+spec fn covers_digits(found: [(Slip, Reading)], typed: [Digit], place: Int, below: Int) -> Bool {
+  every other: Digit {
+    if 0 <= place < typed.size and other < below and other != typed[place] {
+      offers(found, spelled_by(typed.with_item_at(place, other)))
+    }
+  }
 }
 
 fn neighbor_slips(left: Meter, right: Meter, tally: Tally, gap: Int) -> List<Explanation> {

@@ -94,14 +94,13 @@ pub fn Tally.totals(self, building: Building) -> Totals {
   claim result.homes.tenths + result.gap.tenths == result.main.tenths
   claim result.main.tenths == water_through(self, building.main)
   claim result.homes.tenths == building.homes.sum(home => water_through(self, home))
-  spec has_estimate = any home in building.homes { @entries.get(home.label) is some(:estimated) }
-  claim result.homes.is_estimated == has_estimate and result.gap.is_estimated == has_estimate
-  claim result.tolerance.is_estimated == has_estimate and not result.main.is_estimated
-  claim result.tolerance.tenths
-    == building.tolerance + building.homes.sum(home => water_estimated(self, home) / 4)
+  spec is_marked = has_estimate(building, self)
+  claim result.homes.is_estimated == is_marked and result.gap.is_estimated == is_marked
+  claim result.tolerance.is_estimated == is_marked and not result.main.is_estimated
+  claim result.tolerance.tenths == allowed_in(building, self)
 
   // No reading, however wild, can widen the allowed gap and so hide a leak.
-  claim if not has_estimate { result.tolerance.tenths == building.tolerance }
+  claim if not is_marked { result.tolerance.tenths == building.tolerance }
 
   main = @use_of(building.main)
   uses = building.homes.map(home => @use_of(home))
@@ -113,6 +112,18 @@ pub fn Tally.totals(self, building: Building) -> Totals {
 // An estimate may be off by a quarter, and widens the tolerance by that much.
 fn leeway(used: Amount) -> Amount {
   if used.is_estimated { Amount.estimated(used.tenths / 4) } else { Amount.measured(0) }
+}
+
+pub spec fn has_estimate(building: Building, tally: Tally) -> Bool {
+  any home in building.homes { tally.entries.get(home.label) is some(:estimated) }
+}
+
+pub spec fn gap_in(building: Building, tally: Tally) -> Int {
+  water_through(tally, building.main) - building.homes.sum(home => water_through(tally, home))
+}
+
+pub spec fn allowed_in(building: Building, tally: Tally) -> Int {
+  building.tolerance + building.homes.sum(home => water_estimated(tally, home) / 4)
 }
 
 spec fn water_through(tally: Tally, meter: Meter) -> Int {
@@ -134,4 +145,50 @@ pub fn Tally.is_complete(self, building: Building) -> Bool {
   claim result == every meter in building.meters() { @entries.has(meter.label) }
 
   @has(building.main) and building.homes.all(home => @has(home))
+}
+
+// How far the gap would move if a meter's reading were changed from one value to another.
+pub spec fn gap_shift(meter: Meter, from: Reading, to: Reading) -> Int {
+  more_water = meter.use_at(to) - meter.use_at(from)
+  if meter.label == main_label { more_water } else { -more_water }
+}
+
+// Correcting a reading moves the gap by just that meter's water, and doesn't move what's allowed.
+pub proof fn correction_moves_gap(
+  building: Building,
+  before: Tally,
+  after: Tally,
+  meter: Meter,
+  from: Reading,
+  to: Reading,
+) {
+  require building.meters().has(meter)
+  require before.taken(meter)?.reading == from and after.taken(meter)?.reading == to
+  require every label: Text {
+    label == meter.label or after.entries.get(label) == before.entries.get(label)
+  }
+
+  claim gap_in(building, after) == gap_in(building, before) + gap_shift(meter, from, to)
+  claim allowed_in(building, after) == allowed_in(building, before)
+  claim has_estimate(building, after) == has_estimate(building, before)
+
+  sum_same(
+    building.homes,
+    home => water_estimated(after, home),
+    home => water_estimated(before, home),
+  )
+  if building.homes.find(meter) is some(at) {
+    sum_differs_at(
+      building.homes,
+      at,
+      home => water_through(after, home),
+      home => water_through(before, home),
+    )
+  } else {
+    sum_same(
+      building.homes,
+      home => water_through(after, home),
+      home => water_through(before, home),
+    )
+  }
 }

@@ -2,6 +2,7 @@
 import ./building { Building }
 import ./meter { Meter }
 import ./slips { Explanation }
+import ./suspicion { blames_only_suspects }
 import ./tally { Tally }
 
 pub const max_stops = 4
@@ -117,7 +118,7 @@ fn plan_walk(building: Building, tally: Tally) -> Walk {
 }
 
 proof fn stops_are_suspects(building: Building, tally: Tally, found: Explanation) {
-  require slips.blames_only_suspects(building, tally, found)
+  require blames_only_suspects(building, tally, found)
   claim wastes_no_stop(building, tally, Lead.slip(found).labels())
 }
 
