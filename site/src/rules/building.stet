@@ -29,6 +29,8 @@ fn has_own_labels(homes: [Meter]) -> Bool {
 
 pub fn Building.meters(self) -> List<Meter> { [@main] + @homes }
 
+pub spec fn Building.owns(self, meter: Meter) -> Bool { meter == @main or @homes.has(meter) }
+
 pub fn Building.meter(self, label: Str) -> Meter? {
   @meters().first_where(meter => meter.label == label)
 }

@@ -2,7 +2,8 @@
 import ./building { Building }
 import ./meter { Digit, Meter, Reading, Register, reading_of, spelled_by }
 import ./suspicion {
-  blames_only_suspects, is_digit_slip, is_suspect, lists_alone, shift_of, would_close,
+  blames_only_suspects, covers_digit_slips, covers_exchange, covers_read_twice, is_digit_slip,
+  lists_alone, shift_of, would_close,
 }
 import ./tally { Tally, Totals, allowed_in, correction_moves_gap, gap_in, gap_shift, has_estimate }
 
@@ -29,14 +30,10 @@ pub fn explain(building: Building, tally: Tally) -> List<Explanation> {
   claim every found in result { found.totals_if_right(building, tally).is_within_tolerance() }
   claim every found in result { blames_only_suspects(building, tally, found) }
 
-  // It misses no slip of the digits that would close the gap, however unusual the true use.
-  claim every guess: Guess {
-    if is_suspect(building, tally, guess.meter, guess.entered)
-        and is_digit_slip(guess.meter.register, guess.entered, guess.likely)
-        and would_close(building, tally, [guess]) {
-      lists_alone(result, guess)
-    }
-  }
+  // It misses no single slip that would close the gap, however unusual the true use.
+  claim covers_digit_slips(building, tally, result)
+  claim every i in 1..building.homes.size { covers_exchange(building, tally, i, result) }
+  claim every i in 1..building.homes.size { covers_read_twice(building, tally, i, result) }
 
   candidates = single_slips(building, tally)
   singles = candidates.filter(one => one.closes_gap(building, tally))
@@ -98,29 +95,33 @@ fn single_slips(building: Building, tally: Tally) -> List<Explanation> {
     blames_only_suspects(building, tally, one) and one.guesses.size <= 2
   }
 
-  claim has_every_digit_slip(building, tally, result)
+  claim covers_digit_slips(building, tally, result)
+  claim every i in 1..building.homes.size { covers_exchange(building, tally, i, result) }
+  claim every i in 1..building.homes.size { covers_read_twice(building, tally, i, result) }
 
   var found = building.meters().flat_map(meter => digit_slips(meter, tally))
+  prove every meter: Meter {
+    if building.owns(meter) { building.meters().has(meter) }
+  }
+
+  prove every meter in building.meters() {
+    every one in digit_slips(meter, tally) { found.has(one) }
+  }
+
+  prove covers_digit_slips(building, tally, found)
   gap = tally.totals(building).gap.tenths
   for i in 1..building.homes.size {
-    invariant has_every_digit_slip(building, tally, found)
+    invariant covers_digit_slips(building, tally, found)
+    invariant every done in 1..i { covers_exchange(building, tally, done, found) }
+    invariant every done in 1..i { covers_read_twice(building, tally, done, found) }
     invariant every one in found {
       blames_only_suspects(building, tally, one) and one.guesses.size <= 2
     }
 
-    found.append(neighbor_slips(building.homes[i - 1], building.homes[i], tally, gap))
+    found.append(neighbor_slips(building, tally, i, gap))
   }
 
   found
-}
-
-spec fn has_every_digit_slip(building: Building, tally: Tally, singles: [Explanation]) -> Bool {
-  every guess: Guess {
-    if is_suspect(building, tally, guess.meter, guess.entered)
-        and is_digit_slip(guess.meter.register, guess.entered, guess.likely) {
-      lists_alone(singles, guess)
-    }
-  }
 }
 
 // Some two slips can explain nearly any gap, even a real leak. So both have to be at meters whose
@@ -193,7 +194,7 @@ fn misreadings(register: Register, entered: Reading) -> List<(Slip, Reading)> {
   var found = List<(Slip, Reading)>()
   for place, digit in digits {
     invariant every done in 0..place {
-      covers_swap(found, digits, done) and covers_digits(found, digits, done, 10)
+      offers_swap(found, digits, done) and offers_digits(found, digits, done, 10)
     }
 
     if place > 0 and digits[place - 1] != digit {
@@ -203,9 +204,9 @@ fn misreadings(register: Register, entered: Reading) -> List<(Slip, Reading)> {
     }
 
     for other in 0..10 {
-      invariant every done in 0..place { covers_digits(found, digits, done, 10) }
-      invariant every done in 0..=place { covers_swap(found, digits, done) }
-      invariant covers_digits(found, digits, place, other)
+      invariant every done in 0..place { offers_digits(found, digits, done, 10) }
+      invariant every done in 0..=place { offers_swap(found, digits, done) }
+      invariant offers_digits(found, digits, place, other)
 
       if other == digit { continue }
       var changed = copy digits
@@ -224,7 +225,7 @@ spec fn offers(found: [(Slip, Reading)], shown: Int) -> Bool {
   any one in found { one.1 == shown }
 }
 
-spec fn covers_swap(found: [(Slip, Reading)], typed: [Digit], place: Int) -> Bool {
+spec fn offers_swap(found: [(Slip, Reading)], typed: [Digit], place: Int) -> Bool {
   if 0 < place < typed.size and typed[place - 1] != typed[place] {
     offers(
       found,
@@ -235,7 +236,7 @@ spec fn covers_swap(found: [(Slip, Reading)], typed: [Digit], place: Int) -> Boo
   }
 }
 
-spec fn covers_digits(found: [(Slip, Reading)], typed: [Digit], place: Int, below: Int) -> Bool {
+spec fn offers_digits(found: [(Slip, Reading)], typed: [Digit], place: Int, below: Int) -> Bool {
   every other: Digit {
     if 0 <= place < typed.size and other < below and other != typed[place] {
       offers(found, spelled_by(typed.with_item_at(place, other)))
@@ -243,19 +244,17 @@ spec fn covers_digits(found: [(Slip, Reading)], typed: [Digit], place: Int, belo
   }
 }
 
-fn neighbor_slips(left: Meter, right: Meter, tally: Tally, gap: Int) -> List<Explanation> {
+// The ways to have confused the home at `i` with the one before it.
+fn neighbor_slips(building: Building, tally: Tally, i: Int, gap: Int) -> List<Explanation> {
+  proved require 1 <= i < building.homes.size and gap == gap_in(building, tally)
   claim every one in result {
-    match one.guesses {
-      [only] => only.meter == left or only.meter == right
-      [first, second] => first.meter == left and second.meter == right
-      else => false
-    }
+    blames_only_suspects(building, tally, one) and one.guesses.size <= 2
   }
 
-  claim every one in result {
-    every guess in one.guesses { doubted_reading(guess.meter, tally) == guess.entered }
-  }
+  claim covers_exchange(building, tally, i, result)
+  claim covers_read_twice(building, tally, i, result)
 
+  (left, right) = (building.homes[i - 1], building.homes[i])
   if left.register != right.register { return [] }
   on_left = doubted_reading(left, tally)
   on_right = doubted_reading(right, tally)
@@ -274,6 +273,17 @@ fn neighbor_slips(left: Meter, right: Meter, tally: Tally, gap: Int) -> List<Exp
 // This meter was never looked at, so the guess is whatever reading would take up the most of the
 // gap. It stops at no use at all, since a tenth less than that would count as a rollover.
 fn read_twice(meter: Meter, tally: Tally, gap: Int) -> Explanation? {
+  claim (result is none) == (doubted_reading(meter, tally) is none)
+  claim if result is some(found) {
+    found.guesses is [guess]
+      and guess.meter == meter
+      and doubted_reading(meter, tally) == guess.entered
+      and every shown: Reading {
+        (gap + meter.use_at(guess.entered) - meter.use_at(guess.likely)).abs()
+          <= (gap + meter.use_at(guess.entered) - meter.use_at(shown)).abs()
+      }
+  }
+
   entered = try doubted_reading(meter, tally)
   capacity = meter.register.capacity
   turned = (meter.use_at(entered) - meter.carried_over() + gap).clamp(0, capacity - 1)

@@ -6,10 +6,8 @@ import ./slips { Explanation, Guess }
 import ./tally { Tally, allowed_in, gap_in, gap_shift }
 
 // A suspect is one of the building's meters that has a reading, which no second look has confirmed.
-pub spec fn is_suspect(building: Building, tally: Tally, meter: Meter, entered: Reading) -> Bool {
-  building.meters().has(meter)
-    and tally.taken(meter)?.reading == entered
-    and not tally.is_confirmed(meter)
+spec fn is_suspect(building: Building, tally: Tally, meter: Meter, entered: Reading) -> Bool {
+  building.owns(meter) and tally.taken(meter)?.reading == entered and not tally.is_confirmed(meter)
 }
 
 pub spec fn blames_only_suspects(building: Building, tally: Tally, found: Explanation) -> Bool {
@@ -20,11 +18,59 @@ pub spec fn blames_only_suspects(building: Building, tally: Tally, found: Explan
 }
 
 pub spec fn shift_of(guesses: [Guess]) -> Int {
+  claim if guesses is [a] { result == gap_shift(a.meter, a.entered, a.likely) }
+  claim if guesses is [a, b] {
+    result == gap_shift(a.meter, a.entered, a.likely) + gap_shift(b.meter, b.entered, b.likely)
+  }
+
   guesses.sum(guess => gap_shift(guess.meter, guess.entered, guess.likely))
 }
 
 pub spec fn would_close(building: Building, tally: Tally, guesses: [Guess]) -> Bool {
   (gap_in(building, tally) + shift_of(guesses)).abs() <= allowed_in(building, tally)
+}
+
+pub spec fn covers_digit_slips(building: Building, tally: Tally, listed: [Explanation]) -> Bool {
+  every real: Guess {
+    if is_suspect(building, tally, real.meter, real.entered)
+        and is_digit_slip(real.meter.register, real.entered, real.likely)
+        and would_close(building, tally, [real]) {
+      lists_alone(listed, real)
+    }
+  }
+}
+
+pub spec fn covers_exchange(
+  building: Building,
+  tally: Tally,
+  i: Int,
+  listed: [Explanation],
+) -> Bool {
+  every left: Guess {
+    every right: Guess {
+      if is_exchange(building, tally, i, left, right)
+          and would_close(building, tally, [left, right]) {
+        lists_pair(listed, left, right)
+      }
+    }
+  }
+}
+
+// Nobody has looked at the meter, so its reading can't be known, and any that closes the gap will
+// do.
+pub spec fn covers_read_twice(
+  building: Building,
+  tally: Tally,
+  i: Int,
+  listed: [Explanation],
+) -> Bool {
+  every real: Guess {
+    if is_read_twice(building, tally, i, real) and would_close(building, tally, [real]) {
+      any one in listed {
+        blames_alone(one, real.meter) and would_close(building, tally, one.guesses)
+      }
+    }
+  }
 }
 
 // The register shows `shown`, and she got one digit wrong, or swapped two that are side by side.
@@ -43,10 +89,47 @@ spec fn slips_at(typed: [Digit], real: [Digit], place: Int) -> Bool {
 }
 
 // They may give the slip different names.
-pub spec fn agree(a: Guess, b: Guess) -> Bool {
+spec fn agree(a: Guess, b: Guess) -> Bool {
   a.meter == b.meter and a.entered == b.entered and a.likely == b.likely
 }
 
 pub spec fn lists_alone(explanations: [Explanation], guess: Guess) -> Bool {
   any found in explanations { found.guesses is [only] and agree(only, guess) }
+}
+
+// The home at `i` and the one before it have the same kind of register, and so can be confused.
+spec fn are_lookalikes(building: Building, i: Int) -> Bool {
+  1 <= i < building.homes.size and building.homes[i - 1].register == building.homes[i].register
+}
+
+// Each of those two shows what was entered for the other.
+spec fn is_exchange(building: Building, tally: Tally, i: Int, left: Guess, right: Guess) -> Bool {
+  are_lookalikes(building, i)
+    and left.meter == building.homes[i - 1]
+    and right.meter == building.homes[i]
+    and is_suspect(building, tally, left.meter, left.entered)
+    and is_suspect(building, tally, right.meter, right.entered)
+    and left.entered != right.entered
+    and left.likely == right.entered
+    and right.likely == left.entered
+}
+
+// Those two were given the same reading, so one of them could really show anything.
+spec fn is_read_twice(building: Building, tally: Tally, i: Int, guess: Guess) -> Bool {
+  if not are_lookalikes(building, i) { return false }
+  (left, right) = (building.homes[i - 1], building.homes[i])
+  (guess.meter == left or guess.meter == right)
+    and tally.taken(left)?.reading == tally.taken(right)?.reading
+    and is_suspect(building, tally, guess.meter, guess.entered)
+    and guess.likely < guess.meter.register.capacity
+}
+
+spec fn lists_pair(explanations: [Explanation], left: Guess, right: Guess) -> Bool {
+  any found in explanations {
+    found.guesses is [a, b] and agree(a, left) and agree(b, right)
+  }
+}
+
+spec fn blames_alone(found: Explanation, meter: Meter) -> Bool {
+  found.guesses is [only] and only.meter == meter
 }

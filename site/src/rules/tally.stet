@@ -162,7 +162,7 @@ pub proof fn correction_moves_gap(
   from: Reading,
   to: Reading,
 ) {
-  require building.meters().has(meter)
+  require building.owns(meter)
   require before.taken(meter)?.reading == from and after.taken(meter)?.reading == to
   require every label: Text {
     label == meter.label or after.entries.get(label) == before.entries.get(label)

@@ -51,7 +51,7 @@ spec fn wastes_no_stop(building: Building, tally: Tally, stops: [Text]) -> Bool 
 }
 
 spec fn awaits_second_look(building: Building, tally: Tally, label: Str) -> Bool {
-  any meter in building.meters() {
+  any meter in [building.main] + building.homes {
     meter.label == label and tally.taken(meter) is some(taken) and not taken.is_confirmed
   }
 }
