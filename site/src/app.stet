@@ -1,13 +1,27 @@
 import router
 import site
+import widgets/dialog
 import widgets/toasts
+import ./dial_pad { DialPad }
 import ./keyboard
+import ./keypad { EnterKey }
+import ./locked { Locked }
+import ./notepad
+import ./round
+import ./rules/visit { Visit }
 import ./street
 import ./street_screen { StreetScreen }
 import ./visit_screen { VisitScreen }
 
 // A basement seldom has a signal, so the page keeps a copy of itself.
 const config = site.Config { base: "./", offline: site.Offline {} }
+
+// Only the Enter key, a locked cupboard and rushing can make an entry, so no suggestion can.
+claim never uses Visit.enter except [notepad.enter, Locked, round.hurry]
+claim never uses notepad.enter except [EnterKey, DialPad]
+
+// Clearing the round is the one step that can't be undone.
+claim before round.clear() { dialog.confirm returned true }
 
 // The building is in the query, so that any host of plain files can serve every address.
 live building = street.buildings.first_where(other => router.query("building") == other.id)

@@ -74,6 +74,12 @@ pub fn look_at(building: Building, meter: Meter) -> Sight {
 
 // What a reader in a hurry enters for the meters that are left, slips and all.
 pub fn hurried_findings(building: Building, tally: Tally) -> List<Finding> {
+  // Rushing never writes over an entry of her own, and can't confirm a meter by naming it twice.
+  claim every i, finding in result {
+    not tally.has(finding.meter)
+      and every j in 0..i { result[j].meter.label != finding.meter.label }
+  }
+
   building.meters().filter(meter => not tally.has(meter)).map(meter => {
     sight = look_at(building, meter)
     Finding {

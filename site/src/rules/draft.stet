@@ -1,6 +1,6 @@
 // A reading that hasn't been entered yet.
 import ./dials { Hand }
-import ./meter { Digit, Reading, Register, reading_of }
+import ./meter { Digit, Reading, Register, reading_of, spelled_by }
 
 // A hand is none until it has been set, so that one which was forgotten isn't taken for a zero.
 pub type Draft = typed(List<Digit>) | dialed([Hand?; 4])
@@ -21,6 +21,25 @@ pub fn Draft.hands(self) -> [Hand?; 4] {
 
 // Leading zeros have to be typed too, which catches a dropped digit.
 pub fn Draft.reading(self, register: Register) -> Reading? {
+  claim if self is :typed(digits) {
+    if result is some(whole) {
+      digits.size == register.digit_count and whole == spelled_by(digits)
+    } else {
+      digits.size != register.digit_count
+    }
+  }
+
+  claim if self is :dialed(hands) and register == :dials {
+    if hands is [some(a), some(b), some(c), some(d)] {
+      result == dials.read([a, b, c, d])
+    } else {
+      result is none
+    }
+  }
+
+  // She can't enter a number that the register couldn't show.
+  claim if result is some(whole) { whole < register.capacity }
+
   if @digits().size == register.digit_count { reading_of(@digits()) } else { none }
 }
 
