@@ -72,3 +72,26 @@ test "the history's bars are the last five months, and then this one" {
   heights = tab.bounding_boxes(css(".history i")).map(bar => (100.0 * bar.height / full).round())
   expect heights == [70.0, 90.0, 80.0, 85.0, 79.0, 100.0]
 }
+
+test "entered digits don't stay on the pad, where one more press would confirm them" {
+  tab = open_building("alder")
+  enter(tab, ["128759"])
+  tab.click("Main, read")
+  expect shown(tab, ".draft") == "_____._" and tab.is_disabled("Enter")
+}
+
+test "undoing or starting over leaves no half-typed reading behind" {
+  tab = open_building("alder")
+  enter(tab, ["128759"])
+  tab.click("Main, read")
+  tap_digits(tab, "128")
+  expect shown(tab, ".draft") == "128__._"
+  if each(true, false) {
+    tab.click("Undo")
+  } else {
+    tab.click("More")
+    tab.click("Start this building over")
+  }
+
+  expect current_meter(tab) == "Main" and shown(tab, ".draft") == "_____._"
+}

@@ -1,5 +1,5 @@
 import test_tabs { css }
-import ./reader { current_meter, enter, gap, open_building, shown }
+import ./reader { current_meter, enter, gap, open_building, shown, tap_digits }
 
 with test_tabs
 
@@ -28,8 +28,19 @@ test "swapped digits are suggested, and nothing changes until the meter is read 
   enter(tab, ["13034"])
   expect shown(tab, ".findings h2") == "Balanced"
   expect shown(tab, ".remarks li") == "1B was corrected from 1330.4 to 1303.4."
+  expect tab.is_visible("1B, corrected")
   tab.click("Undo")
   expect tab.screen() == on_walk
+}
+
+test "a recheck starts blank, even if she had begun to type at that meter" {
+  tab = open_building("alder")
+  enter(tab, ["128759", "04657", "13304", "08397", "20869"])
+  tab.click("1B, unusual")
+  tap_digits(tab, "13304")
+  tab.click("Result")
+  tab.click("Recheck 1B → Main")
+  expect shown(tab, ".draft") == "____._" and tab.is_disabled("Enter")
 }
 
 test "a gap that survives the walk is a possible leak, but not if the walk is given up" {
@@ -46,6 +57,7 @@ test "a gap that survives the walk is a possible leak, but not if the walk is gi
   enter(tab, ["00135"])
   tab.click("Result")
   expect shown(tab, ".findings h2") == "Recheck needed"
+  expect tab.count(css(".on-walk")) == 0
   tab.click("Recheck 1A → 2A")
   enter(tab, ["40303"])
   tab.reload()
@@ -77,6 +89,7 @@ test "a home that was away, misread as an ordinary one, is rechecked and not cal
   tab.click("Recheck Main")
   enter(tab, ["872189"])
   expect shown(tab, ".findings h2") == "Recheck needed"
+  expect shown(tab, ".advice").starts_with("The homes add up to ≈ 10.6 m³ more than came in.")
   expect tab.texts(css(".guess")) == [
     "3A 3861.9 may be 3851.9",
     "4A 0007.2 may be 0000.2",

@@ -47,6 +47,12 @@ test "finds two slips at once" {
     == ["A swapped_digits 1348", "C hand_off_by_one 7280"]
 }
 
+test "two slips at odd meters come before a long shot at one" {
+  tally = tally_of([500_300, 1548, 42_362, 7280])
+  expect likeliest(tally) == ["A wrong_digit 1348", "B wrong_digit 42162"]
+  expect explain(sample, tally).last().map(found => found.guesses[0].likely) == 500_700
+}
+
 test "of several homes that could close the gap, the one with an odd use comes first" {
   expect likeliest(tally_of([500_300, 1348, 42_112, 7280])) == ["B wrong_digit 42162"]
 }
