@@ -100,15 +100,17 @@ fn single_slips(building: Building, tally: Tally) -> List<Explanation> {
   claim every i in 1..building.homes.size { covers_read_twice(building, tally, i, result) }
 
   var found = building.meters().flat_map(meter => digit_slips(meter, tally))
-  prove every meter: Meter {
-    if building.owns(meter) { building.meters().has(meter) }
+  prove every real: Guess {
+    if building.owns(real.meter)
+        and doubted_reading(real.meter, tally) == real.entered
+        and is_digit_slip(real.meter.register, real.entered, real.likely) {
+      lists_alone(found, real)
+    }
+  } by {
+    prove building.meters().has(real.meter)
+    prove lists_alone(digit_slips(real.meter, tally), real)
   }
 
-  prove every meter in building.meters() {
-    every one in digit_slips(meter, tally) { found.has(one) }
-  }
-
-  prove covers_digit_slips(building, tally, found)
   gap = tally.totals(building).gap.tenths
   for i in 1..building.homes.size {
     invariant covers_digit_slips(building, tally, found)
@@ -135,8 +137,6 @@ fn double_slips(singles: [Explanation]) -> List<Explanation> {
     invariant every two in pairs { joins_two_of(singles, two) }
 
     for second in strong[i + 1..] {
-      invariant every two in pairs { joins_two_of(singles, two) }
-
       overlaps = first.guesses.any(a => second.guesses.any(b => a.meter.label == b.meter.label))
       if not overlaps {
         pairs.push(Explanation { guesses: first.guesses + second.guesses })
@@ -204,6 +204,7 @@ fn misreadings(register: Register, entered: Reading) -> List<(Slip, Reading)> {
     }
 
     for other in 0..10 {
+      // The earlier places are done, and so are this one's swap and its digits below `other`.
       invariant every done in 0..place { offers_digits(found, digits, done, 10) }
       invariant every done in 0..=place { offers_swap(found, digits, done) }
       invariant offers_digits(found, digits, place, other)

@@ -1,5 +1,5 @@
 // What the search has to find, and whom it may blame. None of this runs: it's what the claims in
-// slips.stet are written in, and it's kept apart so that it can't come to share their mistakes.
+// slips.stet are written in, and it's kept apart so that it won't share the search's mistakes.
 import ./building { Building }
 import ./meter { Digit, Meter, Reading, Register }
 import ./slips { Explanation, Guess }
@@ -56,8 +56,7 @@ pub spec fn covers_exchange(
   }
 }
 
-// Nobody has looked at the meter, so its reading can't be known, and any that closes the gap will
-// do.
+// Nobody has looked at the meter, so any guess that closes the gap will do.
 pub spec fn covers_read_twice(
   building: Building,
   tally: Tally,
