@@ -32,6 +32,9 @@ pub fn Tally.taken(self, meter: Meter) -> Taken? {
 pub fn Tally.is_confirmed(self, meter: Meter) -> Bool { @taken(meter)?.is_confirmed else false }
 
 pub fn Tally.can_read(self, meter: Meter) -> Bool {
+  // Other claims only apply where this is true, so it mustn't refuse more than it has to.
+  claim result == (meter.label == main_label or not @entries.is_empty())
+
   meter.label == main_label or @entries.has(main_label)
 }
 
