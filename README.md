@@ -17,26 +17,38 @@ are saved in the browser, and a released page opens offline once it has been loa
 It's written in Stet, whose pages are experimental. It has been tried only in Chromium, and not on
 a real phone.
 
-    stet run --watch    # serves it
-    stet test           # needs Node 22.15 or later, and Chromium
+    stet run --watch       # serves it
+    stet test --scripts    # needs Node 22.15 or later, and Chromium
     stet prove
-    stet release        # writes the site to site/dist
+    stet release           # writes the site to site/dist
 
 ## The rules, and how they're checked
 
-The proofs are about the code in site/src/rules. That the page calls it rightly, and draws what it
-returns, is only tested, by page tests that read back the figures, the bar, the dials and the report.
+The proofs hold for any building and any tally, and cover the calls that return: none says that the
+code can't panic. All but a few are about site/src/rules. That the page passes it the right building
+and meter, and draws what it returns, is only tested, by page tests that read back the figures, the
+bar, the dials and the report.
 
 | Rule | Proved | Only tested |
 |-|-|-|
-| The homes' use plus the gap is the main meter's use | For every tally. A meter's use is also the water that really passed, through a rollover or a replacement, if no register went all the way round | |
-| Estimates stay marked | The homes' total, the gap and the allowed gap are marked exactly when a home is estimated, and a marked amount prints with ≈. An estimate never replaces an entry | The estimate's value, and the marks in the bar, the suggestions, the ledger, the report and the street |
-| Suggestions never change a reading | Starting or giving up a walk leaves the tally as it was, and recording a reading changes only that meter's entry. The compiler holds the search to reading the tally | That a recheck starts blank |
-| Undo is exact | Undo after an entry, an estimate, a rush or a fresh start gives back the whole visit, with its earlier steps. Moving between meters changes neither the tally nor those steps | Undo after a reload |
-| The main meter comes first | No home has an entry until the main has a reading | |
-| A gap that survives rechecking is a possible leak | A leak is reported only if more water is missing than is allowed, and the main read the same twice. A building is balanced exactly when it's complete and its gap is allowed. A walk has one to four stops | The size of the allowed gap, that suspect homes are rechecked first, and that rechecking ends in a report |
-| A suggested slip explains the gap | Each would bring the gap within what's allowed. The search ensures that by trying each one, on every call | That it finds the real slip, and the order of its guesses |
+| The homes' use plus the gap is the main meter's use | For every tally. A meter's use is also the water that really passed, through a rollover or a replacement, if no register went all the way round | The printed digits |
+| A reading lands on its own meter | A step changes no meter that it doesn't name. One that it names once gets just that reading, or its estimate, if the main has been read. A rush names only meters with no entry, once each. Typed digits give the number that they spell, once they're all there | That a key adds its digit, and that digits don't linger on the pad or move to another meter |
+| A correction keeps the first reading | No later entry changes it. A meter is confirmed exactly when its last two looks agree | The report's "corrected from" |
+| Estimates stay marked | The homes' total, the gap, the allowed gap and the gap that a suggestion would leave are marked exactly when a home is estimated, and a marked amount prints with ≈. An estimate is the average of five months, is made for just the one home, and never replaces an entry | The marks in the bar, the advice, the suggestions, the ledger, the report and the street |
+| The allowed gap | It's the building's own, plus a quarter of each estimate, rounded down to a tenth. No reading widens it | |
+| Suggestions never change a reading | Starting or giving up a walk leaves the tally as it was. The compiler holds the search to reading the tally, and lets only the Enter key, the dial pad, a locked cupboard and a rush make an entry | That a recheck starts blank |
+| Undo is exact | Undo after an entry, an estimate, a rush or a fresh start gives back the whole visit, with its earlier steps. Moving between meters changes neither the tally nor those steps. "Clear the round", which has no undo, waits for a yes | Undo after a reload |
+| The main meter comes first | No home has an entry until the main has a reading, and after that any meter can be read | |
+| A gap that survives rechecking is a possible leak | A building is balanced exactly when it's complete and its gap is allowed. A leak is reported only if more water is missing than that, and a meter fault only if the homes are over by more. Neither is reported until the main, every meter with an unusual use, and every meter where one slip would explain the gap has read the same twice. For exchanged neighbors, one of the two is enough | That rechecking ends in a report. That careful rechecks reach the true verdict after any single slip that starts a walk, in all five buildings |
+| A walk is short | It has one to four stops, all different, at meters that are read and not yet confirmed | That its stops are those of the suggestions shown |
+| The search finds the slip | It lists every single slip that would close the gap at unconfirmed meters, however unusual the true use: one digit wrong, two adjacent digits swapped, and neighbors with the same kind of register exchanged or read twice | Finding two slips at once, the order of the guesses, and their titles |
+| A suggested slip explains the gap | Each is at unconfirmed meters, and the gap that it "would leave" is the one that the correction gives. That gap is allowed, which the search ensures by trying each one, on every call | |
 | Dials forgive a thumb | Hands that are each within 0.4 of a number of their true places give the exact reading | Turning a drag into a hand's place |
+| The page opens offline | | site/test/offline.mjs loads a build of the site, stops the server, restarts Chromium and finishes a building |
+
+Two things are checked as values are made: that no two of a building's meters share a label, and
+that a saved tally has its main meter first. The claims about the page's controls, in app.stet, rest
+on Stet's experimental model of a page.
 
 ## What was decided
 
@@ -47,14 +59,19 @@ returns, is only tested, by page tests that read back the figures, the bar, the 
 - A reading below the last one counts as a rollover. A use under half or over twice the usual is
   flagged, but never refused.
 - The search tries two adjacent digits swapped, one digit or dial hand misread, neighbors exchanged,
-  and a neighbor read twice. If none will do, it tries two at once, at meters that look odd. Odd
-  readings and the main meter fill the rest of the walk.
+  and a neighbor read twice. If no likely one will do, it tries two at once, at meters that look
+  odd. Odd readings and the main meter fill the rest of the walk.
+- A guess that would leave a meter's use unusual, and no nearer to its usual, is a long shot. Long
+  shots get a walk of their own once nothing else is left to recheck, since a home may really have
+  been away or had guests. So a real leak, as at Juniper Mansions, can take more than one walk.
 - A meter is cleared when two looks in a row agree. If suspects are left after a walk, another is
-  offered. A slip that leaves the gap within what's allowed starts no walk.
+  offered. A slip that leaves the gap within what's allowed starts no walk. One that comes on top of
+  a real leak or another slip may go unfound, if its use looks ordinary.
 
 ## The code
 
-site/src/rules has the arithmetic, the search, the verdict and undo, with no vars or views.
+site/src/rules has the arithmetic, the search, the verdict and undo, with no vars or views. Its
+suspicion.stet never runs, and says what the search is proved to find.
 street.stet has the office's records, and basement.stet what the meters really show, which the rules
 never see. round.stet and notepad.stet hold the state, and most other files are views.
 
