@@ -78,3 +78,19 @@ test "the keyboard turns the hands, here through a rollover" {
   tab.press("enter")
   expect gap(tab) == "35.7" and current_meter(tab) == "2A"
 }
+
+test "one hand that's dragged past zero changes two digits, and is still suggested" {
+  tab = open_building("foundry")
+  enter(tab, ["61682"])
+  tab.click("Keys")
+  enter(tab, ["2789", "0047", "5428", "7493"])
+  tab.click("Dials")
+
+  // The meter shows 118.2, and she puts the hand for ones on the wrong side of its dial.
+  drag(tab, "Hundreds", -40.0)
+  drag(tab, "Tens", 65.0)
+  drag(tab, "Ones", -65.0)
+  drag(tab, "Tenths", 72.0)
+  tab.click("Enter")
+  expect tab.texts(css(".guess")).has("3A 122.2 may be 118.2")
+}
