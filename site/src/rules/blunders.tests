@@ -1,6 +1,7 @@
 // A reader who makes one slip, for the tests of the search. Her slips are made on the printed
-// digits, so that they share no code with the search that has to find them.
+// digits and the hands, so that they share no code with the search that has to find them.
 import ./building { Building }
+import ./dials
 import ./meter { Reading }
 import ./slips
 import ./verdict { Verdict, judge }
@@ -16,6 +17,10 @@ fn with_one_slip(building: Building, truth: Readings) -> List<Readings> {
     shown = truth[i] else continue
     for typed in mistypings(shown.zero_pad(meter.register.digit_count)) {
       all.push(changed(truth, i, typed.to_int() else panic("these aren't digits")))
+    }
+
+    if meter.register == :dials {
+      for dialed in misdialings(shown) { all.push(changed(truth, i, dialed)) }
     }
 
     if i < 2 or meters[i - 1].register != meter.register { continue }
@@ -34,6 +39,19 @@ fn mistypings(digits: Str) -> List<Text> {
     for other in 0..10 { all.push("{digits[..i]}{other}{digits[i + 1..]}") }
     if i > 0 {
       all.push("{digits[..i - 1]}{digits[i..i + 1]}{digits[i - 1..i]}{digits[i + 1..]}")
+    }
+  }
+
+  all
+}
+
+fn misdialings(shown: Reading) -> Set<Reading> {
+  var all = Set<Reading>()
+  for place in 0..4 {
+    var hands = dials.hands_at(shown)
+    for hand in 0..100 {
+      hands[place] = hand
+      all.add(dials.read(hands))
     }
   }
 

@@ -2,7 +2,7 @@
 import ./building { Building }
 import ./meter { Digit, Meter, Reading, Register, reading_of, spelled_by }
 import ./suspicion {
-  blames_only_suspects, covers_digit_slips, covers_exchange, covers_read_twice, is_digit_slip,
+  blames_only_suspects, covers_misreadings, covers_exchange, covers_read_twice, is_misreading,
   lists_alone, shift_of, would_close,
 }
 import ./tally { Tally, Totals, allowed_in, correction_moves_gap, gap_in, gap_shift, has_estimate }
@@ -31,7 +31,7 @@ pub fn explain(building: Building, tally: Tally) -> List<Explanation> {
   claim every found in result { blames_only_suspects(building, tally, found) }
 
   // It misses no single slip that would close the gap, however unusual the true use.
-  claim covers_digit_slips(building, tally, result)
+  claim covers_misreadings(building, tally, result)
   claim every i in 1..building.homes.size { covers_exchange(building, tally, i, result) }
   claim every i in 1..building.homes.size { covers_read_twice(building, tally, i, result) }
 
@@ -95,7 +95,7 @@ fn single_slips(building: Building, tally: Tally) -> List<Explanation> {
     blames_only_suspects(building, tally, one) and one.guesses.size <= 2
   }
 
-  claim covers_digit_slips(building, tally, result)
+  claim covers_misreadings(building, tally, result)
   claim every i in 1..building.homes.size { covers_exchange(building, tally, i, result) }
   claim every i in 1..building.homes.size { covers_read_twice(building, tally, i, result) }
 
@@ -103,7 +103,7 @@ fn single_slips(building: Building, tally: Tally) -> List<Explanation> {
   prove every real: Guess {
     if building.owns(real.meter)
         and doubted_reading(real.meter, tally) == real.entered
-        and is_digit_slip(real.meter.register, real.entered, real.likely) {
+        and is_misreading(real.meter.register, real.entered, real.likely) {
       lists_alone(found, real)
     }
   } by {
@@ -113,7 +113,7 @@ fn single_slips(building: Building, tally: Tally) -> List<Explanation> {
 
   gap = tally.totals(building).gap.tenths
   for i in 1..building.homes.size {
-    invariant covers_digit_slips(building, tally, found)
+    invariant covers_misreadings(building, tally, found)
     invariant every done in 1..i { covers_exchange(building, tally, done, found) }
     invariant every done in 1..i { covers_read_twice(building, tally, done, found) }
     invariant every one in found {
@@ -173,7 +173,7 @@ fn digit_slips(meter: Meter, tally: Tally) -> List<Explanation> {
   claim every guess: Guess {
     if guess.meter == meter
         and doubted_reading(meter, tally) == guess.entered
-        and is_digit_slip(meter.register, guess.entered, guess.likely) {
+        and is_misreading(meter.register, guess.entered, guess.likely) {
       lists_alone(result, guess)
     }
   }
@@ -187,7 +187,7 @@ fn digit_slips(meter: Meter, tally: Tally) -> List<Explanation> {
 // Every reading that one slip of the eye or the thumb would turn into `entered`.
 fn misreadings(register: Register, entered: Reading) -> List<(Slip, Reading)> {
   claim every shown: Reading {
-    if is_digit_slip(register, entered, shown) { offers(result, shown) }
+    if is_misreading(register, entered, shown) { offers(result, shown) }
   }
 
   digits = register.digits(entered)

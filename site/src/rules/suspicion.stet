@@ -1,6 +1,7 @@
 // What the search has to find, and whom it may blame. None of this runs: it's what the claims in
 // slips.stet are written in, and it's kept apart so that it won't share the search's mistakes.
 import ./building { Building }
+import ./dials { Hand }
 import ./meter { Digit, Meter, Reading, Register }
 import ./slips { Explanation, Guess }
 import ./tally { Tally, allowed_in, gap_in, gap_shift }
@@ -30,10 +31,10 @@ pub spec fn would_close(building: Building, tally: Tally, guesses: [Guess]) -> B
   (gap_in(building, tally) + shift_of(guesses)).abs() <= allowed_in(building, tally)
 }
 
-pub spec fn covers_digit_slips(building: Building, tally: Tally, listed: [Explanation]) -> Bool {
+pub spec fn covers_misreadings(building: Building, tally: Tally, listed: [Explanation]) -> Bool {
   every real: Guess {
     if is_suspect(building, tally, real.meter, real.entered)
-        and is_digit_slip(real.meter.register, real.entered, real.likely)
+        and is_misreading(real.meter.register, real.entered, real.likely)
         and would_close(building, tally, [real]) {
       lists_alone(listed, real)
     }
@@ -72,7 +73,27 @@ pub spec fn covers_read_twice(
   }
 }
 
-// The register shows `shown`, and she got one digit wrong, or swapped two that are side by side.
+// The register shows `shown`, and she made one slip on the keypad or on the dials.
+pub spec fn is_misreading(register: Register, entered: Reading, shown: Reading) -> Bool {
+  is_digit_slip(register, entered, shown) or (register == :dials and is_hand_slip(entered, shown))
+}
+
+// She set three hands rightly, and left the other anywhere that gives a wrong reading.
+pub spec fn is_hand_slip(entered: Reading, shown: Reading) -> Bool {
+  shown < Register.dials.capacity and shown != entered and any place in 0..4 {
+    any hand: Hand { dials.read(with_hand_at(shown, place, hand)) == entered }
+  }
+}
+
+spec fn with_hand_at(shown: Reading, place: Int, hand: Hand) -> dials.Hands {
+  require 0 <= place < 4
+
+  var hands = dials.hands_at(shown)
+  hands[place] = hand
+  hands
+}
+
+// She got one digit wrong, or swapped two that are side by side.
 pub spec fn is_digit_slip(register: Register, entered: Reading, shown: Reading) -> Bool {
   (typed, real) = (register.digits(entered), register.digits(shown))
   shown < register.capacity and any place in 0..typed.size { slips_at(typed, real, place) }
