@@ -41,7 +41,7 @@ bar, the dials and the report.
 | The main meter comes first | No home has an entry until the main has a reading, and after that any meter can be read | |
 | A gap that survives rechecking is a possible leak | A building is balanced exactly when it's complete and its gap is allowed. A leak is reported only if more water is missing than that, and a meter fault only if the homes are over by more. Neither is reported until the main, every meter with an unusual use, and every meter where one slip would explain the gap has read the same twice. For exchanged neighbors, one of the two is enough | That rechecking ends in a report. That careful rechecks reach the true verdict after any single slip that starts a walk, in all five buildings |
 | A walk is short | It has one to four stops, all different, at meters that are read and not yet confirmed | That its stops are those of the suggestions shown |
-| The search finds the slip | It lists every single slip that would close the gap at unconfirmed meters, however unusual the true use: one digit wrong, two adjacent digits swapped, and neighbors with the same kind of register exchanged or read twice | Finding two slips at once, the order of the guesses, and their titles |
+| The search finds the slip | It lists every single slip that would close the gap at unconfirmed meters, however unusual the true use: one digit wrong, two adjacent digits swapped, one dial hand left anywhere, and neighbors with the same kind of register exchanged or read twice | Finding two slips at once, the order of the guesses, and their titles |
 | A suggested slip explains the gap | Each is at unconfirmed meters, and the gap that it "would leave" is the one that the correction gives. That gap is allowed, which the search ensures by trying each one, on every call | |
 | Dials forgive a thumb | Hands that are each within 0.4 of a number of their true places give the exact reading | Turning a drag into a hand's place |
 | The page opens offline | | site/test/offline.mjs loads a build of the site, stops the server, restarts Chromium and finishes a building |

@@ -2,8 +2,9 @@
 import ./building { Building }
 import ./meter { Digit, Meter, Reading, Register, reading_of, spelled_by }
 import ./suspicion {
-  blames_only_suspects, covers_misreadings, covers_exchange, covers_read_twice, is_misreading,
-  lists_alone, shift_of, would_close,
+  blames_only_suspects, covers_misreadings, covers_exchange, covers_read_twice, is_digit_slip,
+  hand_slip_is_near, is_hand_slip, is_misreading, is_within_half_a_turn, lists_alone, shift_of,
+  would_close,
 }
 import ./tally { Tally, Totals, allowed_in, correction_moves_gap, gap_in, gap_shift, has_estimate }
 
@@ -15,6 +16,7 @@ pub table Slip        | rarity: Int | title: Str {
   neighbors_swapped   | 10          | "Neighbors’ meters confused"
   neighbor_read_twice | 10          | "The neighbor’s meter read twice"
   wrong_digit         | 40          | "One digit misread"
+  hand_misplaced      | 40          | "A dial hand misplaced"
 }
 
 // A guess that a meter which was entered as one reading really shows another.
@@ -188,6 +190,43 @@ fn digit_slips(meter: Meter, tally: Tally) -> List<Explanation> {
 fn misreadings(register: Register, entered: Reading) -> List<(Slip, Reading)> {
   claim every shown: Reading {
     if is_misreading(register, entered, shown) { offers(result, shown) }
+  }
+
+  typed = mistypings(register, entered)
+  if register != :dials { return typed }
+
+  prove every shown: Reading {
+    if is_hand_slip(entered, shown) {
+      any unit in [1000, 100, 10, 1] { is_within_half_a_turn(entered, shown, unit) }
+    }
+  } by {
+    hand_slip_is_near(entered, shown)
+  }
+
+  dialed = [1000, 100, 10, 1].flat_map(unit => misdialings(entered, unit))
+  typed + dialed.filter(one => typed.all(other => other.1 != one.1))
+}
+
+// The slips of the hand whose numbers are each worth `unit`. The hands are geared, so one that's
+// put on the far side of zero changes the digit to its left too.
+fn misdialings(entered: Reading, unit: Int) -> List<(Slip, Reading)> {
+  claim every shown in 0..Register.dials.capacity {
+    if entered < Register.dials.capacity
+        and shown != entered
+        and is_within_half_a_turn(entered, shown, unit) {
+      offers(result, shown)
+    }
+  }
+
+  [-5, -4, -3, -2, -1, 1, 2, 3, 4].map(numbers => {
+    slip: Slip = if numbers.abs() == 1 { :hand_off_by_one } else { :hand_misplaced }
+    (slip, Reading((entered + numbers * unit).floor_mod(Register.dials.capacity)))
+  })
+}
+
+fn mistypings(register: Register, entered: Reading) -> List<(Slip, Reading)> {
+  claim every shown: Reading {
+    if is_digit_slip(register, entered, shown) { offers(result, shown) }
   }
 
   digits = register.digits(entered)

@@ -153,3 +153,35 @@ spec fn lists_pair(explanations: [Explanation], left: Guess, right: Guess) -> Bo
 spec fn blames_alone(found: Explanation, meter: Meter) -> Bool {
   found.guesses is [only] and only.meter == meter
 }
+
+// One hand puts a reading out by at most half a turn of its own dial.
+pub proof fn hand_slip_is_near(entered: Reading, shown: Reading) {
+  require is_hand_slip(entered, shown)
+  claim any unit in [1000, 100, 10, 1] { is_within_half_a_turn(entered, shown, unit) }
+
+  (a, b, c, d) = (shown / 1000, shown / 100 % 10, shown / 10 % 10, shown % 10)
+  prove shown == 1000 * a + 100 * b + 10 * c + d
+  prove dials.hands_at(shown) == [10 * a + b, 10 * b + c, 10 * c + d, 10 * d]
+  prove every hand: Hand { is_near_on_each_dial(a, b, c, d, hand) } by {
+    hand_is_near(a, b, c, d, hand)
+  }
+}
+
+proof fn hand_is_near(a: Digit, b: Digit, c: Digit, d: Digit, hand: Hand) {
+  claim is_near_on_each_dial(a, b, c, d, hand)
+}
+
+spec fn is_near_on_each_dial(a: Digit, b: Digit, c: Digit, d: Digit, hand: Hand) -> Bool {
+  shown = 1000 * a + 100 * b + 10 * c + d
+  (hundreds, tens, ones, tenths) = (10 * a + b, 10 * b + c, 10 * c + d, 10 * d)
+  is_within_half_a_turn(dials.read([hand, tens, ones, tenths]), shown, 1000)
+    and is_within_half_a_turn(dials.read([hundreds, hand, ones, tenths]), shown, 100)
+    and is_within_half_a_turn(dials.read([hundreds, tens, hand, tenths]), shown, 10)
+    and is_within_half_a_turn(dials.read([hundreds, tens, ones, hand]), shown, 1)
+}
+
+pub spec fn is_within_half_a_turn(entered: Reading, shown: Reading, unit: Int) -> Bool {
+  any numbers in [-5, -4, -3, -2, -1, 0, 1, 2, 3, 4] {
+    entered + numbers * unit - shown is -10_000 | 0 | 10_000
+  }
+}
