@@ -44,3 +44,9 @@ test "after any single slip that starts a walk, careful rechecks end in the true
   // Where water really leaks, putting the slip right doesn't close the gap.
   if verdicts[i] == :balanced { expect blunders.unexplained(building, truth) == [] }
 }
+
+test "two small slips at Foundry House aren't reported as a leak" {
+  truth: blunders.Readings = [61_682, 2789, 47, 5428, 7493, 1182]
+  entered: blunders.Readings = [61_682, 2759, 47, 5428, 7473, 1182]
+  expect blunders.verdict_after_care(buildings[1], entered, truth) == :balanced
+}

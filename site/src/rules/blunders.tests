@@ -73,7 +73,8 @@ fn visit_with(building: Building, readings: Readings) -> Visit {
 }
 
 // Takes every walk that's offered, and reads each stop rightly.
-fn verdict_after_care(take visit: Visit, building: Building, truth: Readings) -> Verdict {
+pub fn verdict_after_care(building: Building, entered: Readings, truth: Readings) -> Verdict {
+  var visit = visit_with(building, entered)
   while judge(building, visit.now.tally) is :recheck(walk) {
     visit.start_walk(walk.stops)
     while visit.meter_in(building) is some(meter) {
@@ -87,9 +88,9 @@ fn verdict_after_care(take visit: Visit, building: Building, truth: Readings) ->
 
 // The slips that start a walk, and still end in another verdict than a careful reader would get.
 pub fn misreported(building: Building, truth: Readings) -> List<Readings> {
-  deserved = verdict_after_care(visit_with(building, truth), building, truth)
+  deserved = verdict_after_care(building, truth, truth)
   noticed_slips(building, truth).filter(entered => {
-    verdict_after_care(visit_with(building, entered), building, truth) != deserved
+    verdict_after_care(building, entered, truth) != deserved
   })
 }
 
