@@ -28,6 +28,9 @@ pub fn judge(building: Building, tally: Tally) -> Verdict {
   // Nor while a slip could still explain the gap, or an unusual use has had only one look.
   claim if result is :possible_leak | :overcount { is_above_suspicion(building, tally) }
 
+  // Nor on one look at any meter, since any number of slips, of any kind, could be the cause.
+  claim if result is :possible_leak | :overcount { is_all_confirmed(building, tally) }
+
   // A walk is short, and sends her to no meter twice, nor to one that's locked or confirmed.
   claim if result is :recheck(offered) { 1 <= offered.stops.size <= 4 }
   claim if result is :recheck(offered) { wastes_no_stop(building, tally, offered.stops) }
@@ -44,6 +47,12 @@ pub fn judge(building: Building, tally: Tally) -> Verdict {
 spec fn is_above_suspicion(building: Building, tally: Tally) -> Bool {
   slips.explain(building, tally).is_empty()
     and every meter in building.meters() { not is_odd(tally, meter) }
+}
+
+spec fn is_all_confirmed(building: Building, tally: Tally) -> Bool {
+  every meter in [building.main] + building.homes {
+    if tally.entries.get(meter.label) is some(:taken(taken)) { taken.is_confirmed }
+  }
 }
 
 spec fn wastes_no_stop(building: Building, tally: Tally, stops: [Text]) -> Bool {

@@ -1,3 +1,4 @@
+import ./blunders
 import ./meter { Reading }
 import ./samples { main_meter, sample, tally_of }
 
@@ -65,4 +66,18 @@ test "rechecking always ends, and a gap that survives it is reported" (
   }
 
   expect verdict_after_rechecks(tally) == expected
+}
+
+test "careful rechecks clear a sound building, whatever was entered at first" (
+  used: [u8; 3],
+  misread_as: [u8; 3],
+) {
+  var truth: blunders.Readings = [500_000 + used.sum(water => Int(water))]
+  var entered = copy truth
+  for i, home in sample.homes {
+    truth.push(home.start + used[i])
+    entered.push(home.start + misread_as[i])
+  }
+
+  expect blunders.verdict_after_care(sample, entered, truth) == :balanced
 }
