@@ -39,7 +39,7 @@ bar, the dials and the report.
 | Suggestions never change a reading | Starting or giving up a walk leaves the tally as it was. The compiler holds the search to reading the tally, and lets only the Enter key, the dial pad, a locked cupboard and a rush make an entry | That a recheck starts blank |
 | Undo is exact | Undo after an entry, an estimate, a rush or a fresh start gives back the whole visit, with its earlier steps. Moving between meters changes neither the tally nor those steps. "Clear the round", which has no undo, waits for a yes | Undo after a reload |
 | The main meter comes first | No home has an entry until the main has a reading, and after that any meter can be read | |
-| A gap that survives rechecking is a possible leak | A building is balanced exactly when it's complete and its gap is allowed. A leak is reported only if more water is missing than that, and a meter fault only if the homes are over by more. Neither is reported until the main, every meter with an unusual use, and every meter where one slip would explain the gap has read the same twice. For exchanged neighbors, one of the two is enough | That rechecking ends in a report. That careful rechecks reach the true verdict after any single slip that starts a walk, in all five buildings |
+| A gap that survives rechecking is a possible leak | A building is balanced exactly when it's complete and its gap is allowed. A leak is reported only if more water is missing than that, and a meter fault only if the homes are over by more. Neither is reported until every meter that isn't estimated has read the same twice | That rechecking ends in a report. That careful rechecks reach the true verdict after any single slip that starts a walk, in all five buildings, and clear a sound building after slips at several homes |
 | A walk is short | It has one to four stops, all different, at meters that are read and not yet confirmed | That its stops are those of the suggestions shown |
 | The search finds the slip | It lists every single slip that would close the gap at unconfirmed meters, however unusual the true use: one digit wrong, two adjacent digits swapped, one dial hand left anywhere, and neighbors with the same kind of register exchanged or read twice | Finding two slips at once, the order of the guesses, and their titles |
 | A suggested slip explains the gap | Each is at unconfirmed meters, and the gap that it "would leave" is the one that the correction gives. That gap is allowed, which the search ensures by trying each one, on every call | |
@@ -62,11 +62,12 @@ on Stet's experimental model of a page.
   and a neighbor read twice. If no likely one will do, it tries two at once, at meters that look
   odd. Odd readings and the main meter fill the rest of the walk.
 - A guess that would leave a meter's use unusual, and no nearer to its usual, is a long shot. Long
-  shots get a walk of their own once nothing else is left to recheck, since a home may really have
-  been away or had guests. So a real leak, as at Juniper Mansions, can take more than one walk.
-- A meter is cleared when two looks in a row agree. If suspects are left after a walk, another is
-  offered. A slip that leaves the gap within what's allowed starts no walk. One that comes on top of
-  a real leak or another slip may go unfound, if its use looks ordinary.
+  shots get a walk of their own once nothing likelier is left to recheck, since a home may really
+  have been away or had guests.
+- A meter is cleared when two looks in a row agree. Walks are offered until the gap closes or every
+  meter is cleared, with those that no guess points at coming last. So a real leak, as at Juniper
+  Mansions, takes a second look at every meter.
+- A slip that leaves the gap within what's allowed starts no walk.
 
 ## The code
 

@@ -19,6 +19,7 @@ pub view Leads(building: Building, tally: Tally, leads: [Lead]) {
             <b>{meter.label}</b> " used " <Volume amount={tally.use_of(meter)}/>
           </p>
           :main_unconfirmed(_) => <p>"The whole tally rests on that one reading"</p>
+          :home_unconfirmed(meter) => <p><b>{meter.label}</b> " hasn’t read the same twice yet"</p>
         }
       </li>
     }
@@ -37,6 +38,7 @@ fn title(lead: Lead) -> Text {
     }
     :odd_use(_) => "Far from its usual use"
     :main_unconfirmed(_) => "Confirm the main meter"
+    :home_unconfirmed(_) => "Confirm before reporting the gap"
   }
 }
 

@@ -74,6 +74,10 @@ test "homes that still add up to too much aren't called a leak" {
   enter(tab, ["128611", "04657", "13034", "08397", "20869"])
   tab.click("Recheck Main")
   enter(tab, ["128611"])
+  expect shown(tab, "ol li:first-child > *")
+    == "Confirm before reporting the gap | 1A hasn’t read the same twice yet"
+  tab.click("Recheck 1A → 1B → 2A → 2B")
+  enter(tab, ["04657", "13034", "08397", "20869"])
   expect shown(tab, ".findings h2") == "Possible meter fault" and gap(tab) == "−14.4"
   tab.click("Main, confirmed")
   expect shown(tab, ".tag") == "Entered as 12861.1"

@@ -89,9 +89,8 @@ pub fn verdict_after_care(building: Building, entered: Readings, truth: Readings
 // The slips that start a walk, and still end in another verdict than a careful reader would get.
 pub fn misreported(building: Building, truth: Readings) -> List<Readings> {
   deserved = verdict_after_care(building, truth, truth)
-  noticed_slips(building, truth).filter(entered => {
-    verdict_after_care(building, entered, truth) != deserved
-  })
+  noticed_slips(building, truth)
+    .filter(entered => { verdict_after_care(building, entered, truth) != deserved })
 }
 
 // The slips that start a walk, though no explanation names just the meters that were misread.

@@ -8,7 +8,11 @@ import ./tally { Tally }
 pub const max_stops = 4
 
 // A reason to look at a meter again.
-pub type Lead = slip(Explanation) | odd_use(Meter) | main_unconfirmed(Meter)
+pub type Lead =
+  | slip(Explanation)
+  | odd_use(Meter)
+  | main_unconfirmed(Meter)
+  | home_unconfirmed(Meter)
 
 pub data Walk { leads: List<Lead> = [], stops: List<Text> = [] }
 
@@ -93,6 +97,7 @@ fn plan_walk(building: Building, tally: Tally) -> Walk {
   claim result.stops.size <= max_stops
   claim tally.is_confirmed(building.main) or not result.stops.is_empty()
   claim if result.stops.is_empty() { is_above_suspicion(building, tally) }
+  claim if result.stops.is_empty() { is_all_confirmed(building, tally) }
   claim wastes_no_stop(building, tally, result.stops)
 
   var walk = Walk {}
@@ -114,13 +119,30 @@ fn plan_walk(building: Building, tally: Tally) -> Walk {
   if not tally.is_confirmed(building.main) { walk.follow(:main_unconfirmed(building.main)) }
   if not walk.stops.is_empty() { return walk }
 
-  // Long shots get a walk of their own, once the only other choice is to report the gap.
+  // Long shots get a walk of their own, once nothing likelier is left.
   for i, found in explanations {
     invariant i == 0 or not walk.stops.is_empty()
     invariant wastes_no_stop(building, tally, walk.stops) and walk.stops.size <= max_stops
 
     proof stops_are_suspects(building, tally, found)
     walk.follow(:slip(found))
+  }
+
+  if walk.stops.is_empty() { plan_second_looks(building, tally) } else { walk }
+}
+
+// The search can't know every slip, so the other meters are read again before a gap is reported.
+fn plan_second_looks(building: Building, tally: Tally) -> Walk {
+  claim result.stops.size <= max_stops and wastes_no_stop(building, tally, result.stops)
+  claim if result.stops.is_empty() { is_all_confirmed(building, tally) }
+
+  var walk = Walk {}
+  doubted = building.meters().filter(meter => slips.doubted_reading(meter, tally) is not none)
+  for i, meter in doubted {
+    invariant i == 0 or not walk.stops.is_empty()
+    invariant wastes_no_stop(building, tally, walk.stops) and walk.stops.size <= max_stops
+
+    walk.follow(:home_unconfirmed(meter))
   }
 
   walk
@@ -148,6 +170,6 @@ fn Walk.follow(edit self, lead: Lead) {
 pub fn Lead.labels(self) -> List<Text> {
   match self {
     :slip(found) => found.guesses.map(guess => guess.meter.label)
-    :odd_use(meter) | :main_unconfirmed(meter) => [meter.label]
+    :odd_use(meter) | :main_unconfirmed(meter) | :home_unconfirmed(meter) => [meter.label]
   }
 }

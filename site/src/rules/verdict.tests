@@ -41,12 +41,14 @@ test "long shots wait for a walk of their own" {
   expect stops(tally) == ["C", "B"]
 }
 
-test "missing water is a leak only once the main meter has been confirmed" {
+test "missing water is a leak only once the main meter, and then each home, is confirmed" {
   var tally = tally_of([500_625, 1348, 42_162, 7280])
   expect stops(tally) == ["Main"]
   tally.record(main_meter, 500_626)
   expect stops(tally) == ["Main"]
   tally.record(main_meter, 500_626)
+  expect stops(tally) == ["A", "B", "C"]
+  for i, reading in [1348, 42_162, 7280] { tally.record(sample.homes[i], reading) }
   expect judge(sample, tally) == :possible_leak
 }
 
