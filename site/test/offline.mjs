@@ -2,121 +2,9 @@
 // Loads the built site once, stops its server, and finishes a building in a newly started browser.
 // A page test can't do that, since it has no service worker.
 import assert from "node:assert/strict";
-import { spawn } from "node:child_process";
-import { once } from "node:events";
-import { mkdtemp, readFile, rm } from "node:fs/promises";
-import { createServer } from "node:http";
-import { tmpdir } from "node:os";
-import { extname, join } from "node:path";
-import { setTimeout as sleep } from "node:timers/promises";
+import { home, inChromium, stopServer, withProfile } from "./chromium.mjs";
 
-// The site is meant to work in any folder of its host.
-const folder = "/water/";
-const types = { ".html": "text/html", ".js": "text/javascript", ".css": "text/css" };
-
-// With no-store, the browser's own cache can't stand in for the page's saved copy.
-const server = createServer(async (request, response) => {
-  const path = new URL(request.url, home).pathname;
-  if (!path.startsWith(folder)) return response.writeHead(404).end();
-  const name = path.slice(folder.length) || "index.html";
-  const body = await readFile(join(process.env.SITE, name)).catch(() => null);
-  const type = types[extname(name)] ?? "application/octet-stream";
-  response.writeHead(body ? 200 : 404, { "content-type": type, "cache-control": "no-store" });
-  response.end(body);
-});
-
-await once(server.listen(0, "127.0.0.1"), "listening");
-const home = `http://127.0.0.1:${server.address().port}${folder}`;
-
-function stopServer() {
-  server.close();
-  server.closeAllConnections();
-}
-
-// Returns a function that sends a DevTools command to the browser, and waits for its result.
-function connect(browser) {
-  const waiting = new Map();
-  let unread = "";
-  browser.stdio[4].setEncoding("utf8").on("data", (text) => {
-    const messages = (unread + text).split("\0");
-    unread = messages.pop();
-    for (const reply of messages.map((json) => JSON.parse(json))) waiting.get(reply.id)?.(reply);
-  });
-
-  return async (method, params, sessionId) => {
-    const id = waiting.size + 1;
-    browser.stdio[3].write(`${JSON.stringify({ id, method, params, sessionId })}\0`);
-    const { result, error } = await new Promise((resolve) => waiting.set(id, resolve));
-    if (error) throw new Error(`${method} failed: ${error.message}`);
-    return result;
-  };
-}
-
-class Tab {
-  constructor(send) {
-    this.send = send;
-  }
-
-  async visit(url) {
-    const { errorText } = await this.send("Page.navigate", { url });
-    assert.equal(errorText, undefined, `${url} didn't open: ${errorText}`);
-  }
-
-  // Runs the function in the page until it returns true.
-  async until(what, check, argument) {
-    const expression = `(${check})(${JSON.stringify(argument)})`;
-    for (let tries = 0; tries < 600; tries++) {
-      const { result } = await this.send("Runtime.evaluate", { expression, awaitPromise: true });
-      if (result.value === true) return;
-      await sleep(50);
-    }
-
-    assert.fail(`gave up waiting for ${what}`);
-  }
-
-  sees(words) {
-    return this.until(`"${words}"`, (text) => document.body.textContent.includes(text), words);
-  }
-
-  click(label) {
-    const press = (text) => {
-      const controls = [...document.querySelectorAll("a, button:enabled")];
-      const control = controls.find((other) => other.textContent === text);
-      control?.click();
-      return control !== undefined;
-    };
-    return this.until(`the control "${label}"`, press, label);
-  }
-
-  async enter(...readings) {
-    for (const digits of readings) {
-      for (const key of [...digits, "Enter"]) await this.click(key);
-    }
-  }
-}
-
-async function inChromium(profile, steps) {
-  const flags = ["--headless", "--remote-debugging-pipe", "--disable-background-networking"];
-  if (process.env.STET_NO_BROWSER_SANDBOX === "1") flags.push("--no-sandbox");
-  const program = process.env.CHROME_PATH ?? "chromium";
-  const browser = spawn(program, [...flags, `--user-data-dir=${profile}`], {
-    stdio: ["ignore", "ignore", "ignore", "pipe", "pipe"],
-    timeout: 120_000,
-  });
-  const exited = once(browser, "exit");
-  const send = connect(browser);
-  try {
-    const { targetId } = await send("Target.createTarget", { url: "about:blank" });
-    const { sessionId } = await send("Target.attachToTarget", { targetId, flatten: true });
-    await steps(new Tab((method, params) => send(method, params, sessionId)));
-  } finally {
-    send("Browser.close");
-    await exited;
-  }
-}
-
-const profile = await mkdtemp(join(tmpdir(), "water-tally-"));
-try {
+await withProfile(async (profile) => {
   await inChromium(profile, async (tab) => {
     await tab.visit(`${home}?building=alder`);
     await tab.enter("128759", "04657");
@@ -141,7 +29,4 @@ try {
     await tab.click("Leave the building");
     await tab.sees("Balanced gap 0.4 m³");
   });
-} finally {
-  stopServer();
-  await rm(profile, { recursive: true, force: true, maxRetries: 10 });
-}
+});
