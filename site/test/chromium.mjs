@@ -93,13 +93,15 @@ class Tab {
   }
 }
 
-export async function inChromium(profile, steps) {
+// With `isKilled`, the browser and its helpers get no chance to write anything out at the end.
+export async function inChromium(profile, steps, { isKilled = false } = {}) {
   const flags = ["--headless", "--remote-debugging-pipe", "--disable-background-networking"];
   if (process.env.STET_NO_BROWSER_SANDBOX === "1") flags.push("--no-sandbox");
   const program = process.env.CHROME_PATH ?? "chromium";
   const browser = spawn(program, [...flags, `--user-data-dir=${profile}`], {
     stdio: ["ignore", "ignore", "ignore", "pipe", "pipe"],
     timeout: 120_000,
+    detached: isKilled,
   });
   const exited = once(browser, "exit");
   const send = connect(browser);
@@ -108,7 +110,8 @@ export async function inChromium(profile, steps) {
     const { sessionId } = await send("Target.attachToTarget", { targetId, flatten: true });
     await steps(new Tab((method, params) => send(method, params, sessionId)));
   } finally {
-    send("Browser.close");
+    if (isKilled) process.kill(-browser.pid, "SIGKILL");
+    else send("Browser.close");
     await exited;
   }
 }
