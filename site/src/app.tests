@@ -77,11 +77,29 @@ test "two tabs share a tally, and digits typed for one meter never land on the n
 test "a save that breaks the rules is set aside" {
   tab = open_building("alder")
   now = `{"tally":{"entries":{"Main":"estimated"}},"at":"1A","walk":[]}`
-  tab.store(:local, "round", `{"visits":{"alder":{"past":[],"now":` + now + "}}}")
+  tab.store(each(:local, :unsent), "round", `{"visits":{"alder":{"past":[],"now":` + now + "}}}")
   tab.reload()
   expect current_meter(tab) == "Main"
   enter(tab, ["128759"])
   expect gap(tab) == "35.3"
+}
+
+test "a round that an earlier release saved carries on, until it's cleared" {
+  tab = open_tab("/")
+  taken = `{"taken":{"reading":128759,"first_reading":128759,"is_confirmed":false}}`
+  now = `{"tally":{"entries":{"Main":` + taken + `}},"at":"1A","walk":[]}`
+  tab.store(:local, "round", `{"visits":{"alder":{"past":[],"now":` + now + "}}}")
+  tab.visit("/?building=heron")
+  enter(tab, ["402647"])
+  tab.visit("/?building=alder")
+  enter(tab, ["04657"])
+  tab.visit("/")
+  expect tab.texts(css(".standing"))[..3] == ["2 of 5", "To read", "1 of 7"]
+  tab.click("Clear the round")
+  tab.click("Clear")
+  tab.reload()
+  expect tab.texts(css(".standing")).all(standing => standing == "To read")
+  expect not (tab.stored(:local, "round") else "").contains("128759")
 }
 
 test "the tally goes on when the browser can't save it" {

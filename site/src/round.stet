@@ -9,8 +9,12 @@ import ./basement
 data Saved { visits: Map<Text, Visit> = Map() }
 Saved is Json
 
-// The usual notice of a failed save would cover the keypad, so the screen has its own.
-live saved = storage.slot("round", Saved {}, shows_notice: false)
+// Earlier releases kept the round here, and one that was begun in them carries on.
+live earlier = storage.slot("round", Saved {}, shows_notice: false)
+
+// Only this area outlasts a browser that's killed. The usual notice of a failed save would cover
+// the keypad, so the screen has its own.
+live saved = storage.slot("round", @earlier.value, area: :unsent, shows_notice: false)
 pub live has_save_failed = @saved.has_failed
 pub live has_begun = not @saved.value.visits.is_empty()
 
@@ -45,4 +49,7 @@ pub fn hurry(building: Building) {
   })
 }
 
-pub fn clear() { @saved.set(Saved {}) }
+pub fn clear() {
+  @earlier.set(Saved {})
+  @saved.set(Saved {})
+}
