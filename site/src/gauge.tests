@@ -80,3 +80,10 @@ test "the glowing figure draws the gap, with its estimate mark" {
     "M3.5 1h9M15 3.5v9M15 17.5v9",
   ]
 }
+
+test "the bar's overflow is marked if an estimate went into it" {
+  tab = open_building("heron")
+  enter(tab, ["402218", "33242"])
+  tab.click("Use the estimate")
+  expect gap(tab) == "≈ −6.6" and tab.count(css(".excess.hatched")) == 1
+}
