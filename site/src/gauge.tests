@@ -87,3 +87,17 @@ test "the bar's overflow is marked if an estimate went into it" {
   tab.click("Use the estimate")
   expect gap(tab) == "≈ −6.6" and tab.count(css(".excess.hatched")) == 1
 }
+
+test "each total that's drawn or printed is marked exactly while a home is estimated" {
+  tab = open_building("heron")
+  tab.resize(1280, 800)
+
+  // These leave water over, no gap, or an overflow that comes with the estimate or before it.
+  enter(tab, [each("402647", "402284", "402218", "402128"), "33242"])
+  expect tab.count(css(".hatched")) == 0 and not shown(tab, ".gauge, .sum").contains("≈")
+  tab.click("Use the estimate")
+  expect tab.count(css(".bar > :not(.share, .hatched)")) == 0
+  expect tab.texts(css(".gap .segments, .gauge dd, .sum small + span"))
+      .map(total => total.starts_with("≈"))
+    == [true, false, true, true, true, true, false]
+}
