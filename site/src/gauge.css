@@ -36,8 +36,12 @@ dd { font-family: var(--mono) }
   text-align: center;
 }
 
-.hatched {
-  background-image: repeating-linear-gradient(135deg, #8f66e640 0 3px, transparent 3px 8px);
+/* An estimate's mark lies over the part, so no background can hide it. */
+.hatched::after {
+  content: "";
+  position: absolute;
+  inset: 0;
+  background: repeating-linear-gradient(135deg, #8f66e659 0 3px, transparent 3px 8px);
 }
 
 .excess { background: repeating-linear-gradient(45deg, #ff7a6b88 0 4px, #ff7a6b33 4px 8px) }

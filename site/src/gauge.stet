@@ -56,11 +56,13 @@ view Bar(building: Building, tally: Tally, totals: Totals) {
     if tally.has(building.main) {
       <div
         class="excess"
+        class.hatched={totals.gap.is_estimated}
         style.left="{percent(main, whole)}%"
         style.width="{percent(max(homes - main, 0), whole)}%"
       ></div>
       <div
         class="target"
+        class.hatched={totals.tolerance.is_estimated}
         style.left="{percent(main - allowed, whole)}%"
         style.width="{percent(2 * allowed, whole)}%"
       ></div>
