@@ -110,6 +110,14 @@ test "the tally goes on when the browser can't save it" {
   expect not tab.bounding_box(css(".unsaved")).overlaps(tab.bounding_box(css(".keypad")))
 }
 
+test "the street still warns that the round isn't saved" {
+  tab = open_building("alder")
+  tab.set_storage_full(true)
+  enter(tab, ["128759"])
+  tab.click("All buildings")
+  expect tab.is_visible("This browser can’t save. Keep the page open.")
+}
+
 test "random presses break nothing" {
   set_time_limit(120s)
   tab = open_building("tannery")
