@@ -110,12 +110,25 @@ test "the tally goes on when the browser can't save it" {
   expect not tab.bounding_box(css(".unsaved")).overlaps(tab.bounding_box(css(".keypad")))
 }
 
-test "the street still warns that the round isn't saved" {
-  tab = open_building("alder")
+test "every screen warns of a failed save, until one succeeds" {
+  warning = "This browser can’t save. Keep the page open."
+  tab = open_building("juniper")
   tab.set_storage_full(true)
+  enter(tab, ["00135"])
+  always(
+    () => tab.is_visible(warning),
+    () => {
+      for control in ["1B, unread", "3A, unread", "Result", "All buildings"] { tab.click(control) }
+      tab.click(css("strong", text: "Alder Court"))
+    },
+  )
+
+  tab.set_storage_full(false)
   enter(tab, ["128759"])
+  expect not tab.is_visible(warning)
+  tab.reload()
   tab.click("All buildings")
-  expect tab.is_visible("This browser can’t save. Keep the page open.")
+  expect tab.texts(css(".standing")) == ["1 of 5", "To read", "To read", "1 of 7", "To read"]
 }
 
 test "random presses break nothing" {
