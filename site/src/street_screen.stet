@@ -3,6 +3,7 @@ import widgets/dialog
 import ./notepad
 import ./rules/building { Building }
 import ./round
+import ./save_warning { SaveWarning }
 import ./skyline { Skyline }
 import ./street
 import ./rules/verdict { judge }
@@ -27,6 +28,7 @@ action clear_round() {
 pub view StreetScreen() {
   <title>"Building Water Tally"</title>
   <main>
+    <SaveWarning/>
     <Skyline/>
     <header>
       <h1>"Building Water Tally"</h1>

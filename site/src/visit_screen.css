@@ -7,8 +7,6 @@ main {
   padding: 0 0.75rem 0.75rem;
 }
 
-.unsaved { margin: 0; font-size: 0.8125rem; color: var(--alarm) }
-
 .beam {
   position: relative;
   flex: 1;

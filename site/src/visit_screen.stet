@@ -13,6 +13,7 @@ import ./rules/building { Building }
 import ./rules/meter { Meter }
 import ./rules/verdict { judge }
 import ./rules/visit { Progress }
+import ./save_warning { SaveWarning }
 import ./skyline { Skyline }
 import ./top_bar { TopBar }
 import ./torch { Torch }
@@ -25,9 +26,7 @@ pub view VisitScreen(building: Building) {
   <title>"{building.name} · Building Water Tally"</title>
   <main class={wording.tone(@verdict)} class.left-handed={top_bar.is_left_handed}>
     <TopBar building={building} visit={@visit}/>
-    if round.has_save_failed {
-      <p class="unsaved" role="alert">"This browser can’t save. Keep the page open."</p>
-    }
+    <SaveWarning/>
     <Gauge building={building} tally={@visit.now.tally}/>
     <Lamps building={building} now={@visit.now}/>
     if @visit.meter_in(building) is some(meter) {

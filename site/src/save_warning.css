@@ -1,0 +1,1 @@
+.unsaved { margin: 0; font-size: 0.8125rem; color: var(--alarm) }
