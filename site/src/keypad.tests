@@ -95,3 +95,12 @@ test "undoing or starting over leaves no half-typed reading behind" {
 
   expect current_meter(tab) == "Main" and shown(tab, ".draft") == "_____._"
 }
+
+test "holding Ctrl+Z undoes just one step" {
+  tab = open_building("alder")
+  enter(tab, ["128759", "04657", "13034"])
+  tab.key_down("Control")
+  tab.key_down("z")
+  for _ in 0..5 { tab.key_repeat("z") }
+  expect gap(tab) == "26.9"
+}
