@@ -19,7 +19,11 @@ fn commands() -> List<Command<Press>> {
 
 pub fn press(building: Building, key: KeyEvent) {
   pressed = @listener.press(key, commands()) else return
-  if pressed == :undo { return notepad.undo(building) }
+  if pressed == :undo {
+    // There's no redo, so a held key mustn't run through her readings.
+    if not key.repeat { notepad.undo(building) }
+    return
+  }
 
   meter = round.visit_to(building).meter_in(building) else return
   if basement.look_at(building, meter).reading is none { return }
