@@ -11,6 +11,7 @@ import ./round
 import ./rules/visit { Visit }
 import ./street
 import ./street_screen { StreetScreen }
+import ./top_bar { TopBar }
 import ./visit_screen { VisitScreen }
 
 // A basement seldom has a signal, so the page keeps a copy of itself.
@@ -19,6 +20,10 @@ const config = site.Config { base: "./", offline: site.Offline {} }
 // Only the Enter key, a locked cupboard and rushing can make an entry, so no suggestion can.
 claim never uses Visit.enter except [notepad.enter, Locked, round.hurry]
 claim never uses notepad.enter except [EnterKey, DialPad]
+
+// Nor can one take an entry away, which only the top bar and Ctrl+Z do.
+claim never uses Visit.undo except [TopBar, keyboard.press]
+claim never uses Visit.start_over except [TopBar]
 
 // Clearing the round is the one step that can't be undone.
 claim before round.clear() { dialog.confirm returned true }
