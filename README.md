@@ -22,6 +22,21 @@ a real phone.
     stet prove
     stet release           # writes the site to site/dist
 
+## Questions for the owner
+
+- **Should a gap that closes ever be doubted?** Only a wrong gap starts a walk, as the brief says, so
+  a slip can hide a leak. At Juniper Mansions, 9 of the 287 single slips give "Balanced", and five
+  of those are flagged as unusual. A slip during a recheck can do the same. The page could ask for
+  another look at every unusual or corrected reading, at the cost of stops in sound buildings.
+- **Is a second look at every meter too much to ask before a report?** Anything less can report a
+  leak in a sound building, but in a large one it would be a long way to walk.
+- **Should there be a redo, or a saved pad?** An undone reading has to be typed again. Digits that
+  haven't been entered are dropped by a reload, or by typing at another meter.
+- **Should the page say when a saved round can't be read?** It sets the text aside, with no
+  notice. Only a damaged save, or one from a later release, gets there.
+- **Should a wide window hide the ledger during a walk?** It shows the entry that's being rechecked,
+  which a phone keeps out of sight.
+
 ## The rules, and how they're checked
 
 The proofs hold for any building and any tally, and cover the calls that return: none says that the
@@ -36,15 +51,16 @@ bar, the dials and the report.
 | A correction keeps the first reading | No later entry changes it. A meter is confirmed exactly when its last two looks agree | The report's "corrected from" |
 | Estimates stay marked | The homes' total, the gap, the allowed gap and the gap that a suggestion would leave are marked exactly when a home is estimated, and a marked amount prints with ≈. An estimate is the average of five months, is made for just the one home, and never replaces an entry | The marks in the bar, the advice, the suggestions, the ledger, the report and the street |
 | The allowed gap | It's the building's own, plus a quarter of each estimate, rounded down to a tenth. No reading widens it | |
-| Suggestions never change a reading | Starting or giving up a walk leaves the tally as it was. The compiler holds the search to reading the tally, and lets only the Enter key, the dial pad, a locked cupboard and a rush make an entry | That a recheck starts blank |
-| Undo is exact | Undo after an entry, an estimate, a rush or a fresh start gives back the whole visit, with its earlier steps. Moving between meters changes neither the tally nor those steps. "Clear the round", which has no undo, waits for a yes | Undo after a reload |
+| Suggestions never change a reading | Starting or giving up a walk leaves the tally as it was. The compiler holds the search to reading the tally, and lets only the Enter key, the dial pad, a locked cupboard and a rush make an entry. Short of clearing the round, only the top bar and Ctrl+Z take one away | That a recheck starts blank |
+| Undo is exact | Undo after an entry, an estimate, a rush or a fresh start gives back the whole visit, with its earlier steps. Moving between meters changes neither the tally nor those steps. "Clear the round", which has no undo, waits for a yes | Undo after a reload, and that a held Ctrl+Z undoes one step |
 | The main meter comes first | No home has an entry until the main has a reading, and after that any meter can be read | |
 | A gap that survives rechecking is a possible leak | A building is balanced exactly when it's complete and its gap is allowed. A leak is reported only if more water is missing than that, and a meter fault only if the homes are over by more. Neither is reported until every meter that isn't estimated has read the same twice | That rechecking ends in a report. That careful rechecks reach the true verdict after any single slip that starts a walk, in all five buildings, and clear a sound building after slips at several homes |
 | A walk is short | It has one to four stops, all different, at meters that are read and not yet confirmed | That its stops are those of the suggestions shown |
-| The search finds the slip | It lists every single slip that would close the gap at unconfirmed meters, however unusual the true use: one digit wrong, two adjacent digits swapped, one dial hand left anywhere, and neighbors with the same kind of register exchanged or read twice | Finding two slips at once, the order of the guesses, and their titles |
+| The search finds the slip | It lists every single slip that would close the gap at unconfirmed meters, however unusual the true use: one digit wrong, two adjacent digits swapped, one dial hand left anywhere while the others are exact, and neighbors with the same kind of register exchanged or read twice | Finding two slips at once, the order of the guesses, and their titles |
 | A suggested slip explains the gap | Each is at unconfirmed meters, and the gap that it "would leave" is the one that the correction gives. That gap is allowed, which the search ensures by trying each one, on every call | |
 | Dials forgive a thumb | Hands that are each within 0.4 of a number of their true places give the exact reading | Turning a drag into a hand's place |
 | The page opens offline | | site/test/offline.mjs loads a build of the site, stops the server, restarts Chromium and finishes a building |
+| Entries aren't lost | | site/test/killed.mjs kills Chromium two seconds after an entry, and finds the tally and its undo steps. Every screen warns while a save has failed |
 
 Two things are checked as values are made: that no two of a building's meters share a label, and
 that a saved tally has its main meter first. The claims about the page's controls, in app.stet, rest
@@ -67,7 +83,6 @@ on Stet's experimental model of a page.
 - A meter is cleared when two looks in a row agree. Walks are offered until the gap closes or every
   meter is cleared, with those that no guess points at coming last. So a real leak, as at Juniper
   Mansions, takes a second look at every meter.
-- A slip that leaves the gap within what's allowed starts no walk.
 
 ## The code
 

@@ -46,7 +46,7 @@ view AtMeter(building: Building, meter: Meter, now: Progress) {
 
   <div class="beam">
     <Torch key={meter.label} meter={meter} sight={sight}/>
-    // On a walk, the earlier entry and the guess are both out of sight, so neither sways her eye.
+    // On a walk, the panel shows neither the earlier entry nor the guess, which could sway her eye.
     if now.walk.has(meter.label) {
       <p class="tag">"Read it afresh · {now.walk.size.with_noun("stop", "stops")} left"</p>
     } else if now.tally.taken(meter) is some(taken) {
