@@ -115,6 +115,7 @@ fn single_slips(building: Building, tally: Tally) -> List<Explanation> {
 
   gap = tally.totals(building).gap.tenths
   for i in 1..building.homes.size {
+    // Adding the neighbors' slips loses none that were found before.
     invariant covers_misreadings(building, tally, found)
     invariant every done in 1..i { covers_exchange(building, tally, done, found) }
     invariant every done in 1..i { covers_read_twice(building, tally, done, found) }
@@ -243,9 +244,11 @@ fn mistypings(register: Register, entered: Reading) -> List<(Slip, Reading)> {
     }
 
     for other in 0..10 {
-      // The earlier places are done, and so are this one's swap and its digits below `other`.
+      // The earlier places are done, and so is this one's swap.
       invariant every done in 0..place { offers_digits(found, digits, done, 10) }
       invariant every done in 0..=place { offers_swap(found, digits, done) }
+
+      // So are its digits below `other`.
       invariant offers_digits(found, digits, place, other)
 
       if other == digit { continue }

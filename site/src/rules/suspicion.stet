@@ -167,6 +167,7 @@ pub proof fn hand_slip_is_near(entered: Reading, shown: Reading) {
   }
 }
 
+// The same for a reading's four digits, which spares the prover the divisions.
 proof fn hand_is_near(a: Digit, b: Digit, c: Digit, d: Digit, hand: Hand) {
   claim is_near_on_each_dial(a, b, c, d, hand)
 }
