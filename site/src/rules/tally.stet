@@ -31,6 +31,13 @@ pub fn Tally.taken(self, meter: Meter) -> Taken? {
 
 pub fn Tally.is_confirmed(self, meter: Meter) -> Bool { @taken(meter)?.is_confirmed else false }
 
+// Whether the reading needs another look, whatever the gap is. An estimate never does.
+pub fn Tally.is_doubtful(self, meter: Meter) -> Bool {
+  taken = @taken(meter) else return false
+  not taken.is_confirmed
+    and (not meter.is_ordinary_at(taken.reading) or taken.reading != taken.first_reading)
+}
+
 pub fn Tally.can_read(self, meter: Meter) -> Bool {
   // Other claims only apply where this is true, so it mustn't refuse more than it has to.
   claim result == (meter.label == main_label or not @entries.is_empty())

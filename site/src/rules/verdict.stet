@@ -23,7 +23,12 @@ pub fn judge(building: Building, tally: Tally) -> Verdict {
   spec gap = tally.totals(building).gap.tenths
   spec tolerance = tally.totals(building).tolerance.tenths
   claim (result is :unfinished) == not tally.is_complete(building)
-  claim (result is :balanced) == (tally.is_complete(building) and -tolerance <= gap <= tolerance)
+  spec is_allowed = -tolerance <= gap <= tolerance
+  spec has_doubt = any meter in building.meters() { tally.is_doubtful(meter) }
+  claim (result is :balanced) == (tally.is_complete(building) and is_allowed and not has_doubt)
+
+  // She never leaves with a home charged for a wild use, or a changed one, on a single look.
+  claim if result is :balanced | :possible_leak | :overcount { is_safe_to_bill(building, tally) }
 
   // Nobody sends for a plumber unless water is missing, or on one look at the main meter.
   claim if result is :possible_leak { gap > tolerance and tally.is_confirmed(building.main) }
@@ -46,6 +51,15 @@ pub fn judge(building: Building, tally: Tally) -> Verdict {
   walk = plan_walk(building, tally)
   if not walk.stops.is_empty() { return :recheck(walk) }
   if totals.gap.tenths > totals.tolerance.tenths { :possible_leak } else { :overcount }
+}
+
+spec fn is_safe_to_bill(building: Building, tally: Tally) -> Bool {
+  every meter in [building.main] + building.homes {
+    if tally.entries.get(meter.label) is some(:taken(taken)) and not taken.is_confirmed {
+      taken.reading == taken.first_reading
+        and meter.usual_use() <= 2 * meter.use_at(taken.reading) <= 4 * meter.usual_use()
+    }
+  }
 }
 
 spec fn is_above_suspicion(building: Building, tally: Tally) -> Bool {
