@@ -8,6 +8,7 @@ reread before you leave the building. It follows a reader through five made-up b
    the four hands to match, or press Keys. At a locked cupboard, use the estimate.
 3. If the gap is too wide, the page lists the slips that would explain it, and offers a short walk
    to read those meters again. A gap that survives is reported as a possible leak.
+4. Even with an allowed gap, a doubtful reading needs another look before the building balances.
 
 To see the search at work, read a main meter and press **Rush the rest**, which lets a careless
 reader finish. The lamps go to any meter, and the flag to the result and the ledger. On a keyboard,
@@ -24,10 +25,6 @@ a real phone.
 
 ## Questions for the owner
 
-- **Should a gap that closes ever be doubted?** Only a wrong gap starts a walk, as the brief says, so
-  a slip can hide a leak. At Juniper Mansions, 9 of the 287 single slips give "Balanced", and five
-  of those are flagged as unusual. A slip during a recheck can do the same. The page could ask for
-  another look at every unusual or corrected reading, at the cost of stops in sound buildings.
 - **Is a second look at every meter too much to ask before a report?** Anything less can report a
   leak in a sound building, but in a large one it would be a long way to walk.
 - **Should there be a redo, or a saved pad?** An undone reading has to be typed again. Digits that
@@ -54,7 +51,8 @@ bar, the dials and the report.
 | Suggestions never change a reading | Starting or giving up a walk leaves the tally as it was. The compiler holds the search to reading the tally, and lets only the Enter key, the dial pad, a locked cupboard and a rush make an entry. Short of clearing the round, only the top bar and Ctrl+Z take one away | That a recheck starts blank |
 | Undo is exact | Undo after an entry, an estimate, a rush or a fresh start gives back the whole visit, with its earlier steps. Moving between meters changes neither the tally nor those steps. "Clear the round", which has no undo, waits for a yes | Undo after a reload, and that a held Ctrl+Z undoes one step |
 | The main meter comes first | No home has an entry until the main has a reading, and after that any meter can be read | |
-| A gap that survives rechecking is a possible leak | A building is balanced exactly when it's complete and its gap is allowed. A leak is reported only if more water is missing than that, and a meter fault only if the homes are over by more. Neither is reported until every meter that isn't estimated has read the same twice | That rechecking ends in a report. That careful rechecks reach the true verdict after any single slip that starts a walk, in all five buildings, and clear a sound building after slips at several homes |
+| A doubtful reading never balances a building | A building is balanced exactly when it's complete, its gap is allowed and no reading is doubtful. While the gap is allowed, a walk is offered only to doubtful meters. An entry takes another stop off the walk exactly when it leaves the gap allowed and that stop isn't doubtful | That the result, the street and the report say so, for saved rounds too, and the reason that's given for each stop |
+| A gap that survives rechecking is a possible leak | A leak is reported only if more water is missing than is allowed, and a meter fault only if the homes are over by more. Neither is reported until every meter that isn't estimated has read the same twice | That rechecking ends in a report. That careful rechecks reach the true verdict after any single slip that starts a walk, in all five buildings, and clear a sound building after slips at several homes |
 | A walk is short | It has one to four stops, all different, at meters that are read and not yet confirmed | That its stops are those of the suggestions shown |
 | The search finds the slip | It lists every single slip that would close the gap at unconfirmed meters, however unusual the true use: one digit wrong, two adjacent digits swapped, one dial hand left anywhere while the others are exact, and neighbors with the same kind of register exchanged or read twice | Finding two slips at once, the order of the guesses, and their titles |
 | A suggested slip explains the gap | Each is at unconfirmed meters, and the gap that it "would leave" is the one that the correction gives. That gap is allowed, which the search ensures by trying each one, on every call | |
@@ -74,15 +72,21 @@ on Stet's experimental model of a page.
   months, and adds a quarter of itself to that.
 - A reading below the last one counts as a rollover. A use under half or over twice the usual is
   flagged, but never refused.
+- A reading is **doubtful** if it isn't confirmed, and either its use is flagged or it differs from her
+  first entry for that meter. An estimate never is. With an allowed gap and a doubtful reading, the
+  result is "Recheck needed", and the walk goes to just those meters, four at a time. An unusual
+  reading that reads the same twice is accepted, and keeps its remark.
+- **A slip that looks ordinary and leaves an allowed gap is accepted,** since it can't be told from a
+  true reading. It can hide a leak: Juniper Mansions is "Balanced" with 2A as 1194.3 for 1184.3.
 - The search tries two adjacent digits swapped, one digit or dial hand misread, neighbors exchanged,
   and a neighbor read twice. If no likely one will do, it tries two at once, at meters that look
   odd. Odd readings and the main meter fill the rest of the walk.
 - A guess that would leave a meter's use unusual, and no nearer to its usual, is a long shot. Long
   shots get a walk of their own once nothing likelier is left to recheck, since a home may really
   have been away or had guests.
-- A meter is cleared when two looks in a row agree. Walks are offered until the gap closes or every
-  meter is cleared, with those that no guess points at coming last. So a real leak, as at Juniper
-  Mansions, takes a second look at every meter.
+- A meter is cleared when two looks in a row agree. While the gap is too wide, walks are offered
+  until every meter is cleared, with those that no guess points at coming last. So a real leak, as
+  at Juniper Mansions, takes a second look at every meter.
 
 ## The code
 

@@ -16,21 +16,22 @@ test "every meter has a label of its own, and a reading that fits its register" 
   }
 }
 
-test "after a hurried visit, one careful walk gets to the truth, and a leak takes a second" {
+test "after a hurried visit, one careful walk gets to the true gap, and a second confirms it" {
   i = each(0..buildings.size)
   building = buildings[i]
   var visit = Visit()
   visit.enter(building, hurried_findings(building, visit.now.tally))
-  for _ in 0..(if verdicts[i] == :possible_leak { 2 } else { 1 }) {
+  for _ in 0..2 {
     :recheck(walk) = judge(building, visit.now.tally) else panic("no walk was offered")
     visit.start_walk(walk.stops)
     while visit.now.at is some(label) {
       meter = building.meter(label) else panic("the walk leaves the building")
       visit.enter(building, [Finding { meter, reading: look_at(building, meter).reading }])
     }
+
+    expect visit.now.tally.totals(building).gap.figure() == gaps[i]
   }
 
-  expect visit.now.tally.totals(building).gap.figure() == gaps[i]
   expect judge(building, visit.now.tally) == verdicts[i]
 }
 

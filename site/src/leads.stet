@@ -18,6 +18,9 @@ pub view Leads(building: Building, tally: Tally, leads: [Lead]) {
           :odd_use(meter) => <p>
             <b>{meter.label}</b> " used " <Volume amount={tally.use_of(meter)}/>
           </p>
+          :changed(meter) => <p>
+            <b>{meter.label}</b> " has had only one look at its new reading"
+          </p>
           :main_unconfirmed(_) => <p>"The whole tally rests on that one reading"</p>
           :home_unconfirmed(meter) => <p><b>{meter.label}</b> " hasn’t read the same twice yet"</p>
         }
@@ -37,6 +40,7 @@ fn title(lead: Lead) -> Text {
       titles.map(slip => "{slip}?").join(" ")
     }
     :odd_use(_) => "Far from its usual use"
+    :changed(_) => "Differs from your first entry"
     :main_unconfirmed(_) => "Confirm the main meter"
     :home_unconfirmed(_) => "Confirm before reporting the gap"
   }

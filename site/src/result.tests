@@ -26,7 +26,7 @@ test "swapped digits are suggested, and nothing changes until the meter is read 
   expect shown(tab, ".on-walk span") == "Main | 1B"
   on_walk = tab.screen()
   enter(tab, ["13034"])
-  expect shown(tab, ".findings h2") == "Balanced"
+  expect shown(tab, ".findings h2") == "Recheck needed" and gap(tab) == "0.4"
   expect shown(tab, ".remarks li") == "1B was corrected from 1330.4 to 1303.4."
   expect tab.is_visible("1B, corrected")
   tab.click("Undo")
@@ -102,6 +102,8 @@ test "a home that was away, misread as an ordinary one, is rechecked and not cal
   ]
   tab.click("Recheck 3A → 4A → 3B → 1A")
   enter(tab, ["38519"])
+  tab.click("Recheck 3A")
+  enter(tab, ["38519"])
   expect shown(tab, ".findings h2") == "Balanced" and gap(tab) == "≈ −0.6"
   expect tab.texts(css(".remarks li")).has("3A was corrected from 3861.9 to 3851.9.")
 }
@@ -124,5 +126,11 @@ test "two slips are found together, and a home that was away stays flagged but i
   enter(tab, ["06331"])
   tab.click("Keys")
   enter(tab, ["8217"])
-  expect shown(tab, ".findings h2") == "Balanced" and tab.is_visible("3A, unusual")
+
+  // The gap has closed, so Main falls away, but 3A is still doubtful.
+  expect shown(tab, ".on-walk span") == "3A" and tab.is_visible("3A, unusual")
+  enter(tab, ["38519"])
+  tab.click("Recheck 1A → 3B")
+  enter(tab, ["06331", "8217"])
+  expect shown(tab, ".findings h2") == "Balanced" and tab.is_visible("Main, read")
 }

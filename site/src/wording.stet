@@ -59,7 +59,10 @@ pub fn advice(verdict: Verdict, totals: Totals) -> Text {
   match verdict {
     :unfinished => "Some meters have no entry yet."
     :balanced => "The gap of {totals.gap.with_unit()} is within what’s allowed."
-    :recheck(_) => "{finding}. Look again before you go. The walk ends as soon as the gap closes."
+    :recheck(_) if totals.is_within_tolerance() =>
+      "The gap of {totals.gap.with_unit()} is fine, but a slip could be hiding a leak. Look again."
+    :recheck(_) =>
+      "{finding}. Look again before you go. Once the gap closes, only doubtful stops remain."
     :possible_leak => "{finding}, even after rechecking. Have the shared pipes inspected."
     :overcount =>
       "{finding}, even after rechecking. No leak can do that, so have the meters tested."

@@ -26,6 +26,8 @@ await withProfile(async (profile) => {
     await tab.enter("13304", "08397", "20869");
     await tab.click("Recheck 1B → Main");
     await tab.enter("13034");
+    await tab.click("Recheck 1B");
+    await tab.enter("13034");
     await tab.click("Leave the building");
     await tab.sees("Balanced gap 0.4 m³");
   });

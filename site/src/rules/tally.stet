@@ -38,6 +38,10 @@ pub fn Tally.is_doubtful(self, meter: Meter) -> Bool {
     and (not meter.is_ordinary_at(taken.reading) or taken.reading != taken.first_reading)
 }
 
+pub fn Tally.doubtful_meters(self, building: Building) -> List<Meter> {
+  building.meters().filter(meter => @is_doubtful(meter))
+}
+
 pub fn Tally.can_read(self, meter: Meter) -> Bool {
   // Other claims only apply where this is true, so it mustn't refuse more than it has to.
   claim result == (meter.label == main_label or not @entries.is_empty())

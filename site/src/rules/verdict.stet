@@ -11,6 +11,7 @@ pub const max_stops = 4
 pub type Lead =
   | slip(Explanation)
   | odd_use(Meter)
+  | changed(Meter)
   | main_unconfirmed(Meter)
   | home_unconfirmed(Meter)
 
@@ -44,9 +45,17 @@ pub fn judge(building: Building, tally: Tally) -> Verdict {
   claim if result is :recheck(offered) { 1 <= offered.stops.size <= 4 }
   claim if result is :recheck(offered) { wastes_no_stop(building, tally, offered.stops) }
 
+  // While the gap is allowed, she's sent only to doubtful meters.
+  claim if is_allowed and result is :recheck(offered) {
+    are_all_doubtful(building, tally, offered.stops)
+  }
+
   if not tally.is_complete(building) { return :unfinished }
   totals = tally.totals(building)
-  if totals.is_within_tolerance() { return :balanced }
+  if totals.is_within_tolerance() {
+    doubts = plan_doubtful_stops(building, tally)
+    return if doubts.stops.is_empty() { :balanced } else { :recheck(doubts) }
+  }
 
   walk = plan_walk(building, tally)
   if not walk.stops.is_empty() { return :recheck(walk) }
@@ -83,6 +92,12 @@ spec fn awaits_second_look(building: Building, tally: Tally, label: Str) -> Bool
   }
 }
 
+spec fn are_all_doubtful(building: Building, tally: Tally, stops: [Text]) -> Bool {
+  every label in stops {
+    any meter in building.meters() { meter.label == label and tally.is_doubtful(meter) }
+  }
+}
+
 spec fn are_distinct(labels: [Text]) -> Bool {
   every i in 0..labels.size {
     every j in 0..i { labels[j] != labels[i] }
@@ -104,6 +119,25 @@ pub fn odd_meters(building: Building, tally: Tally) -> List<Meter> {
   building.meters().filter(meter => {
     slips.doubted_reading(meter, tally) is some(reading) and not meter.is_ordinary_at(reading)
   })
+}
+
+// A slip can close a gap as well as open one, so an allowed gap doesn't vouch for these readings.
+fn plan_doubtful_stops(building: Building, tally: Tally) -> Walk {
+  claim result.stops.size <= max_stops and wastes_no_stop(building, tally, result.stops)
+  claim are_all_doubtful(building, tally, result.stops)
+  claim result.stops.is_empty() == tally.doubtful_meters(building).is_empty()
+
+  var walk = Walk {}
+  odd = odd_meters(building, tally)
+  for i, meter in tally.doubtful_meters(building) {
+    invariant (i == 0) == walk.stops.is_empty()
+    invariant wastes_no_stop(building, tally, walk.stops) and walk.stops.size <= max_stops
+    invariant are_all_doubtful(building, tally, walk.stops)
+
+    walk.follow(if odd.has(meter) { :odd_use(meter) } else { :changed(meter) })
+  }
+
+  walk
 }
 
 fn plan_walk(building: Building, tally: Tally) -> Walk {
@@ -184,6 +218,8 @@ fn Walk.follow(edit self, lead: Lead) {
 pub fn Lead.labels(self) -> List<Text> {
   match self {
     :slip(found) => found.guesses.map(guess => guess.meter.label)
-    :odd_use(meter) | :main_unconfirmed(meter) | :home_unconfirmed(meter) => [meter.label]
+    :odd_use(meter) | :changed(meter) | :main_unconfirmed(meter) | :home_unconfirmed(meter) => [
+      meter.label,
+    ]
   }
 }

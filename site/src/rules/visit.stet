@@ -74,13 +74,24 @@ spec fn entry_after(tally: Tally, finding: Finding) -> Entry? {
 }
 
 fn Progress.enter(edit self, building: Building, finding: Finding) {
+  // A stop stays on the walk until she reads it, or the gap closes with its reading not in doubt.
+  claim every meter in building.meters() {
+    is_ahead = (old @walk).has(meter.label) and meter.label != finding.meter.label
+    is_needed = @tally.is_doubtful(meter) or not @tally.totals(building).is_within_tolerance()
+    @walk.has(meter.label) == (is_ahead and is_needed)
+  }
+
   match finding.reading {
     some(reading) => @tally.record(finding.meter, reading)
     none => @tally.estimate(finding.meter)
   }
 
   @walk.retain(label => label != finding.meter.label)
-  if @tally.totals(building).is_within_tolerance() { @walk.clear() }
+  if @tally.totals(building).is_within_tolerance() {
+    doubtful = @tally.doubtful_meters(building)
+    @walk.retain(label => doubtful.any(meter => meter.label == label))
+  }
+
   @at = @next_stop(building, finding.meter)
 }
 

@@ -19,7 +19,7 @@ test "she starts at the main meter, and comes back for a home that she skipped" 
   expect visit.now.at is none
 }
 
-test "a walk goes from stop to stop, and ends as soon as the gap closes" {
+test "a walk goes from stop to stop, and drops those not in doubt when the gap closes" {
   var visit = Visit()
   for i, reading in [500_300, 1438, 42_162, 7280] { read(edit visit, sample.meters()[i], reading) }
   visit.start_walk(["C", "A", "Main"])
