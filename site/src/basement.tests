@@ -51,3 +51,13 @@ test "two small slips at Foundry House aren't reported as a leak" {
   entered: blunders.Readings = [61_682, 2759, 47, 5428, 7473, 1182]
   expect blunders.verdict_after_care(buildings[1], entered, truth) == :balanced
 }
+
+test "Alder Court, Foundry House and Heron Wharf balance with no walk, if they're read rightly" {
+  building = buildings[each(0..3)]
+  var visit = Visit()
+  for meter in building.meters() {
+    visit.enter(building, [Finding { meter, reading: look_at(building, meter).reading }])
+  }
+
+  expect judge(building, visit.now.tally) == :balanced
+}

@@ -70,3 +70,44 @@ test "a building that an earlier release saved as balanced is judged again" {
   tab.visit("/?building=alder")
   expect tab.is_visible("Recheck 1B")
 }
+
+test "a correction is read again, while the walk's other stops fall away" {
+  tab = open_building("alder")
+  enter(tab, ["128759", "04657", "13304", "08397", "20869"])
+  tab.click("Recheck 1B → Main")
+  enter(tab, ["13034"])
+  expect shown(tab, ".advice")
+    == "The gap of 0.4 m³ is fine, but a slip could be hiding a leak. Look again."
+  expect shown(tab, "ol li > *")
+    == "Differs from your first entry | 1B has had only one look at its new reading"
+  tab.click("Recheck 1B")
+  enter(tab, ["13034"])
+  expect headline(tab) == "Balanced" and tab.is_visible("Main, read")
+
+  tab.click("Undo")
+  expect current_meter(tab) == "1B" and tab.is_visible("1B, corrected")
+  tab.click("Result")
+  expect headline(tab) == "Recheck needed"
+  expect shown(tab, ".remarks li") == "1B was corrected from 1330.4 to 1303.4."
+}
+
+test "an unusual reading that reads the same twice is accepted, and keeps its remark" {
+  tab = open_building("tannery")
+  enter(tab, ["872189", "06331"])
+  tab.click("Keys")
+  enter(tab, ["4958", "00036"])
+  tab.click("Use the estimate")
+  enter(tab, ["38519", "8217", "00072", "24748"])
+  expect shown(tab, ".advice").starts_with("The gap of ≈ −0.6 m³ is fine")
+  tab.click("Recheck 3A")
+  enter(tab, ["38519"])
+  tab.click("Copy report")
+  report = tab.copied() else panic("nothing was copied")
+  expect report.starts_with("Tannery Lofts: Balanced")
+  expect report.lines().has("3A used 0.7 m³, which is far from usual.")
+}
+
+test "a slip that looks ordinary and leaves an allowed gap is accepted" {
+  tab = read_juniper_mansions(at_2a: "11943")
+  expect headline(tab) == "Balanced" and gap(tab) == "≈ −0.2"
+}

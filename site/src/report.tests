@@ -31,3 +31,10 @@ test "the report points out a rollover" {
     .lines()
     .has("A is below its last reading, which counts as a rollover.")
 }
+
+test "the report doesn't call a building balanced while a reading is doubtful" {
+  expect write(sample, tally_of([500_207, 1348, 42_162, 7187])).lines()[..2] == [
+    "Sample House: Recheck needed",
+    "The gap of 0.0 m³ is fine, but a slip could be hiding a leak. Look again.",
+  ]
+}

@@ -1,6 +1,6 @@
 import ./blunders
 import ./meter { Reading }
-import ./samples { main_meter, sample, tally_of }
+import ./samples { home, main_meter, sample, tally_of }
 
 fn stops(tally: Tally) -> List<Text> {
   if judge(sample, tally) is :recheck(walk) { walk.stops } else { [] }
@@ -50,6 +50,20 @@ test "missing water is a leak only once the main meter, and then each home, is c
   expect stops(tally) == ["A", "B", "C"]
   for i, reading in [1348, 42_162, 7280] { tally.record(sample.homes[i], reading) }
   expect judge(sample, tally) == :possible_leak
+}
+
+test "with an allowed gap, the doubtful meters are walked four at a time, and no others" {
+  homes = ["A", "B", "C", "D", "E", "F", "G"].map(label => home(label, 0))
+  building = Building { ..sample, homes }
+
+  // B used just half of its usual, which is still ordinary.
+  var tally = tally_of([500_449, 49, 50, 201, 0, 48, 1], building: building)
+  tally.estimate(homes[6])
+  expect judge(building, tally) is :recheck(first) and first.stops == ["A", "C", "D", "E"]
+  for (i, reading) in [(0, 49), (2, 201), (3, 0), (4, 48)] { tally.record(homes[i], reading) }
+  expect judge(building, tally) is :recheck(second) and second.stops == ["F"]
+  tally.record(homes[5], 1)
+  expect judge(building, tally) == :balanced
 }
 
 test "rechecking always ends, and a gap that survives it is reported" (
