@@ -52,8 +52,9 @@ bar, the dials and the report.
 | Undo is exact | Undo after an entry, an estimate, a rush or a fresh start gives back the whole visit, with its earlier steps. Moving between meters changes neither the tally nor those steps. "Clear the round", which has no undo, waits for a yes | Undo after a reload, and that a held Ctrl+Z undoes one step |
 | The main meter comes first | No home has an entry until the main has a reading, and after that any meter can be read | |
 | A doubtful reading never balances a building | A building is balanced exactly when it's complete, its gap is allowed and no reading is doubtful. While the gap is allowed, a walk is offered only to doubtful meters. An entry takes another stop off the walk exactly when it leaves the gap allowed and that stop isn't doubtful | That the result, the street and the report say so, for saved rounds too, and the reason that's given for each stop |
-| A gap that survives rechecking is a possible leak | A leak is reported only if more water is missing than is allowed, and a meter fault only if the homes are over by more. Neither is reported until every meter that isn't estimated has read the same twice | That rechecking ends in a report. That careful rechecks reach the true verdict after any single slip that starts a walk, in all five buildings, and clear a sound building after slips at several homes |
+| A gap that survives rechecking is a possible leak | A leak is reported only if more water is missing than is allowed, and a meter fault only if the homes are over by more. Neither is reported until every meter that isn't estimated has read the same twice | That careful rechecks reach the true verdict after any single slip that starts a walk, in all five buildings, and clear a sound building after slips at several homes |
 | A walk is short | It has one to four stops, all different, at meters that are read and not yet confirmed | That its stops are those of the suggestions shown |
+| Reading every stop rightly ends the walks | Each right look at a meter that's read and unconfirmed uses up one of a fixed number of looks, at most two for each meter | Whole runs of walks, from the first offer to the verdict |
 | The search finds the slip | It lists every single slip that would close the gap at unconfirmed meters, however unusual the true use: one digit wrong, two adjacent digits swapped, one dial hand left anywhere while the others are exact, and neighbors with the same kind of register exchanged or read twice | Finding two slips at once, the order of the guesses, and their titles |
 | A suggested slip explains the gap | Each is at unconfirmed meters, and the gap that it "would leave" is the one that the correction gives. That gap is allowed, which the search ensures by trying each one, on every call | |
 | Dials forgive a thumb | Hands that are each within 0.4 of a number of their true places give the exact reading | Turning a drag into a hand's place |
@@ -91,7 +92,7 @@ on Stet's experimental model of a page.
 ## The code
 
 site/src/rules has the arithmetic, the search, the verdict and undo, with no vars or views. Its
-suspicion.stet never runs, and says what the search is proved to find.
+suspicion.stet and rechecking.stet never run. They say what the search finds, and why the walks end.
 street.stet has the office's records, and basement.stet what the meters really show, which the rules
 never see. round.stet and notepad.stet hold the state, and most other files are views.
 

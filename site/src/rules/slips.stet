@@ -104,7 +104,7 @@ fn single_slips(building: Building, tally: Tally) -> List<Explanation> {
   var found = building.meters().flat_map(meter => digit_slips(meter, tally))
   prove every real: Guess {
     if building.owns(real.meter)
-        and doubted_reading(real.meter, tally) == real.entered
+        and unconfirmed_reading(real.meter, tally) == real.entered
         and is_misreading(real.meter.register, real.entered, real.likely) {
       lists_alone(found, real)
     }
@@ -161,7 +161,7 @@ spec fn joins_two_of(singles: [Explanation], two: Explanation) -> Bool {
 }
 
 // Estimates and confirmed readings are above suspicion.
-pub fn doubted_reading(meter: Meter, tally: Tally) -> Reading? {
+pub fn unconfirmed_reading(meter: Meter, tally: Tally) -> Reading? {
   taken = try tally.taken(meter)
   if taken.is_confirmed { none } else { taken.reading }
 }
@@ -170,18 +170,18 @@ fn digit_slips(meter: Meter, tally: Tally) -> List<Explanation> {
   claim every one in result {
     one.guesses is [guess]
       and guess.meter == meter
-      and doubted_reading(meter, tally) == guess.entered
+      and unconfirmed_reading(meter, tally) == guess.entered
   }
 
   claim every guess: Guess {
     if guess.meter == meter
-        and doubted_reading(meter, tally) == guess.entered
+        and unconfirmed_reading(meter, tally) == guess.entered
         and is_misreading(meter.register, guess.entered, guess.likely) {
       lists_alone(result, guess)
     }
   }
 
-  entered = doubted_reading(meter, tally) else return []
+  entered = unconfirmed_reading(meter, tally) else return []
   misreadings(meter.register, entered).map(((slip, likely)) => {
     Explanation { guesses: [Guess { meter, slip, entered, likely }] }
   })
@@ -299,8 +299,8 @@ fn neighbor_slips(building: Building, tally: Tally, i: Int, gap: Int) -> List<Ex
 
   (left, right) = (building.homes[i - 1], building.homes[i])
   if left.register != right.register { return [] }
-  on_left = doubted_reading(left, tally)
-  on_right = doubted_reading(right, tally)
+  on_left = unconfirmed_reading(left, tally)
+  on_right = unconfirmed_reading(right, tally)
   if tally.taken(left)?.reading == tally.taken(right)?.reading {
     return [left, right].filter_map(meter => read_twice(meter, tally, gap))
   }
@@ -316,18 +316,18 @@ fn neighbor_slips(building: Building, tally: Tally, i: Int, gap: Int) -> List<Ex
 // This meter was never looked at, so the guess is whatever reading would take up the most of the
 // gap. It stops at no use at all, since a tenth less than that would count as a rollover.
 fn read_twice(meter: Meter, tally: Tally, gap: Int) -> Explanation? {
-  claim (result is none) == (doubted_reading(meter, tally) is none)
+  claim (result is none) == (unconfirmed_reading(meter, tally) is none)
   claim if result is some(found) {
     found.guesses is [guess]
       and guess.meter == meter
-      and doubted_reading(meter, tally) == guess.entered
+      and unconfirmed_reading(meter, tally) == guess.entered
       and every shown: Reading {
         (gap + meter.use_at(guess.entered) - meter.use_at(guess.likely)).abs()
           <= (gap + meter.use_at(guess.entered) - meter.use_at(shown)).abs()
       }
   }
 
-  entered = try doubted_reading(meter, tally)
+  entered = try unconfirmed_reading(meter, tally)
   capacity = meter.register.capacity
   turned = (meter.use_at(entered) - meter.carried_over() + gap).clamp(0, capacity - 1)
   likely = (meter.start + turned) % capacity

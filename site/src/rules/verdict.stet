@@ -117,7 +117,7 @@ pub fn odd_meters(building: Building, tally: Tally) -> List<Meter> {
   }
 
   building.meters().filter(meter => {
-    slips.doubted_reading(meter, tally) is some(reading) and not meter.is_ordinary_at(reading)
+    slips.unconfirmed_reading(meter, tally) is some(reading) and not meter.is_ordinary_at(reading)
   })
 }
 
@@ -185,8 +185,9 @@ fn plan_second_looks(building: Building, tally: Tally) -> Walk {
   claim if result.stops.is_empty() { is_all_confirmed(building, tally) }
 
   var walk = Walk {}
-  doubted = building.meters().filter(meter => slips.doubted_reading(meter, tally) is not none)
-  for i, meter in doubted {
+  unconfirmed =
+    building.meters().filter(meter => slips.unconfirmed_reading(meter, tally) is not none)
+  for i, meter in unconfirmed {
     invariant i == 0 or not walk.stops.is_empty()
     invariant wastes_no_stop(building, tally, walk.stops) and walk.stops.size <= max_stops
 
