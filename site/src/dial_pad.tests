@@ -1,26 +1,7 @@
 import test_tabs { BrowserTab, css, open_blank_tab }
-import ./reader { current_meter, enter, gap, open_building, shown, tap_digits }
+import ./reader { current_meter, drag, enter, gap, open_building, point, shown, spot, tap_digits }
 
 with test_tabs
-
-// A spot on a dial, at an angle that's clockwise from the top. A reach over 0.5 is outside it.
-fn spot(tab: BrowserTab, dial: Str, degrees: F64, reach: F64) -> (F64, F64) {
-  size = tab.bounding_box(dial).width
-  radians = degrees.to_radians()
-  (size * (0.5 + reach * radians.sin()), size * (0.5 - reach * radians.cos()))
-}
-
-fn point(tab: BrowserTab, dial: Str, degrees: F64, reach: F64 = 0.4) {
-  (x, y) = spot(tab, dial, degrees, reach)
-  tab.point_at(dial, x, y)
-}
-
-fn drag(tab: BrowserTab, dial: Str, degrees: F64) {
-  point(tab, dial, 0.0)
-  tab.pointer_down()
-  point(tab, dial, degrees, reach: 0.6)
-  tab.pointer_up()
-}
 
 fn rotations(tab: BrowserTab, dial: Str) -> List<Text?> {
   List.filled_by(4, i => tab.attribute(css("{dial}:nth-of-type({i + 1}) .hand"), "transform"))

@@ -24,3 +24,22 @@ pub fn shown(tab: BrowserTab, selector: Str) -> Text { tab.texts(css(selector)).
 pub fn gap(tab: BrowserTab) -> Text { shown(tab, ".gap .segments") }
 
 pub fn current_meter(tab: BrowserTab) -> Text { shown(tab, ".lamp[aria-current] span") }
+
+// A spot on a dial, at an angle that's clockwise from the top. A reach over 0.5 is outside it.
+pub fn spot(tab: BrowserTab, dial: Str, degrees: F64, reach: F64) -> (F64, F64) {
+  size = tab.bounding_box(dial).width
+  radians = degrees.to_radians()
+  (size * (0.5 + reach * radians.sin()), size * (0.5 - reach * radians.cos()))
+}
+
+pub fn point(tab: BrowserTab, dial: Str, degrees: F64, reach: F64 = 0.4) {
+  (x, y) = spot(tab, dial, degrees, reach)
+  tab.point_at(dial, x, y)
+}
+
+pub fn drag(tab: BrowserTab, dial: Str, degrees: F64) {
+  point(tab, dial, 0.0)
+  tab.pointer_down()
+  point(tab, dial, degrees, reach: 0.6)
+  tab.pointer_up()
+}
