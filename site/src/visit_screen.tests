@@ -1,5 +1,5 @@
 import test_tabs { BoundingBox, BrowserTab, css }
-import ./reader { drag, enter, gap, open_building, tap_digits }
+import ./reader { drag, enter, gap, open_building, point, tap_digits }
 
 with test_tabs
 
@@ -63,4 +63,71 @@ test "a dial meter is read by the dials on a small phone, either way up and with
   expect (tab.bounding_box("Enter").x < 20.0) == is_left_handed
   tab.click("Enter")
   expect gap(tab) == "37.1"
+}
+
+// All that she needs at a meter is whole, on the screen, and clear of everything else.
+fn expect_a_clear_view(tab: BrowserTab, screen: Screen) {
+  expect_keys_to_fit(tab, screen)
+  expect not tab.overflows_horizontally(css("html"))
+  register = ".drum rect, .dial circle, .shackle"
+  beam = tab.bounding_box(css(".beam"))
+  for part in tab.bounding_boxes(css(register)) { expect encloses(beam, part) }
+
+  panel = tab.bounding_box(css("main"))
+  others = "header, [role=alert], .gap, dl, .bar, nav, .tag, .draft, .key, .dials, .loupe"
+  parts = tab.bounding_boxes(css("main :is({register}, {others})"))
+  for i, part in parts {
+    expect encloses(panel, part) and not parts[..i].any(other => other.overlaps(part))
+  }
+}
+
+// Beside the ticket's two, these are a narrow phone, and others that are upright and sideways.
+const screens: List<Screen> = [
+  upright,
+  sideways,
+  Screen { width: 340, height: 620 },
+  Screen { width: 360, height: 640 },
+  Screen { width: 414, height: 660 },
+  Screen { width: 390, height: 760 },
+  Screen { width: 667, height: 331 },
+  Screen { width: 932, height: 430 },
+]
+
+test "on any phone, nothing hides the gap, the register, her entry or a key" {
+  set_time_limit(120s)
+  screen = screens[each(0..screens.size)]
+  tab = open_on(screen, "tannery", is_left_handed: each(false, true))
+  expect_a_clear_view(tab, screen)
+  enter(tab, ["872189"])
+
+  // These are a locked cupboard, a meter that's upside down, a new one, and one with dials.
+  for label in ["2B", "3A", "4A", "1B"] {
+    tab.click("{label}, unread")
+    expect_a_clear_view(tab, screen)
+  }
+
+  expect tab.bounding_boxes(css(".dial circle")).all(dial => dial.width >= 64.0)
+  for control in ["Keys", "Rush the rest »"] {
+    expect_a_clear_view(tab, screen)
+    tab.click(control)
+  }
+
+  // The dials have a tag for a stop on a walk, and then for a meter that has been read.
+  for control in ["Recheck 1A → 3B → 3A → Main", "3B, unusual", "1B, read"] {
+    tab.click(control)
+    expect_a_clear_view(tab, screen)
+  }
+}
+
+test "on a small phone, the copy of a held dial hides neither the register nor her entry" {
+  screen = each(upright, sideways)
+  tab = open_on(screen, "foundry")
+  enter(tab, ["61682"])
+  for dial in ["Hundreds", "Tens", "Ones", "Tenths"] {
+    point(tab, dial, 90.0)
+    tab.pointer_down()
+    expect tab.count(css(".loupe")) == 1
+    expect_a_clear_view(tab, screen)
+    tab.pointer_up()
+  }
 }
