@@ -58,6 +58,7 @@ bar, the dials and the report.
 | The search finds the slip | It lists every single slip that would close the gap at unconfirmed meters, however unusual the true use: one digit wrong, two adjacent digits swapped, one dial hand left anywhere while the others are exact, and neighbors with the same kind of register exchanged or read twice | Finding two slips at once, the order of the guesses, and their titles |
 | A suggested slip explains the gap | Each is at unconfirmed meters, and the gap that it "would leave" is the one that the correction gives. That gap is allowed, which the search ensures by trying each one, on every call | |
 | Dials forgive a thumb | Hands that are each within 0.4 of a number of their true places give the exact reading | Turning a drag into a hand's place |
+| A small screen needs no scrolling | | On eight phone screens, among them 375×553 and 760×360, with either hand: the gap, the whole register, her entry and the keys or dials are in view and uncovered, and keys are 44 pixels or more each way |
 | The page opens offline | | site/test/offline.mjs loads a build of the site, stops the server, restarts Chromium and finishes a building |
 | Entries aren't lost | | site/test/killed.mjs kills Chromium two seconds after an entry, and finds the tally and its undo steps. Every screen warns while a save has failed |
 
@@ -88,6 +89,8 @@ on Stet's experimental model of a page.
 - A meter is cleared when two looks in a row agree. While the gap is too wide, walks are offered
   until every meter is cleared, with those that no guess points at coming last. So a real leak, as
   at Juniper Mansions, takes a second look at every meter.
+- On a screen under 640 pixels high, the panel closes up. Held sideways, it has the keys beside the
+  meter, on the side of her thumb.
 
 ## The code
 

@@ -8,7 +8,7 @@
 }
 
 .dials, .keys { display: grid; grid-template-columns: repeat(4, minmax(0, 1fr)) }
-.keys { gap: 0.375rem; height: 3.5rem }
+.keys { gap: var(--key-gap); height: 3.5rem }
 .enter { grid-column: span 2 }
 p { margin: 0; font-size: 0.75rem; line-height: 1.2; text-align: center; color: var(--dim) }
 
@@ -38,3 +38,13 @@ svg { display: block; width: 100%; height: auto }
 }
 
 :global(.left-handed) .enter { order: -1 }
+
+/* There's little room above the dials here, so the copy stays beside her entry, below the meter. */
+@media (height < 40rem) {
+  .dial-pad { grid-template-rows: auto 1fr auto; gap: 0.25rem }
+  .keys { height: 2.75rem }
+  p { order: -1 }
+  .dials { position: relative }
+  .knob { position: static }
+  .loupe { right: 0; bottom: calc(100% + 0.25rem); width: 6rem; scale: none }
+}

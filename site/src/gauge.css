@@ -8,8 +8,9 @@ dt { color: var(--dim) }
 dd { font-family: var(--mono) }
 
 .bar {
+  --bar-height: 1.9rem;
   position: relative;
-  height: 1.9rem;
+  height: var(--bar-height);
   overflow: hidden;
   border-radius: 6px;
   background: var(--well);
@@ -21,7 +22,7 @@ dd { font-family: var(--mono) }
 .bar p {
   margin: 0;
   font-size: 0.8125rem;
-  line-height: 1.9rem;
+  line-height: var(--bar-height);
   text-align: center;
   color: var(--water);
 }
@@ -32,7 +33,7 @@ dd { font-family: var(--mono) }
   overflow: hidden;
   background-color: #122a2e;
   box-shadow: inset -1px 0 var(--well);
-  font: 0.6875rem/1.9rem var(--mono);
+  font: 0.6875rem/var(--bar-height) var(--mono);
   text-align: center;
 }
 
@@ -51,4 +52,11 @@ dd { font-family: var(--mono) }
   background: #7bf0a226;
   box-shadow: inset 0 0 0 1px var(--good);
   border-radius: 5px;
+}
+
+@media (height < 40rem) {
+  .gauge { gap: 0.25rem }
+  .gap { --figure-height: 1.75rem; gap: 0.1rem }
+  dt, dd { line-height: 0.9rem }
+  .bar { --bar-height: 1.1rem }
 }

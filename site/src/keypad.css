@@ -2,7 +2,7 @@
   display: grid;
   flex: none;
   grid-template: repeat(4, minmax(0, 1fr)) / repeat(4, minmax(0, 1fr));
-  gap: 0.375rem;
+  gap: var(--key-gap);
   height: var(--keypad-height);
 }
 

@@ -11,3 +11,8 @@ h2, p { margin: 0 }
 p { color: var(--dim) }
 .figure { --figure-height: 2.75rem }
 button { min-height: 4rem }
+
+@media (height < 40rem) {
+  .locked { gap: 0.4rem; padding: 0.6rem 0.75rem }
+  button { min-height: 2.75rem }
+}

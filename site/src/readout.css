@@ -18,3 +18,10 @@ strong.unusual { color: var(--amber) }
 .history { display: flex; align-items: end; justify-self: end; gap: 3px; height: 2.1rem }
 .history i { width: 8px; min-height: 2px; background: #245055; transition: height 0.3s }
 .history i:last-child { background: var(--amber); box-shadow: 0 0 6px var(--amber) }
+
+@media (height < 40rem) {
+  .readout { row-gap: 0; padding-block: 0.25rem 0.15rem }
+  .draft { --figure-height: 1.75rem }
+  .history { height: 1.75rem }
+  p { line-height: 1.2 }
+}

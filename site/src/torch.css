@@ -1,8 +1,15 @@
+/*
+A register is up to 82 units high, in a picture 360 wide. It's centered below the tag, and
+where that leaves too little room, the padding at the sides shrinks the picture until it fits.
+*/
 .torch {
+  --widest: calc((100cqh - var(--tag-height)) * 360 / 82);
   position: absolute;
   inset: 0;
   width: 100%;
   height: 100%;
+  padding: var(--tag-height) max(0px, (100cqw - var(--widest)) / 2) 0;
+  overflow: visible;
   background: radial-gradient(closest-side, #4a3a2c, #201a16 80%, #0a0c0c 130%);
   animation: sweep 0.35s ease-out;
 }

@@ -14,8 +14,8 @@ pub view Torch(meter: Meter, sight: Sight) {
   >
     <Wall/>
     if sight.reading is some(reading) {
-      <rect class="pipe" x="-180" y="-14" width="360" height="28"/>
-      <rect class="glint" x="-180" y="-9" width="360" height="4"/>
+      <rect class="pipe" x="-540" y="-14" width="1080" height="28"/>
+      <rect class="glint" x="-540" y="-9" width="1080" height="4"/>
       <g class={sight.condition.name}>
         if meter.register == :dials {
           <DialMeter meter={meter} reading={reading}/>
@@ -35,10 +35,11 @@ fn description(meter: Meter, sight: Sight) -> Text {
   "The {meter.label} meter shows {meter.register.show(reading)}"
 }
 
+// Like the pipe, this runs on past the picture's sides, which show when a low screen shrinks it.
 view Wall() {
   for row in -7..7 {
-    <path class="mortar" d="M-180 {row * 26} h360"/>
-    <path class="mortar joints" d="M{-200 + row.floor_mod(2) * 32} {row * 26 + 13} h400"/>
+    <path class="mortar" d="M-540 {row * 26} h1080"/>
+    <path class="mortar joints" d="M{-584 + row.floor_mod(2) * 32} {row * 26 + 13} h1168"/>
   }
 }
 

@@ -32,7 +32,9 @@ pub view VisitScreen(building: Building) {
     if @visit.meter_in(building) is some(meter) {
       <AtMeter building={building} meter={meter} now={@visit.now}/>
     } else {
-      <Result building={building} tally={@visit.now.tally} verdict={@verdict}/>
+      <div class="controls">
+        <Result building={building} tally={@visit.now.tally} verdict={@verdict}/>
+      </div>
     }
   </main>
   <aside class="desk-only" aria-label="Ledger">
@@ -55,14 +57,16 @@ view AtMeter(building: Building, meter: Meter, now: Progress) {
       <button class="plain tag hurry" on.click={round.hurry(building)}>"Rush the rest »"</button>
     }
   </div>
-  if sight.reading is none {
-    <Locked building={building} meter={meter} is_estimated={now.tally.has(meter)}/>
-  } else {
-    draft = notepad.draft_for(meter)
-    <Readout meter={meter} draft={draft}/>
-    match draft {
-      :typed(_) => <Keypad building={building} meter={meter}/>
-      :dialed(_) => <DialPad key={meter.label} building={building} meter={meter}/>
+  <div class="controls">
+    if sight.reading is none {
+      <Locked building={building} meter={meter} is_estimated={now.tally.has(meter)}/>
+    } else {
+      draft = notepad.draft_for(meter)
+      <Readout meter={meter} draft={draft}/>
+      match draft {
+        :typed(_) => <Keypad building={building} meter={meter}/>
+        :dialed(_) => <DialPad key={meter.label} building={building} meter={meter}/>
+      }
     }
-  }
+  </div>
 }

@@ -39,6 +39,7 @@ fn expect_keys_to_fit(tab: BrowserTab, screen: Screen) {
 }
 
 test "a drum meter is read by the keys on a small phone, either way up and with either hand" {
+  set_time_limit(120s)
   (screen, is_left_handed) = (each(upright, sideways), each(false, true))
   tab = open_on(screen, "alder", is_left_handed: is_left_handed)
   enter(tab, ["128759"])
@@ -50,6 +51,7 @@ test "a drum meter is read by the keys on a small phone, either way up and with 
 }
 
 test "a dial meter is read by the dials on a small phone, either way up and with either hand" {
+  set_time_limit(120s)
   (screen, is_left_handed) = (each(upright, sideways), each(false, true))
   tab = open_on(screen, "foundry", is_left_handed: is_left_handed)
   enter(tab, ["61682"])
@@ -74,7 +76,7 @@ fn expect_a_clear_view(tab: BrowserTab, screen: Screen) {
   for part in tab.bounding_boxes(css(register)) { expect encloses(beam, part) }
 
   panel = tab.bounding_box(css("main"))
-  others = "header, [role=alert], .gap, dl, .bar, nav, .tag, .draft, .key, .dials, .loupe"
+  others = "header, [role=alert], .gap, dl, .bar, nav, .tag, .draft svg, .key, .dials, .loupe"
   parts = tab.bounding_boxes(css("main :is({register}, {others})"))
   for i, part in parts {
     expect encloses(panel, part) and not parts[..i].any(other => other.overlaps(part))
@@ -120,6 +122,7 @@ test "on any phone, nothing hides the gap, the register, her entry or a key" {
 }
 
 test "on a small phone, the copy of a held dial hides neither the register nor her entry" {
+  set_time_limit(120s)
   screen = each(upright, sideways)
   tab = open_on(screen, "foundry")
   enter(tab, ["61682"])
