@@ -1,5 +1,5 @@
 import test_tabs { css, open_tab }
-import ./reader { current_meter, enter, gap, open_building, tap_digits }
+import ./reader { current_meter, damaged_round, enter, gap, open_building, tap_digits }
 
 with test_tabs
 
@@ -76,8 +76,7 @@ test "two tabs share a tally, and digits typed for one meter never land on the n
 
 test "a save that breaks the rules is set aside" {
   tab = open_building("alder")
-  now = `{"tally":{"entries":{"Main":"estimated"}},"at":"1A","walk":[]}`
-  tab.store(each(:local, :unsent), "round", `{"visits":{"alder":{"past":[],"now":` + now + "}}}")
+  tab.store(each(:local, :unsent), "round", damaged_round)
   tab.reload()
   expect current_meter(tab) == "Main"
   enter(tab, ["128759"])

@@ -1,6 +1,10 @@
 // What a person does with the page, for the page tests to share.
 import test_tabs { BrowserTab, css, open_tab, role }
 
+// The main meter can't be estimated, so this save can't be read.
+pub const damaged_round = `{"visits":{"alder":{"past":[],"now":`
+  + `{"tally":{"entries":{"Main":"estimated"}},"at":"1A","walk":[]}}}}`
+
 pub fn open_building(id: Str) -> BrowserTab {
   tab = open_tab("/?building={id}")
   tab.resize(390, 760)
