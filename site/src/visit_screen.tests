@@ -1,5 +1,5 @@
 import test_tabs { BoundingBox, BrowserTab, css }
-import ./reader { drag, enter, gap, open_building, point, tap_digits }
+import ./reader { damaged_round, drag, enter, gap, open_building, point, tap_digits }
 
 with test_tabs
 
@@ -133,4 +133,17 @@ test "on a small phone, the copy of a held dial hides neither the register nor h
     expect_a_clear_view(tab, screen)
     tab.pointer_up()
   }
+}
+
+test "the notice of a lost round hides nothing on a small phone, even with a failed save's" {
+  set_time_limit(120s)
+  screen = each(upright, sideways)
+  tab = open_on(screen, "foundry")
+  tab.store(:unsent, "round", damaged_round)
+  expect tab.count(css("main [role=alert]")) == 1
+  expect_a_clear_view(tab, screen)
+  tab.set_storage_full(true)
+  enter(tab, ["61682"])
+  expect tab.count(css("main [role=alert]")) == 2
+  expect_a_clear_view(tab, screen)
 }
