@@ -29,8 +29,6 @@ a real phone.
   leak in a sound building, but in a large one it would be a long way to walk.
 - **Should there be a redo, or a saved pad?** An undone reading has to be typed again. Digits that
   haven't been entered are dropped by a reload, or by typing at another meter.
-- **Should the page say when a saved round can't be read?** It sets the text aside, with no
-  notice. Only a damaged save, or one from a later release, gets there.
 - **Should a wide window hide the ledger during a walk?** It shows the entry that's being rechecked,
   which a phone keeps out of sight.
 
@@ -61,6 +59,7 @@ bar, the dials and the report.
 | A small screen needs no scrolling | | On eight phone screens, among them 375×553 and 760×360, with either hand: the gap, the whole register, her entry and the keys or dials are in view and uncovered, and keys are 44 pixels or more each way |
 | The page opens offline | | site/test/offline.mjs loads a build of the site, stops the server, restarts Chromium and finishes a building |
 | Entries aren't lost | | site/test/killed.mjs kills Chromium two seconds after an entry, and finds the tally and its undo steps. Every screen warns while a save has failed |
+| A lost round is announced | | For several kinds of damaged save, at the street and at a building, through entries, reloads, a second tab and failed saves |
 
 Two things are checked as values are made: that no two of a building's meters share a label, and
 that a saved tally has its main meter first. The claims about the page's controls, in app.stet, rest
@@ -89,6 +88,9 @@ on Stet's experimental model of a page.
 - A meter is cleared when two looks in a row agree. While the gap is too wide, walks are offered
   until every meter is cleared, with those that no guess points at coming last. So a real leak, as
   at Juniper Mansions, takes a second look at every meter.
+- When the saved round can't be read, a fresh one begins, and every screen says so until she
+  dismisses the notice or clears the round. At her next step the old text is copied to
+  "round.unread". If it's from a release that kept the round elsewhere, it's left where it was.
 - On a screen under 640 pixels high, the panel closes up. Held sideways, it has the keys beside the
   meter, on the side of her thumb.
 
@@ -104,4 +106,5 @@ From Stet's parts it uses the look, data_table, dialog, menus, toasts, shortcuts
 - extra/undo, since the history here is saved with the tally, and is covered by the claims.
 - tabs, since the lamps are steps that advance by themselves, and the choice of keys or dials is one
   key under the thumb, with no room for a row of tabs.
+- toasts for the notices about saving, since a toast would cover the keys.
 - tooltips, since a thumb can't hover.

@@ -6,7 +6,12 @@ import ./rules/visit { Finding, Visit }
 import ./rules/meter { Meter }
 import ./basement
 
-data Saved { visits: Map<Text, Visit> = Map() }
+data Saved {
+  visits: Map<Text, Visit> = Map(),
+  // This round replaced one that couldn't be read, and she hasn't dismissed the notice of that.
+  has_loss_notice: Bool = false,
+}
+
 Saved is Json
 
 // Earlier releases kept the round here, and one that was begun in them carries on.
@@ -16,12 +21,25 @@ live earlier = storage.slot("round", Saved {}, shows_notice: false)
 // the keypad, so the screen has its own.
 live saved = storage.slot("round", @earlier.value, area: :unsent, shows_notice: false)
 pub live has_save_failed = @saved.has_failed
-pub live has_begun = not @saved.value.visits.is_empty()
 
-pub fn visit_to(building: Building) -> Visit { @saved.value.visits.get(building.id) else Visit() }
+// While saves fail, the text stays unreadable, but `found` has the round that she has begun since.
+live is_unreadable = @saved.found is none and (@saved.is_unreadable or @earlier.is_unreadable)
+live current = if @is_unreadable { Saved { has_loss_notice: true } } else { @saved.value }
+pub live has_loss_notice = @current.has_loss_notice
+pub live has_begun = not @current.visits.is_empty()
+
+pub fn visit_to(building: Building) -> Visit { @current.visits.get(building.id) else Visit() }
+
+// Unreadable text is only set aside once she acts, since a later release's tab may be using it.
+fn change_round(change: pure fn(edit Saved)) {
+  if @is_unreadable { @saved.set(@current) }
+  @saved.change(it => change(edit it))
+}
+
+pub fn dismiss_loss_notice() { change_round(it => it.has_loss_notice = false) }
 
 fn change_visit(building: Building, change: pure fn(edit Visit)) {
-  @saved.change(it => change(edit it.visits.get_or_insert(building.id, Visit())))
+  change_round(it => change(edit it.visits.get_or_insert(building.id, Visit())))
 }
 
 pub fn enter(building: Building, findings: [Finding]) {

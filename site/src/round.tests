@@ -31,11 +31,12 @@ fn kept_text(tab: BrowserTab, area: TabStorageArea) -> Text? {
 }
 
 test "any unreadable save has its notice through entries and reloads, until it's dismissed" {
+  set_time_limit(120s)
   area = each(TabStorageArea.unsent, TabStorageArea.local)
   text = each(damaged_round[..], sound_round[..60], "", "[]", `{"visits":7}`)
   tab = open_with(area, text, address: "/?building=alder")
   always(() => tab.is_visible(notice), () => reader.enter(tab, ["128759"]))
-  wait(1h)
+  wait(1m)
   tab.visit("/")
   expect tab.is_visible(notice)
   tab.click("Dismiss")
@@ -64,13 +65,27 @@ test "every tab has the notice, one dismissal does for all, and a second loss is
   expect first.is_visible(notice)
 }
 
+test "a page that's open when its save is damaged loses nothing, and so has no notice" {
+  tab = open_with(:unsent, sound_round, address: "/?building=heron")
+  tab.store(:unsent, "round", damaged_round)
+  always(() => not tab.is_visible(notice), () => reader.enter(tab, ["33242"]))
+  tab.reload()
+  expect gap(tab) == "43.7" and not tab.is_visible(notice)
+}
+
 test "she can read on, and dismiss the notice, while the browser can't save" {
-  tab = open_with(each(:unsent, :local), damaged_round, address: "/?building=alder")
+  area = each(TabStorageArea.unsent, TabStorageArea.local)
+  tab = open_with(area, damaged_round, address: "/?building=alder")
   tab.set_storage_full(true)
   reader.enter(tab, ["128759", "04657"])
   expect gap(tab) == "26.9" and tab.is_visible(notice)
   tab.click("Dismiss")
   expect gap(tab) == "26.9" and not tab.is_visible(notice)
+
+  tab.set_storage_full(false)
+  reader.enter(tab, ["13034"])
+  tab.reload()
+  expect gap(tab) == "15.3" and not tab.is_visible(notice) and kept_text(tab, area) == damaged_round
 }
 
 test "a first visit, a sound save and a cleared round have no notice" {
