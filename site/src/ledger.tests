@@ -3,6 +3,10 @@ import ./reader { enter, open_building, shown }
 
 with test_tabs
 
+fn lines(tab: BrowserTab) -> List<Text> {
+  tab.texts(css("td")).chunks(4).map(cells => cells.join(" | "))
+}
+
 fn read_heron_wharf() -> BrowserTab {
   tab = open_building("heron")
   enter(tab, ["402647", "33242"])
@@ -14,7 +18,7 @@ fn read_heron_wharf() -> BrowserTab {
 test "the ledger has a line for each meter, on a phone and on a desk" {
   tab = read_heron_wharf()
   tab.resize(each(390, 1280), 800)
-  expect tab.texts(css("td")).chunks(4).map(cells => cells.join(" | ")) == [
+  expect lines(tab) == [
     "Main | 40211.8 | 40264.7 | 52.9",
     "1A | 3315.0 | 3324.2 | 9.2",
     "1B | 1880.4 | locked | ≈ 7.4",
@@ -50,4 +54,20 @@ test "the estimate is still marked in the copied report, and on the street" {
   tab.click("Leave the building")
   expect tab.texts(css(".standing"))[2] == "Balanced gap ≈ 0.9 m³"
   expect tab.count(css(".window.estimated")) == 1 and tab.count(css(".window.read")) == 6
+}
+
+test "a wide window's ledger hides the stops of a walk, until she gives it up" {
+  tab = open_building("alder")
+  tab.resize(1280, 800)
+  enter(tab, ["128759", "04657", "13304", "08397", "20869"])
+  tab.click("Recheck 1B → Main")
+  expect lines(tab)[..3]
+    == ["Main | 12840.6 | reread | ?", "1A | 0457.3 | 0465.7 | 8.4", "1B | 1291.8 | reread | ?"]
+  expect shown(tab, ".sum") == "Homes 61.9 m³ + Gap −26.6 m³ = Main 35.3 m³"
+  tab.click("Result")
+  expect lines(tab)[..3] == [
+    "Main | 12840.6 | 12875.9 | 35.3",
+    "1A | 0457.3 | 0465.7 | 8.4",
+    "1B | 1291.8 | 1330.4 | 38.6",
+  ]
 }
