@@ -1,6 +1,6 @@
 // Buildings whose gap is allowed, though a reading is unusual or has been changed.
 import test_tabs { BrowserTab, css, open_tab }
-import ./reader { current_meter, enter, gap, open_building, shown }
+import ./reader { current_meter, enter, enter_rightly, gap, open_building, shown }
 
 with test_tabs
 
@@ -20,10 +20,7 @@ fn read_juniper_mansions(at_1a: Str = "40303", at_2a: Str = "11843") -> BrowserT
 fn recheck_rightly(tab: BrowserTab) {
   while headline(tab) == "Recheck needed" {
     tab.click(css(".next .go"))
-    while tab.is_visible(css(".torch")) {
-      showing = tab.name_of(css(".torch")).cut_last(' ').1 else panic("the meter has no name")
-      enter(tab, [showing.replace(".", "")])
-    }
+    while tab.is_visible(css(".torch")) { enter_rightly(tab) }
   }
 }
 

@@ -1,5 +1,6 @@
 import test_tabs { BrowserTab, css }
-import ./reader { enter, open_building, shown }
+import ./reader { enter, enter_rightly, open_building, shown }
+import ./street
 
 with test_tabs
 
@@ -70,4 +71,26 @@ test "a wide window's ledger hides the stops of a walk, until she gives it up" {
     "1A | 0457.3 | 0465.7 | 8.4",
     "1B | 1291.8 | 1330.4 | 38.6",
   ]
+}
+
+test "on any walk, the page shows a reading exactly when its meter isn't a stop that's ahead" {
+  building = street.buildings[each(0..street.buildings.size)]
+  tab = open_building(building.id)
+  tab.resize(1280, 800)
+  enter_rightly(tab)
+  tab.click("Rush the rest »")
+  while shown(tab, ".findings h2") == "Recheck needed" {
+    before = tab.texts(css("td"))
+    tab.click(css(".next .go"))
+    tab.reload()
+    while tab.is_visible(css(".torch")) {
+      (ahead, page) = (tab.texts(css(".on-walk span")), shown(tab, ".app"))
+      for i, cells in tab.texts(css("td")).chunks(4) {
+        expect (cells[2..] == ["reread", "?"]) == ahead.has(cells[0])
+        if ahead.has(cells[0]) { expect not page.contains(before[4 * i + 2]) }
+      }
+
+      enter_rightly(tab)
+    }
+  }
 }

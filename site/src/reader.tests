@@ -22,6 +22,13 @@ pub fn enter(tab: BrowserTab, readings: [Str]) {
   }
 }
 
+// Types what the meter in the torch's beam shows.
+pub fn enter_rightly(tab: BrowserTab) {
+  showing = tab.name_of(css(".torch")).cut_last(' ').1 else panic("the meter has no name")
+  if tab.is_visible("Keys") { tab.click("Keys") }
+  enter(tab, [showing.replace(".", "")])
+}
+
 // The text of all that the selector matches.
 pub fn shown(tab: BrowserTab, selector: Str) -> Text { tab.texts(css(selector)).join(" | ") }
 
