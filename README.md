@@ -29,8 +29,6 @@ a real phone.
   leak in a sound building, but in a large one it would be a long way to walk.
 - **Should there be a redo, or a saved pad?** An undone reading has to be typed again. Digits that
   haven't been entered are dropped by a reload, or by typing at another meter.
-- **Should a wide window hide the ledger during a walk?** It shows the entry that's being rechecked,
-  which a phone keeps out of sight.
 
 ## The rules, and how they're checked
 
@@ -46,7 +44,7 @@ bar, the dials and the report.
 | A correction keeps the first reading | No later entry changes it. A meter is confirmed exactly when its last two looks agree | The report's "corrected from" |
 | Estimates stay marked | The homes' total, the gap, the allowed gap and the gap that a suggestion would leave are marked exactly when a home is estimated, and a marked amount prints with ≈. An estimate is the average of five months, is made for just the one home, and never replaces an entry | The marks in the bar, the advice, the suggestions, the ledger, the report and the street |
 | The allowed gap | It's the building's own, plus a quarter of each estimate, rounded down to a tenth. No reading widens it | |
-| Suggestions never change a reading | Starting or giving up a walk leaves the tally as it was. The compiler holds the search to reading the tally, and lets only the Enter key, the dial pad, a locked cupboard and a rush make an entry. Short of clearing the round, only the top bar and Ctrl+Z take one away | That a recheck starts blank |
+| Suggestions never change a reading | Starting or giving up a walk leaves the tally as it was. The compiler holds the search to reading the tally, and lets only the Enter key, the dial pad, a locked cupboard and a rush make an entry. Short of clearing the round, only the top bar and Ctrl+Z take one away | That a recheck starts blank, and that the page doesn't show the entry of a stop that's ahead |
 | Undo is exact | Undo after an entry, an estimate, a rush or a fresh start gives back the whole visit, with its earlier steps. Moving between meters changes neither the tally nor those steps. "Clear the round", which has no undo, waits for a yes | Undo after a reload, and that a held Ctrl+Z undoes one step |
 | The main meter comes first | No home has an entry until the main has a reading, and after that any meter can be read | |
 | A doubtful reading never balances a building | A building is balanced exactly when it's complete, its gap is allowed and no reading is doubtful. While the gap is allowed, a walk is offered only to doubtful meters. An entry takes another stop off the walk exactly when it leaves the gap allowed and that stop isn't doubtful | That the result, the street and the report say so, for saved rounds too, and the reason that's given for each stop |
@@ -88,6 +86,8 @@ on Stet's experimental model of a page.
 - A meter is cleared when two looks in a row agree. While the gap is too wide, walks are offered
   until every meter is cleared, with those that no guess points at coming last. So a real leak, as
   at Juniper Mansions, takes a second look at every meter.
+- In a wide window, the ledger hides a stop's reading and use until she has read it, it has fallen
+  away, or she has given up the walk by going to the result. The totals stay.
 - When the saved round can't be read, a fresh one begins, and every screen says so until she
   dismisses the notice or clears the round. At her next step the old text is copied to
   "round.unread". If it's from a release that kept the round elsewhere, it's left where it was.

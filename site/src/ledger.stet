@@ -10,25 +10,28 @@ import ./wording
 data Line { label: Text, last: Text, now: Text, used: Text, is_estimated: Bool }
 Line is fields.Fields
 
-fn line_for(meter: Meter, tally: Tally) -> Line {
+fn line_for(meter: Meter, tally: Tally, stops_ahead: [Text]) -> Line {
   used = tally.use_of(meter)
-  Line {
+  line = Line {
     label: meter.label,
     last: wording.last_reading(meter),
     now: wording.entry(meter, tally),
     used: if tally.has(meter) { used.figure() } else { "–" },
     is_estimated: used.is_estimated,
   }
+
+  // If she could see what she's about to read afresh, she might copy her slip and confirm it.
+  if stops_ahead.has(meter.label) { Line { ..line, now: "reread", used: "?" } } else { line }
 }
 
-pub view Ledger(building: Building, tally: Tally) {
+pub view Ledger(building: Building, tally: Tally, stops_ahead: [Text]) {
   live columns = [
     data_table.column("label", "Meter", sortable: false),
     data_table.column("last", "Last", sortable: false, numeric: true),
     data_table.column("now", "Now", sortable: false, numeric: true),
     data_table.column("used", "Used m³", sortable: false, numeric: true),
   ]
-  live lines = building.meters().map(meter => line_for(meter, tally))
+  live lines = building.meters().map(meter => line_for(meter, tally, stops_ahead))
   live table = data_table.table(@lines, line => line.label, @columns)
   totals = tally.totals(building)
 

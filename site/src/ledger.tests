@@ -85,9 +85,13 @@ test "on any walk, the page shows a reading exactly when its meter isn't a stop 
     tab.reload()
     while tab.is_visible(css(".torch")) {
       (ahead, page) = (tab.texts(css(".on-walk span")), shown(tab, ".app"))
-      for i, cells in tab.texts(css("td")).chunks(4) {
+      now = tab.texts(css("td"))
+      for i, cells in now.chunks(4) {
         expect (cells[2..] == ["reread", "?"]) == ahead.has(cells[0])
-        if ahead.has(cells[0]) { expect not page.contains(before[4 * i + 2]) }
+
+        // If she confused two neighbors, a stop's entry may rightly be on the other's line.
+        entry = before[4 * i + 2]
+        if ahead.has(cells[0]) and not now.has(entry) { expect not page.contains(entry) }
       }
 
       enter_rightly(tab)

@@ -35,7 +35,7 @@ pub view Result(building: Building, tally: Tally, verdict: Verdict) {
     <ul class="remarks">
       for remark in wording.remarks(building, tally) { <li>{remark}</li> }
     </ul>
-    <div class="phone-only"><Ledger building={building} tally={tally}/></div>
+    <div class="phone-only"><Ledger building={building} tally={tally} stops_ahead={[]}/></div>
   </section>
   <div class="next">
     if verdict is :recheck(walk) {

@@ -39,7 +39,7 @@ pub view VisitScreen(building: Building) {
   </main>
   <aside class="desk-only" aria-label="Ledger">
     <Skyline/>
-    <Ledger building={building} tally={@visit.now.tally}/>
+    <Ledger building={building} tally={@visit.now.tally} stops_ahead={@visit.now.walk}/>
   </aside>
 }
 
