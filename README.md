@@ -55,6 +55,7 @@ bar, the dials and the report.
 | A suggested slip explains the gap | Each is at unconfirmed meters, and the gap that it "would leave" is the one that the correction gives. That gap is allowed, which the search ensures by trying each one, on every call | |
 | Dials forgive a thumb | Hands that are each within 0.4 of a number of their true places give the exact reading | Turning a drag into a hand's place |
 | A small screen needs no scrolling | | On eight phone screens, among them 375×553 and 760×360, with either hand: the gap, the whole register, her entry and the keys or dials are in view and uncovered, and keys are 44 pixels or more each way |
+| An idle page stops drawing | | site/test/idle.mjs finds no endless animation in the style sheets, and sees the street, a meter, the result and a walk come to rest |
 | The page opens offline | | site/test/offline.mjs loads a build of the site, stops the server, restarts Chromium and finishes a building |
 | Entries aren't lost | | site/test/killed.mjs kills Chromium two seconds after an entry, and finds the tally and its undo steps. Every screen warns while a save has failed |
 | A lost round is announced | | For several kinds of damaged save, at the street and at a building, through entries, reloads, a second tab and failed saves |

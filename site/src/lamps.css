@@ -39,7 +39,7 @@ i {
 .on-walk i {
   outline: 2px solid var(--amber);
   outline-offset: 2px;
-  animation: beckon 1s infinite alternate;
+  animation: beckon 1s 4 alternate;
 }
 
 .result { align-content: center; padding: 0; background: var(--plate); font-size: 1rem }

@@ -9,7 +9,7 @@ svg { display: block; width: 100%; height: auto; overflow: visible }
   stroke-width: 2;
   stroke-dasharray: 10 4;
   opacity: 0.7;
-  animation: flow 1.6s linear infinite;
+  animation: flow 4s ease-out;
 }
 
 .window { color: var(--water); fill: currentColor; filter: drop-shadow(0 0 3px currentColor) }
@@ -17,4 +17,4 @@ svg { display: block; width: 100%; height: auto; overflow: visible }
 .window.unusual { color: var(--amber) }
 .window.estimated { color: var(--guess) }
 
-@keyframes flow { to { stroke-dashoffset: -14 } }
+@keyframes flow { to { stroke-dashoffset: -28 } }

@@ -30,7 +30,7 @@ text { font-family: var(--mono); text-anchor: middle; dominant-baseline: central
 .drum.tenths rect { fill: #8d2519 }
 .drum text { fill: #f1ead6; font-size: 28px; font-weight: 600 }
 .dial { color: #1f1c14; --dial-face: #d3ccb4; --dial-hand: #a32415 }
-.spinner { fill: #8d2519; animation: spin 9s linear infinite }
+.spinner { fill: #8d2519; animation: spin 2s ease-out }
 .upside_down { transform: rotate(180deg) }
 .fog { fill: #d9dcd4; opacity: 0.66; filter: blur(12px) }
 .door { fill: #36423f; stroke: #101615; stroke-width: 3 }
@@ -38,4 +38,4 @@ text { font-family: var(--mono); text-anchor: middle; dominant-baseline: central
 .shackle { fill: none; stroke: #a3aaa8; stroke-width: 7 }
 
 @keyframes sweep { from { opacity: 0; translate: 2rem } }
-@keyframes spin { to { rotate: 1turn } }
+@keyframes spin { to { rotate: 0.25turn } }
