@@ -23,13 +23,6 @@ a real phone.
     stet prove
     stet release           # writes the site to site/dist
 
-## Questions for the owner
-
-- **Is a second look at every meter too much to ask before a report?** Anything less can report a
-  leak in a sound building, but in a large one it would be a long way to walk.
-- **Should there be a redo, or a saved pad?** An undone reading has to be typed again. Digits that
-  haven't been entered are dropped by a reload, or by typing at another meter.
-
 ## The rules, and how they're checked
 
 The proofs hold for any building and any tally, and cover the calls that return: none says that the
@@ -86,7 +79,10 @@ on Stet's experimental model of a page.
   have been away or had guests.
 - A meter is cleared when two looks in a row agree. While the gap is too wide, walks are offered
   until every meter is cleared, with those that no guess points at coming last. So a real leak, as
-  at Juniper Mansions, takes a second look at every meter.
+  at Juniper Mansions, takes a second look at every meter that isn't estimated. That can be a long
+  way to walk, but a false report costs more.
+- There's no redo, so an undone reading has to be typed again. Digits that haven't been entered
+  aren't saved, and go at a reload, or when she types at another meter.
 - In a wide window, the ledger hides a stop's reading and use until she has read it, it has fallen
   away, or she has given up the walk by going to the result. The totals stay.
 - When the saved round can't be read, a fresh one begins, and every screen says so until she
