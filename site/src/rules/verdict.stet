@@ -31,6 +31,9 @@ pub fn judge(building: Building, tally: Tally) -> Verdict {
   // She never leaves with a home charged for a wild use, or a changed one, on a single look.
   claim if result is :balanced | :possible_leak | :overcount { is_safe_to_bill(building, tally) }
 
+  // Nothing else keeps her in a building whose gap is allowed.
+  claim if is_allowed and result is :recheck(_) { not is_safe_to_bill(building, tally) }
+
   // Nobody sends for a plumber unless water is missing, or on one look at the main meter.
   claim if result is :possible_leak { gap > tolerance and tally.is_confirmed(building.main) }
   claim if result is :overcount { gap < -tolerance and tally.is_confirmed(building.main) }
