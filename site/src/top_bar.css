@@ -1,4 +1,10 @@
-header { display: flex; flex: none; align-items: center; margin: 0 -0.5rem calc(-1 * var(--row-gap)) }
+header {
+  display: flex;
+  flex: none;
+  align-items: center;
+  margin: 0 -0.5rem calc(-1 * var(--row-gap));
+}
+
 header :global(.ghost) { min-width: 2.75rem; height: 2.75rem }
 
 h1 {
