@@ -23,6 +23,37 @@ a real phone.
     stet prove
     stet release           # writes the site to site/dist
 
+## Her own buildings
+
+**Add a building**, on the street, takes a name of 1 to 30 characters that isn't in use, an allowed
+gap, and a list with a line for each meter: its label, last reading and usual monthly use.
+
+    Main, 01000.0, 30.0
+    1A, 0100.0, 10.0
+    1B, 995.0, 8.2
+
+Commas or tabs separate the fields. Main comes first, then 1 to 30 homes in walking order, with
+distinct labels of 1 to 4 characters. A reading has all of its register's 4 (dials), 5 or 6 digits,
+with a point before the last. Other numbers are 0 to 999.9, with one decimal at most. Anything else
+is refused, by its field or its first bad line, and her text is kept.
+
+Her buildings are listed first, and have no pretend register and no "Rush the rest". She can remove
+one, after a yes. "Clear the round" clears only their open months.
+
+- **Locked** uses the estimate, at any home with no entry. If she gets in later, her reading replaces
+  it, as a first look. Each is one undo step.
+- **Close the month** is offered at "Balanced", "Possible leak" and "Possible meter fault". It waits
+  for a yes, and can't be undone. The report is kept under the month's number, and never changes.
+  Each reading becomes its meter's last, and each use without ≈ replaces the oldest month of its
+  history. An estimated home keeps its last real reading, and remembers each estimate since.
+- **Catching up.** When that home is next read, its use is the water since its last real reading,
+  less those estimates, so no water is charged twice or lost. The use is marked ≈, and is a credit if
+  it's negative. Once it's entered, the allowed gap grows by a quarter of each of those estimates. A
+  home that's locked again gets just this month's estimate, and its quarter.
+
+**A bad estimate can raise a false alarm twice:** in its own month, and the other way when it's
+caught up, since the main meter counted that water in the month when it flowed.
+
 ## The rules, and how they're checked
 
 The proofs hold for any building and any tally, and cover the calls that return: none says that the
