@@ -32,8 +32,8 @@ i {
 }
 
 .unread i { background: var(--well); box-shadow: inset 0 0 0 1.5px #35585c }
-.unusual { --glow: var(--amber) }
-.confirmed, .corrected { --glow: var(--good) }
+.unusual, .corrected { --glow: var(--amber) }
+.confirmed { --glow: var(--good) }
 .estimated { --glow: var(--guess) }
 
 .on-walk i {
