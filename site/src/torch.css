@@ -1,9 +1,9 @@
 /*
-A register is up to 82 units high, in a picture 360 wide. It's centered below the tag, and
-where that leaves too little room, the padding at the sides shrinks the picture until it fits.
+A register and its names are up to 96 units high, in a picture 360 wide. It's centered below the
+tag, and where that leaves too little room, the padding at the sides shrinks it until it fits.
 */
 .torch {
-  --widest: calc((100cqh - var(--tag-height)) * 360 / 82);
+  --widest: calc((100cqh - var(--tag-height)) * 360 / 96);
   position: absolute;
   inset: 0;
   width: 100%;

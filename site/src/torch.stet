@@ -18,7 +18,8 @@ pub view Torch(meter: Meter, sight: Sight) {
       <rect class="glint" x="-540" y="-9" width="1080" height="4"/>
       <g class={sight.condition.name}>
         if meter.register == :dials {
-          <DialMeter meter={meter} reading={reading}/>
+          // This centers the dials together with the names under them.
+          <g transform="translate(0 -8)"><DialMeter meter={meter} reading={reading}/></g>
         } else {
           <DrumMeter meter={meter} reading={reading}/>
         }

@@ -71,7 +71,7 @@ test "a dial meter is read by the dials on a small phone, either way up and with
 fn expect_a_clear_view(tab: BrowserTab, screen: Screen) {
   expect_keys_to_fit(tab, screen)
   expect not tab.overflows_horizontally(css("html"))
-  register = ".drum rect, .dial circle, .shackle"
+  register = ".drum rect, .dial circle, .dial .scale, .shackle"
   beam = tab.bounding_box(css(".beam"))
   for part in tab.bounding_boxes(css(register)) { expect encloses(beam, part) }
 
