@@ -1,4 +1,4 @@
-import ./rules/samples { home_a, home_b, home_c, main_meter, sample, tally_of }
+import ./rules/samples { home_a, home_b, home_c, main_meter, sample, sample_after, tally_of }
 
 test "a leak's report marks the estimate, and tells what each recheck found" {
   var tally = tally_of([500_625, 1148, 42_162])
@@ -37,4 +37,23 @@ test "the report doesn't call a building balanced while a reading is doubtful" {
     "Sample House: Recheck needed",
     "The gap of 0.0 m³ is fine, but a slip could be hiding a leak. Look again.",
   ]
+}
+
+test "the report says what was already charged, and doesn't call a credit a rollover" {
+  lines = write(sample_after([100, 100]), tally_of([500_300, 1400])).lines().map(line => "{line}")
+  expect lines.filter(line => line.starts_with("A")) == [
+    "A: 0125.0 → 0140.0, ≈ −5.0 m³",
+    "A was already charged ≈ 20.0 m³ since its last reading, and counted 15.0 m³, "
+      + "so it has a credit of ≈ 5.0 m³.",
+    "A used ≈ −5.0 m³, which is far from usual.",
+  ]
+}
+
+test "the report says what was already charged to a home that's locked again" {
+  var tally = tally_of([500_300])
+  tally.estimate(home_a)
+  expect write(sample_after([100, 100]), tally).ends_with("""
+    A was already charged ≈ 20.0 m³ since its last reading.
+    A was locked, so ≈ 10.0 m³ is an estimate, and the gap rests on it.
+    """)
 }

@@ -78,10 +78,13 @@ pub fn remarks(building: Building, tally: Tally) -> List<Text> {
 fn remarks_on(meter: Meter, tally: Tally) -> List<Text> {
   if not tally.has(meter) { return [] }
   used = tally.use_of(meter).with_unit()
-  taken =
-    tally.taken(meter) else return ["was locked, so {used} is an estimate, and the gap rests on it"]
-
   var found = List<Text>()
+  if not meter.estimates.is_empty() { found.push(already_charged(meter, tally)) }
+  taken = tally.taken(meter) else {
+    found.push("was locked, so {used} is an estimate, and the gap rests on it")
+    return found
+  }
+
   if taken.reading != taken.first_reading {
     (from, to) = (meter.register.show(taken.first_reading), meter.register.show(taken.reading))
     found.push("was corrected from {from} to {to}")
@@ -99,4 +102,13 @@ fn remarks_on(meter: Meter, tally: Tally) -> List<Text> {
 
   if not meter.is_ordinary_at(taken.reading) { found.push("used {used}, which is far from usual") }
   found
+}
+
+fn already_charged(meter: Meter, tally: Tally) -> Text {
+  charged = "was already charged {meter.charged().with_unit()} since its last reading"
+  taken = tally.taken(meter) else return charged
+  counted = Amount.measured(meter.counted_at(taken.reading)).with_unit()
+  used = tally.use_of(meter)
+  outcome = if used.tenths < 0 { "it has a credit of" } else { "its use is" }
+  "{charged}, and counted {counted}, so {outcome} {used.abs().with_unit()}"
 }

@@ -10,7 +10,7 @@ pub data Building {
   homes: List<Meter>,
   // The gap, in either direction, that's put down to drips and to the meters' own error.
   tolerance: u16,
-} where main.label == main_label and has_own_labels(homes)
+} where main.label == main_label and main.estimates.is_empty() and has_own_labels(homes)
 
 // A tally is kept by label, so two meters that shared one would share a reading.
 fn has_own_labels(homes: [Meter]) -> Bool {

@@ -1,5 +1,6 @@
 // A water meter, and how much water a reading of it stands for. Readings and volumes are whole
 // numbers of tenths of a cubic meter, so no sum is ever rounded.
+import ./amount { Amount }
 
 // After `capacity` tenths, a register has rolled over and shows what it did before.
 pub table Register | digit_count: Int | capacity: Int {
@@ -17,20 +18,36 @@ pub data OldMeter { register: Register, start: Reading, final: Reading }
 pub data Meter {
   key label: Text,
   register: Register,
-  // What it showed at the last visit, or when it was fitted if that was later.
+  // What it showed when it was last read, or when it was fitted if that was later.
   start: Reading,
   // The use in each earlier month, oldest first.
   history: [u16; 5],
   replaced: OldMeter? = none,
+  // The estimates that its home has been charged since it was last read.
+  estimates: List<u32> = [],
 }
 
 fn Register.advance(self, from: Reading, to: Reading) -> Int { (to - from).floor_mod(@capacity) }
 
-// The water that has passed since the last visit, if the meter now shows `reading`.
-pub fn Meter.use_at(self, reading: Reading) -> Int {
+// The water that has passed since it was last read, if the meter now shows `reading`.
+pub fn Meter.counted_at(self, reading: Reading) -> Int {
   claim result >= 0
 
   @carried_over() + @register.advance(@start, reading)
+}
+
+// What's left to charge of that water. It's negative, a credit, if the estimates were too high.
+pub fn Meter.use_at(self, reading: Reading) -> Int { @counted_at(reading) - @charged().tenths }
+
+pub fn Meter.marked_use_at(self, reading: Reading) -> Amount {
+  claim result.tenths == @use_at(reading) and result.is_estimated == not @estimates.is_empty()
+
+  Amount.measured(@counted_at(reading)).minus(@charged())
+}
+
+pub fn Meter.charged(self) -> Amount {
+  tenths = @estimates.sum(estimate => Int(estimate))
+  if @estimates.is_empty() { Amount.measured(0) } else { Amount.estimated(tenths) }
 }
 
 // The water that the old meter counted before it was replaced.
@@ -88,7 +105,8 @@ spec fn turns(register: Register, start: Reading, water: Int, end: Reading) -> B
   0 <= water < register.capacity and end == (start + water) % register.capacity
 }
 
-// The use is the water that really flowed, whether or not either register rolled over.
+// The use and the earlier estimates are the water that really flowed, whether or not either
+// register rolled over.
 pub proof fn use_is_what_flowed(meter: Meter, through_old: Int, through_new: Int, shown: Reading) {
   require turns(meter.register, meter.start, through_new, shown)
   require match meter.replaced {
@@ -96,5 +114,6 @@ pub proof fn use_is_what_flowed(meter: Meter, through_old: Int, through_new: Int
     none => through_old == 0
   }
 
-  claim meter.use_at(shown) == through_old + through_new
+  claim meter.use_at(shown) + meter.estimates.sum(estimate => Int(estimate))
+    == through_old + through_new
 }

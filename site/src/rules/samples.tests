@@ -26,3 +26,8 @@ pub fn tally_of(readings: [Reading], building: Building = sample) -> Tally {
   for i, reading in readings { tally.record(building.meters()[i], reading) }
   tally
 }
+
+// The sample, after home A has been charged these estimates.
+pub fn sample_after(estimates: List<u32>) -> Building {
+  Building { ..sample, homes: [Meter { ..home_a, estimates }, home_b, home_c] }
+}

@@ -314,7 +314,7 @@ fn neighbor_slips(building: Building, tally: Tally, i: Int, gap: Int) -> List<Ex
 }
 
 // This meter was never looked at, so the guess is whatever reading would take up the most of the
-// gap. It stops at no use at all, since a tenth less than that would count as a rollover.
+// gap. It stops at its last reading, since a tenth less than that would count as a rollover.
 fn read_twice(meter: Meter, tally: Tally, gap: Int) -> Explanation? {
   claim (result is none) == (unconfirmed_reading(meter, tally) is none)
   claim if result is some(found) {
@@ -329,7 +329,7 @@ fn read_twice(meter: Meter, tally: Tally, gap: Int) -> Explanation? {
 
   entered = try unconfirmed_reading(meter, tally)
   capacity = meter.register.capacity
-  turned = (meter.use_at(entered) - meter.carried_over() + gap).clamp(0, capacity - 1)
+  turned = (meter.counted_at(entered) - meter.carried_over() + gap).clamp(0, capacity - 1)
   likely = (meter.start + turned) % capacity
   Explanation { guesses: [Guess { meter, slip: :neighbor_read_twice, entered, likely }] }
 }

@@ -1,6 +1,6 @@
 // Read rightly, the sample's meters show 500_300, 1348, 42_162 and 7280, which leaves no gap.
 import ./blunders
-import ./samples { home_a, home_c, sample, tally_of }
+import ./samples { home_a, home_c, sample, sample_after, tally_of }
 
 fn likeliest(tally: Tally) -> List<Text> {
   best = explain(sample, tally).first() else return []
@@ -89,4 +89,12 @@ test "every single slip is caught, though a home was away or had guests" {
   truth: blunders.Readings = [500_000 + a + b + c + gap, 1250 + a, 42_060 + b, (7180 + c) % 10_000]
   expect blunders.misreported(sample, truth) == []
   expect blunders.unexplained(sample, truth) == []
+}
+
+test "every single slip is caught while a home catches up, with a credit or without" {
+  set_time_limit(120s)
+  counted = each(30, 298)
+  truth: blunders.Readings = [500_002 + counted, 1250 + counted, 42_162, 7280]
+  expect blunders.misreported(sample_after([100, 100]), truth) == []
+  expect blunders.unexplained(sample_after([100, 100]), truth) == []
 }

@@ -93,10 +93,10 @@ pub fn Tally.estimate(edit self, meter: Meter) {
 // A meter with no entry counts for nothing yet.
 pub fn Tally.use_of(self, meter: Meter) -> Amount {
   claim result.tenths == water_through(self, meter)
-  claim result.is_estimated == (@entries.get(meter.label) is some(:estimated))
+  claim result.is_estimated == rests_on_estimate(self, meter)
 
   match @entries.get(meter.label) {
-    some(:taken(taken)) => Amount.measured(meter.use_at(taken.reading))
+    some(:taken(taken)) => meter.marked_use_at(taken.reading)
     some(:estimated) => Amount.estimated(meter.usual_use())
     none => Amount.measured(0)
   }
@@ -117,19 +117,33 @@ pub fn Tally.totals(self, building: Building) -> Totals {
   claim if not is_marked { result.tolerance.tenths == building.tolerance }
 
   main = @use_of(building.main)
-  uses = building.homes.map(home => @use_of(home))
-  homes = Amount.total(uses)
-  tolerance = Amount.measured(building.tolerance).plus(Amount.total(uses.map(leeway)))
+  homes = Amount.total(building.homes.map(home => @use_of(home)))
+  leeway = Amount.total(building.homes.map(home => @leeway(home)))
+  tolerance = Amount.measured(building.tolerance).plus(leeway)
   Totals { main, homes, gap: main.minus(homes), tolerance }
 }
 
-// An estimate may be off by a quarter, and widens the tolerance by that much.
-fn leeway(used: Amount) -> Amount {
-  if used.is_estimated { Amount.estimated(used.tenths / 4) } else { Amount.measured(0) }
+// An estimate may be off by a quarter. It widens the tolerance by that much in its own month, and
+// again when it's caught up.
+fn Tally.leeway(self, home: Meter) -> Amount {
+  claim result.tenths == quarters_for(self, home)
+  claim result.is_estimated == rests_on_estimate(self, home)
+
+  match @entries.get(home.label) {
+    some(:estimated) => Amount.estimated(home.usual_use() / 4)
+    some(:taken(_)) if not home.estimates.is_empty() =>
+      Amount.estimated(home.estimates.sum(estimate => Int(estimate) / 4))
+    else => Amount.measured(0)
+  }
+}
+
+spec fn rests_on_estimate(tally: Tally, meter: Meter) -> Bool {
+  entry = tally.entries.get(meter.label) else return false
+  entry is :estimated or not meter.estimates.is_empty()
 }
 
 pub spec fn has_estimate(building: Building, tally: Tally) -> Bool {
-  any home in building.homes { tally.entries.get(home.label) is some(:estimated) }
+  any home in building.homes { rests_on_estimate(tally, home) }
 }
 
 pub spec fn gap_in(building: Building, tally: Tally) -> Int {
@@ -137,7 +151,7 @@ pub spec fn gap_in(building: Building, tally: Tally) -> Int {
 }
 
 pub spec fn allowed_in(building: Building, tally: Tally) -> Int {
-  building.tolerance + building.homes.sum(home => water_estimated(tally, home) / 4)
+  building.tolerance + building.homes.sum(home => quarters_for(tally, home))
 }
 
 spec fn water_through(tally: Tally, meter: Meter) -> Int {
@@ -145,8 +159,10 @@ spec fn water_through(tally: Tally, meter: Meter) -> Int {
   if tally.has(meter) { meter.usual_use() } else { 0 }
 }
 
-spec fn water_estimated(tally: Tally, meter: Meter) -> Int {
-  if tally.entries.get(meter.label) is some(:estimated) { meter.usual_use() } else { 0 }
+spec fn quarters_for(tally: Tally, meter: Meter) -> Int {
+  entry = tally.entries.get(meter.label) else return 0
+  if entry is :estimated { return meter.usual_use() / 4 }
+  meter.estimates.sum(estimate => Int(estimate) / 4)
 }
 
 pub fn Totals.is_within_tolerance(self) -> Bool {
@@ -186,11 +202,7 @@ pub proof fn correction_moves_gap(
   claim allowed_in(building, after) == allowed_in(building, before)
   claim has_estimate(building, after) == has_estimate(building, before)
 
-  sum_same(
-    building.homes,
-    home => water_estimated(after, home),
-    home => water_estimated(before, home),
-  )
+  sum_same(building.homes, home => quarters_for(after, home), home => quarters_for(before, home))
   if building.homes.find(meter) is some(at) {
     sum_differs_at(
       building.homes,

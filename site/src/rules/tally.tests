@@ -1,5 +1,5 @@
 import ./meter { OldMeter }
-import ./samples { home, home_a, home_b, home_c, main_meter, sample, tally_of }
+import ./samples { home, home_a, home_b, home_c, main_meter, sample, sample_after, tally_of }
 
 test "each entry takes its home's use from the gap" {
   expect tally_of([]).totals(sample).gap == Amount.measured(0)
@@ -71,4 +71,28 @@ test "the gap is the water that leaked, while every register rolls over" (
   ]
   totals = tally_of(readings, building: building).totals(building)
   expect (totals.main.tenths, totals.gap.tenths) == (supplied, Int(leaked))
+}
+
+test "once a catch-up is entered, it's marked, and allows each estimate's quarter, rounded down" {
+  building = sample_after([83, 83])
+  expect tally_of([500_300]).totals(building) == tally_of([500_300]).totals(sample)
+  expect tally_of([500_300, 1500]).totals(building) == Totals {
+    main: Amount.measured(300),
+    homes: Amount.estimated(84),
+    gap: Amount.estimated(216),
+    tolerance: Amount.estimated(50),
+  }
+}
+
+test "a catch-up may be a credit, and is marked even after an estimate of nothing" {
+  tally = tally_of([500_300, 1260])
+  expect tally.totals(sample_after([100])).homes == Amount.estimated(-90)
+  expect tally.totals(sample_after([0])).homes == Amount.estimated(10)
+}
+
+test "a home that's locked again gets just this month's estimate, and its quarter" {
+  var tally = tally_of([500_300])
+  tally.estimate(home_a)
+  totals = tally.totals(sample_after([100, 100]))
+  expect (totals.homes, totals.tolerance) == (Amount.estimated(100), Amount.estimated(35))
 }
