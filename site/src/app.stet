@@ -9,7 +9,6 @@ import ./locked { Locked }
 import ./notepad
 import ./round
 import ./rules/visit { Visit }
-import ./street
 import ./street_screen { StreetScreen }
 import ./top_bar { TopBar }
 import ./visit_screen { VisitScreen }
@@ -29,7 +28,7 @@ claim never uses Visit.start_over except [TopBar]
 claim before round.clear() { dialog.confirm returned true }
 
 // The building is in the query, so that any host of plain files can serve every address.
-live building = street.buildings.first_where(other => router.query("building") == other.id)
+live building = round.buildings.first_where(other => router.query("building") == other.id)
 
 view Page() {
   <div
@@ -38,7 +37,7 @@ view Page() {
   >
     if @building is some(building) {
       <VisitScreen key={building.id} building={building}/>
-    } else {
+    } else if not round.is_loading {
       <StreetScreen/>
     }
     <toasts.ToastList/>

@@ -5,6 +5,7 @@ import ./notepad
 import ./round
 import ./rules/building { Building }
 import ./rules/meter { Digit }
+import ./street
 
 type Press = digit(Digit) | erase | undo
 
@@ -26,6 +27,6 @@ pub fn press(building: Building, key: KeyEvent) {
   }
 
   meter = round.visit_to(building).meter_in(building) else return
-  if basement.look_at(building, meter).reading is none { return }
+  if street.is_made_up(building) and basement.look_at(building, meter).reading is none { return }
   if pressed is :digit(digit) { notepad.type_digit(meter, digit) } else { notepad.erase(meter) }
 }

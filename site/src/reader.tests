@@ -54,3 +54,23 @@ pub fn drag(tab: BrowserTab, dial: Str, degrees: F64) {
   point(tab, dial, degrees, reach: 0.6)
   tab.pointer_up()
 }
+
+pub const mill_yard = "Main, 01000.0, 30.0\n1A, 0100.0, 10.0\n1B, 995.0, 8.2\n2A, 0300.0, 12.0"
+
+pub fn add_building(tab: BrowserTab, name: Str = "Mill Yard", meters: Str = mill_yard) {
+  tab.click("Add a building")
+  tab.type("Name", name)
+  tab.type("Allowed gap", "1.0")
+  tab.type("Meters", meters)
+  tab.click("Add")
+}
+
+pub fn go_into(tab: BrowserTab, name: Str = "Mill Yard") { tab.click(css("strong", text: name)) }
+
+pub fn open_mill_yard() -> BrowserTab {
+  tab = open_tab("/")
+  tab.resize(390, 760)
+  add_building(tab)
+  go_into(tab)
+  tab
+}

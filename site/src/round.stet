@@ -1,10 +1,12 @@
-// The visits on this round, which are saved in the browser after every step.
+// Her own buildings and the visits on this round, which are saved in the browser after every step.
 import json { Json }
 import storage
+import ./rules/book { Book }
 import ./rules/building { Building }
 import ./rules/visit { Finding, Visit }
 import ./rules/meter { Meter }
 import ./basement
+import ./street
 
 data Saved {
   visits: Map<Text, Visit> = Map(),
@@ -20,15 +22,34 @@ live earlier = storage.slot("round", Saved {}, shows_notice: false)
 // Only this area outlasts a browser that's killed. The usual notice of a failed save would cover
 // the keypad, so the screen has its own.
 live saved = storage.slot("round", @earlier.value, area: :unsent, shows_notice: false)
-pub live has_save_failed = @saved.has_failed
+
+// Each of her buildings is saved by itself, with its visit. So neither a damaged round nor an
+// earlier release's tab can lose one, and they needn't fit in a slot.
+live books = storage.records<Book>("buildings", shows_notice: false)
+pub live is_loading = @books.is_loading
+pub live has_unreadable_building = @books.is_unavailable or not @books.unreadable.is_empty()
+pub live has_save_failed = @saved.has_failed or @books.has_failed
+
+live positioned = @books.all.map((_, book) => (book.position, book.building))
+pub live buildings = @positioned.sorted_by(one => one.0).map(one => one.1) + street.buildings
 
 // While saves fail, the text stays unreadable, but `found` has the round that she has begun since.
 live is_unreadable = @saved.found is none and (@saved.is_unreadable or @earlier.is_unreadable)
 live current = if @is_unreadable { Saved { has_loss_notice: true } } else { @saved.value }
 pub live has_loss_notice = @current.has_loss_notice
-pub live has_begun = not @current.visits.is_empty()
 
-pub fn visit_to(building: Building) -> Visit { @current.visits.get(building.id) else Visit() }
+pub live has_begun =
+  not @current.visits.is_empty() or @books.all.any((_, book) => book.visit.can_undo())
+
+pub fn visit_to(building: Building) -> Visit {
+  if @books.all.get(building.id) is some(book) { return book.visit }
+  @current.visits.get(building.id) else Visit()
+}
+
+pub fn add(building: Building) {
+  last = @positioned.map(one => one.0).max() else 0
+  @books.set(building.id, Book(last + 1, building))
+}
 
 // Unreadable text is only set aside once she acts, since a later release's tab may be using it.
 fn change_round(change: pure fn(edit Saved)) {
@@ -39,7 +60,11 @@ fn change_round(change: pure fn(edit Saved)) {
 pub fn dismiss_loss_notice() { change_round(it => it.has_loss_notice = false) }
 
 fn change_visit(building: Building, change: pure fn(edit Visit)) {
-  change_round(it => change(edit it.visits.get_or_insert(building.id, Visit())))
+  if street.is_made_up(building) {
+    change_round(it => change(edit it.visits.get_or_insert(building.id, Visit())))
+  } else {
+    @books.change(building.id, book => change(edit book.visit))
+  }
 }
 
 pub fn enter(building: Building, findings: [Finding]) {
@@ -70,4 +95,5 @@ pub fn hurry(building: Building) {
 pub fn clear() {
   @earlier.set(Saved {})
   @saved.set(Saved {})
+  for id in @books.all.keys() { @books.change(id, book => book.visit = Visit()) }
 }

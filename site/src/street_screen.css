@@ -10,6 +10,7 @@ h1 {
 }
 
 p { margin: 0; color: var(--dim) }
+.missing { color: var(--alarm) }
 ul { display: grid; gap: 0.5rem; margin: 0; padding: 0; list-style: none }
 li { margin: 0 }
 

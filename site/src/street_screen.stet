@@ -1,11 +1,11 @@
 import icons { Icon }
 import widgets/dialog
+import ./add_building { AddBuilding }
 import ./notepad
 import ./rules/building { Building }
 import ./round
 import ./save_warning { SaveWarning }
 import ./skyline { Skyline }
-import ./street
 import ./rules/verdict { judge }
 import ./volume { Volume }
 import ./wording
@@ -13,7 +13,8 @@ import ./wording
 action clear_round() {
   skip if running
 
-  detail = "Every reading in every building is erased. This can’t be undone."
+  detail = "This month’s readings are erased in every building. This can’t be undone. "
+    + "Your own buildings and their closed months are kept."
   if await dialog.confirm(
     "Clear the round?",
     detail: detail,
@@ -37,13 +38,19 @@ pub view StreetScreen() {
         "you’re still in the basement."
       </p>
     </header>
+    <AddBuilding/>
+    if round.has_unreadable_building {
+      <p class="missing" role="alert">
+        "Not all of your buildings could be read. What was saved has been left as it was."
+      </p>
+    }
     <ul aria-label="Buildings">
-      for building in street.buildings { <li><BuildingLink building={building}/></li> }
+      for building in round.buildings { <li><BuildingLink building={building}/></li> }
     </ul>
     <footer>
       <small>
-        "These buildings are made up. To watch the page hunt for a slip, read a main meter, and then "
-        "press “Rush the rest” to let a careless reader finish."
+        "The last five buildings are made up. To watch the page hunt for a slip, read one’s main "
+        "meter, and then press “Rush the rest” to let a careless reader finish."
       </small>
       if round.has_begun {
         <button class="ghost" on.click={clear_round()}>"Clear the round"</button>
@@ -79,7 +86,7 @@ view BuildingLink(building: Building) {
 }
 
 fn description(building: Building) -> Text {
-  var parts: List<Text> = ["{building.homes.size} homes"]
+  var parts: List<Text> = [building.homes.size.with_noun("home", "homes")]
   if building.homes.any(home => home.register == :dials) { parts.push("dials") }
   if building.homes.any(home => home.replaced is not none) { parts.push("new meter") }
   parts.join(" · ")

@@ -6,6 +6,7 @@ import ./lamps { Lamps }
 import ./ledger { Ledger }
 import ./locked { Locked }
 import ./notepad
+import ./placard { Placard }
 import ./readout { Readout }
 import ./result { Result }
 import ./round
@@ -15,6 +16,7 @@ import ./rules/verdict { judge }
 import ./rules/visit { Progress }
 import ./save_warning { SaveWarning }
 import ./skyline { Skyline }
+import ./street
 import ./top_bar { TopBar }
 import ./torch { Torch }
 import ./wording
@@ -44,21 +46,25 @@ pub view VisitScreen(building: Building) {
 }
 
 view AtMeter(building: Building, meter: Meter, now: Progress) {
-  sight = basement.look_at(building, meter)
+  sight = if street.is_made_up(building) { some(basement.look_at(building, meter)) } else { none }
 
   <div class="beam">
-    <Torch key={meter.label} meter={meter} sight={sight}/>
+    if sight is some(seen) {
+      <Torch key={meter.label} meter={meter} sight={seen}/>
+    } else {
+      <Placard key={meter.label} meter={meter}/>
+    }
     // On a walk, the panel shows neither the earlier entry nor the guess, which could sway her eye.
     if now.walk.has(meter.label) {
       <p class="tag">"Read it afresh · {now.walk.size.with_noun("stop", "stops")} left"</p>
     } else if now.tally.taken(meter) is some(taken) {
       <p class="tag">"Entered as {meter.register.show(taken.reading)}"</p>
-    } else if now.tally.has(building.main) and not now.tally.is_complete(building) {
+    } else if sight is not none and now.tally.has(building.main) and not now.tally.is_complete(building) {
       <button class="plain tag hurry" on.click={round.hurry(building)}>"Rush the rest »"</button>
     }
   </div>
   <div class="controls">
-    if sight.reading is none {
+    if sight is some(seen) and seen.reading is none {
       <Locked building={building} meter={meter} is_estimated={now.tally.has(meter)}/>
     } else {
       draft = notepad.draft_for(meter)

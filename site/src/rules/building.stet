@@ -1,3 +1,4 @@
+import json { Json }
 import ./meter { Meter }
 
 pub const main_label = "Main"
@@ -11,6 +12,8 @@ pub data Building {
   // The gap, in either direction, that's put down to drips and to the meters' own error.
   tolerance: u16,
 } where main.label == main_label and main.estimates.is_empty() and has_own_labels(homes)
+
+pub Building is Json
 
 // A tally is kept by label, so two meters that shared one would share a reading.
 fn has_own_labels(homes: [Meter]) -> Bool {

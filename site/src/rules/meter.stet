@@ -1,5 +1,6 @@
 // A water meter, and how much water a reading of it stands for. Readings and volumes are whole
 // numbers of tenths of a cubic meter, so no sum is ever rounded.
+import json { Json }
 import ./amount { Amount }
 
 // After `capacity` tenths, a register has rolled over and shows what it did before.
@@ -26,6 +27,10 @@ pub data Meter {
   // The estimates that its home has been charged since it was last read.
   estimates: List<u32> = [],
 }
+
+pub Register is Json
+pub OldMeter is Json
+pub Meter is Json
 
 fn Register.advance(self, from: Reading, to: Reading) -> Int { (to - from).floor_mod(@capacity) }
 

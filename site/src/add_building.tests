@@ -1,0 +1,79 @@
+import test_tabs { css, open_tab }
+import ./reader {
+  add_building, damaged_round, enter, gap, go_into, mill_yard, open_mill_yard, shown,
+}
+
+with test_tabs
+
+test "her buildings are listed first, in the order that she added them" {
+  tab = open_tab("/")
+  add_building(tab, meters: mill_yard.replace(", ", "\t").replace("30.0", "30") + "\n\n")
+  add_building(tab, name: "Abbey Row", meters: "Main, 100.0, 3\n1, 0100.0, 3")
+  tab.reload()
+  expect tab.texts(css(".name strong"))[..3] == ["Mill Yard", "Abbey Row", "Alder Court"]
+  expect tab.texts(css(".name small"))[..2] == ["3 homes · dials", "1 home"]
+}
+
+test "a bad line is named, her text is kept, and nothing is added" {
+  line = each("1A, 995.0, 8.2", "1B, 95.0, 8.2", "1B, 9950, 8.2", "1B, 995.0", "1B, 995.0, -8.2")
+  meters = mill_yard.replace("1B, 995.0, 8.2", line)
+  tab = open_tab("/")
+  add_building(tab, meters: meters)
+  expect shown(tab, "form [role=alert]").starts_with("Line 3: ")
+  expect tab.attribute("Meters", "aria-invalid") == "true" and tab.value("Meters") == meters
+  tab.press("escape")
+  expect tab.count(css(".name")) == 5
+  tab.click("Add a building")
+  expect ["Name", "Allowed gap", "Meters"].map(field => tab.value(field))
+    == ["Mill Yard", "1.0", meters]
+}
+
+test "a name can't be a made-up building's, or one that another tab has added" {
+  (first, second) = (open_tab("/"), open_tab("/"))
+  add_building(first)
+  name = each("Alder Court", "Mill Yard")
+  add_building(second, name: name)
+  expect shown(second, "form [role=alert]") == "Name: “{name}” is already in use."
+  expect first.count(css(".name")) == 6
+}
+
+test "her building is read like the others, but with no pretend register and no rush" {
+  tab = open_mill_yard()
+  for key in "0 1 0 3 1 0 enter".words() { tab.press(key) }
+  expect shown(tab, ".placard h2") == "1A" and tab.count(css(".torch, .hurry")) == 0
+  enter(tab, ["01110"])
+  always(() => not tab.is_visible("Add a building"), () => tab.reload())
+  expect gap(tab) == "20.0" and tab.count(css(".knob")) == 4
+  tab.click("Undo")
+  expect gap(tab) == "31.0"
+}
+
+test "her building and its entries outlast a damaged round" {
+  tab = open_mill_yard()
+  enter(tab, ["010310"])
+  tab.store(:unsent, "round", damaged_round)
+  tab.reload()
+  expect gap(tab) == "31.0"
+}
+
+test "a building that can't be read is announced and left alone, and the others open" {
+  tab = open_mill_yard()
+  tab.store_file("buildings/torn", "[".bytes)
+  tab.visit("/")
+  expect shown(tab, ".missing").starts_with("Not all of your buildings could be read.")
+  go_into(tab)
+  enter(tab, ["010310"])
+  expect tab.stored_file("buildings/torn").map(file => file.text()) == "["
+}
+
+test "a failed save in her building is warned of, and made good by the next" {
+  tab = open_mill_yard()
+  tab.set_storage_full(true)
+  enter(tab, ["010310"])
+  expect gap(tab) == "31.0" and tab.is_visible(css(".unsaved"))
+  tab.set_storage_full(false)
+  enter(tab, ["01110"])
+  expect not tab.is_visible(css(".unsaved"))
+  tab.reload()
+  expect gap(tab) == "20.0"
+}
