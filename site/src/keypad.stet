@@ -6,15 +6,21 @@ import ./rules/meter { Meter }
 pub view Keypad(building: Building, meter: Meter) {
   <div class="keypad" role="group" aria-label="Keypad">
     for digit in [1, 2, 3, 4, 5, 6, 7, 8, 9, 0] {
-      <button class="key" class.zero={digit == 0} on.click={notepad.type_digit(meter, digit)}>
+      <button
+        class="key"
+        class.zero={digit == 0}
+        on.click={notepad.type_digit(building, meter, digit)}
+      >
         "{digit}"
       </button>
     }
-    <button class="key erase" aria-label="Erase" on.click={notepad.erase(meter)}>
+    <button class="key erase" aria-label="Erase" on.click={notepad.erase(building, meter)}>
       <Icon name={icons.delete}/>
     </button>
     if meter.register == :dials {
-      <button class="key word switch" on.click={notepad.switch_input(meter)}>"Dials"</button>
+      <button class="key word switch" on.click={notepad.switch_input(building, meter)}>
+        "Dials"
+      </button>
     }
     <EnterKey class="enter" building={building} meter={meter}/>
   </div>
@@ -24,7 +30,7 @@ pub view EnterKey(building: Building, meter: Meter, ...button) {
   <button
     id="enter"
     class="key go"
-    disabled={notepad.draft_for(meter).reading(meter.register) is none}
+    disabled={notepad.draft_for(building, meter).reading(meter.register) is none}
     on.click={notepad.enter(building, meter)}
     ...
   >

@@ -1,5 +1,8 @@
 import test_tabs { css }
-import ./reader { current_meter, enter, gap, open_building, shown, tap_digits }
+import ./reader {
+  add_building, current_meter, enter, gap, go_into, open_building, open_mill_yard, shown,
+  tap_digits,
+}
 
 with test_tabs
 
@@ -31,6 +34,15 @@ test "half a reading doesn't follow her to another building" {
   tap_digits(tab, "128")
   tab.click("All buildings")
   tab.click(css("strong", text: "Heron Wharf"))
+  expect shown(tab, ".draft") == "_____._"
+}
+
+test "nor to one of her own whose meter is just like it" {
+  tab = open_mill_yard()
+  tap_digits(tab, "010")
+  tab.click("All buildings")
+  add_building(tab, name: "Mill Lane")
+  go_into(tab, name: "Mill Lane")
   expect shown(tab, ".draft") == "_____._"
 }
 

@@ -6,40 +6,41 @@ import ./rules/draft { Draft }
 import ./rules/meter { Digit, Meter }
 import ./rules/visit { Finding }
 
-var jotted: (Meter, Draft)? = none
+// The building's id is kept too, since two of her buildings can have meters that are just alike.
+var jotted: (Text, Meter, Draft)? = none
 
 // Whichever way she chose to enter the last dial meter, the next one starts that way.
 var prefers_dials = true
 
-pub fn draft_for(meter: Meter) -> Draft {
-  if @jotted is some((owner, draft)) and owner == meter { return draft }
+pub fn draft_for(building: Building, meter: Meter) -> Draft {
+  if @jotted is some((id, owner, draft)) and id == building.id and owner == meter { return draft }
   if meter.register == :dials and @prefers_dials { Draft.blank_dials() } else { :typed([]) }
 }
 
-pub fn write(meter: Meter, take draft: Draft) { @jotted = (meter, draft) }
+pub fn write(building: Building, meter: Meter, take draft: Draft) { @jotted = (building.id, meter, draft) }
 
 pub fn clear() { @jotted = none }
 
-pub fn type_digit(meter: Meter, digit: Digit) {
-  write(meter, draft_for(meter).with_digit(meter.register, digit))
+pub fn type_digit(building: Building, meter: Meter, digit: Digit) {
+  write(building, meter, draft_for(building, meter).with_digit(meter.register, digit))
 
   // With the focus there, a keyboard's Enter key enters the reading.
-  if draft_for(meter).reading(meter.register) is not none { Window.focus("enter") }
+  if draft_for(building, meter).reading(meter.register) is not none { Window.focus("enter") }
 }
 
-pub fn erase(meter: Meter) { write(meter, draft_for(meter).erased()) }
+pub fn erase(building: Building, meter: Meter) { write(building, meter, draft_for(building, meter).erased()) }
 
-pub fn turn_hand(meter: Meter, place: Int, hand: Hand) {
-  write(meter, draft_for(meter).with_hand(place, hand))
+pub fn turn_hand(building: Building, meter: Meter, place: Int, hand: Hand) {
+  write(building, meter, draft_for(building, meter).with_hand(place, hand))
 }
 
-pub fn switch_input(meter: Meter) {
-  write(meter, draft_for(meter).switched())
-  @prefers_dials = draft_for(meter) is :dialed(_)
+pub fn switch_input(building: Building, meter: Meter) {
+  write(building, meter, draft_for(building, meter).switched())
+  @prefers_dials = draft_for(building, meter) is :dialed(_)
 }
 
 pub fn enter(building: Building, meter: Meter) {
-  reading = draft_for(meter).reading(meter.register) else return
+  reading = draft_for(building, meter).reading(meter.register) else return
   clear()
   round.enter(building, [Finding { meter, reading }])
 }

@@ -67,7 +67,7 @@ view AtMeter(building: Building, meter: Meter, now: Progress) {
     if sight is some(seen) and seen.reading is none {
       <Locked building={building} meter={meter} is_estimated={now.tally.has(meter)}/>
     } else {
-      draft = notepad.draft_for(meter)
+      draft = notepad.draft_for(building, meter)
       <Readout meter={meter} draft={draft}/>
       match draft {
         :typed(_) => <Keypad building={building} meter={meter}/>
