@@ -7,6 +7,7 @@ import ./keyboard
 import ./keypad { EnterKey }
 import ./locked { Locked }
 import ./notepad
+import ./placard { LockedKey }
 import ./round
 import ./rules/visit { Visit }
 import ./street_screen { StreetScreen }
@@ -17,7 +18,7 @@ import ./visit_screen { VisitScreen }
 const config = site.Config { base: "./", offline: site.Offline {} }
 
 // Only the Enter key, a locked cupboard and rushing can make an entry, so no suggestion can.
-claim never uses Visit.enter except [notepad.enter, Locked, round.hurry]
+claim never uses Visit.enter except [notepad.enter, Locked, LockedKey, round.hurry]
 claim never uses notepad.enter except [EnterKey, DialPad]
 
 // Nor can one take an entry away, which only the top bar and Ctrl+Z do.

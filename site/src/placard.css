@@ -8,3 +8,5 @@
 }
 
 h2 { flex: 1; margin: 0; font: 600 min(3.5rem, 36cqh) var(--mono); text-align: center }
+button { width: 6rem; color: var(--guess) }
+:global(.left-handed) .placard { flex-direction: row-reverse }

@@ -1,6 +1,26 @@
 // What's in the torch's beam in her own buildings, where she has a real meter to look at.
+import ./notepad
+import ./round
+import ./rules/building { Building }
 import ./rules/meter { Meter }
+import ./rules/tally { Tally }
+import ./rules/visit { Finding }
 
-pub view Placard(meter: Meter) {
-  <div class="placard"><h2>{meter.label}</h2></div>
+pub view Placard(building: Building, meter: Meter, tally: Tally) {
+  <div class="placard">
+    <h2>{meter.label}</h2>
+    if tally.can_estimate(meter) { <LockedKey building={building} meter={meter}/> }
+  </div>
+}
+
+pub view LockedKey(building: Building, meter: Meter) {
+  fn use_estimate() {
+    notepad.clear()
+    round.enter(building, [Finding { meter, reading: none }])
+  }
+
+  // The next home's key takes this one's place, and a double tap mustn't estimate that home too.
+  <button class="key word" on.click={if event.click_count <= 1 { use_estimate() }}>
+    "Locked"
+  </button>
 }

@@ -74,3 +74,18 @@ pub fn open_mill_yard() -> BrowserTab {
   go_into(tab)
   tab
 }
+
+// Enters each word of `entries` by the keys, as in "01031.0 locked".
+pub fn read_month(tab: BrowserTab, entries: Str) {
+  for entry in entries.words() {
+    if tab.is_visible("Keys") { tab.click("Keys") }
+    if entry == "locked" { tab.click("Locked") } else { enter(tab, [entry.replace(".", "")]) }
+  }
+}
+
+pub const month_one = "01031.0 0111.0 locked 0311.5"
+
+// The gap, the main, the homes, the allowed gap, and the verdict if she's at the result.
+pub fn figures(tab: BrowserTab) -> Text {
+  shown(tab, ".gap .segments, .gauge dd, .findings h2").replace(" m³", "")
+}

@@ -52,13 +52,15 @@ view AtMeter(building: Building, meter: Meter, now: Progress) {
     if sight is some(seen) {
       <Torch key={meter.label} meter={meter} sight={seen}/>
     } else {
-      <Placard key={meter.label} meter={meter}/>
+      <Placard key={meter.label} building={building} meter={meter} tally={now.tally}/>
     }
     // On a walk, the panel shows neither the earlier entry nor the guess, which could sway her eye.
     if now.walk.has(meter.label) {
       <p class="tag">"Read it afresh · {now.walk.size.with_noun("stop", "stops")} left"</p>
     } else if now.tally.taken(meter) is some(taken) {
       <p class="tag">"Entered as {meter.register.show(taken.reading)}"</p>
+    } else if sight is none and now.tally.has(meter) {
+      <p class="tag">"Estimated at {now.tally.use_of(meter).with_unit()}, until you read it"</p>
     } else if sight is not none and now.tally.has(building.main) and not now.tally.is_complete(building) {
       <button class="plain tag hurry" on.click={round.hurry(building)}>"Rush the rest »"</button>
     }

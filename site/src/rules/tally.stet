@@ -74,6 +74,12 @@ pub fn Tally.record(edit self, meter: Meter, reading: Reading) {
   })
 }
 
+pub fn Tally.can_estimate(self, meter: Meter) -> Bool {
+  claim result == (meter.label != main_label and @can_read(meter) and not @has(meter))
+
+  @entries.has(main_label) and not @has(meter)
+}
+
 // Does nothing for the main meter, or until that has been read, or for a home that has an entry.
 pub fn Tally.estimate(edit self, meter: Meter) {
   claim if old @entries.has(main_label) and not old @has(meter) {
@@ -87,7 +93,7 @@ pub fn Tally.estimate(edit self, meter: Meter) {
     label == meter.label or @entries.get(label) == old @entries.get(label)
   }
 
-  if @entries.has(main_label) and not @has(meter) { @entries[meter.label] = :estimated }
+  if @can_estimate(meter) { @entries[meter.label] = :estimated }
 }
 
 // A meter with no entry counts for nothing yet.
