@@ -19,8 +19,5 @@ pub view LockedKey(building: Building, meter: Meter) {
     round.enter(building, [Finding { meter, reading: none }])
   }
 
-  // The next home's key takes this one's place, and a double tap mustn't estimate that home too.
-  <button class="key word" on.click={if event.click_count <= 1 { use_estimate() }}>
-    "Locked"
-  </button>
+  <button class="key word" on.click={use_estimate()}>"Locked"</button>
 }
