@@ -6,7 +6,7 @@ pub const buildings: List<Building> = [alder, foundry, heron, juniper, tannery]
 
 pub fn is_made_up(building: Building) -> Bool { buildings.any(other => other.id == building.id) }
 
-fn listed(label: Str, register: Register, start: Reading, history: [u16; 5]) -> Meter {
+fn listed(label: Str, register: Register, start: Reading, history: [u32; 5]) -> Meter {
   Meter { label, register, start, history }
 }
 

@@ -1,17 +1,99 @@
-// All that's kept about one of her own buildings.
+// All that's kept about one of her own buildings, from month to month.
 import json { Json }
 import ./building { Building }
+import ./meter { Meter }
+import ./tally { Tally }
+import ./verdict { judge }
 import ./visit { Visit }
 
 pub type Book {
   // Her buildings are listed in the order that she added them.
   pub readonly position: Int,
+  // This has the meters as they stood when the open month began.
   pub readonly building: Building,
   pub visit: Visit,
+  // Each closed month's report, from month 1. They're kept as text, so that no later wording or
+  // rule can change one.
+  pub readonly reports: List<Text>,
 }
 
 pub Book is Json
 
 pub fn Book.new(position: Int, take building: Building) -> Book {
-  Book { position, building, visit: Visit() }
+  Book { position, building, visit: Visit(), reports: [] }
+}
+
+pub fn Book.month(self) -> Int { @reports.size + 1 }
+
+// Returns false if the month isn't ready to close.
+pub fn Book.close_month(edit self, report: Str) -> Bool {
+  spec tally = old @visit.now.tally
+  claim result == (judge(old @building, tally) is :balanced | :possible_leak | :overcount)
+  claim if not result { identical(self, old self) }
+
+  // The report goes under this month's number, and no earlier one changes.
+  claim if result {
+    @month() == old @month() + 1 and @reports[old @month() - 1] == report
+  }
+
+  claim every i, earlier in old @reports { @reports.get(i) == earlier }
+
+  // The next month starts unread, with no undo steps, and each meter is carried into it.
+  claim if result {
+    @visit.now.tally.entries.is_empty() and not @visit.can_undo()
+  }
+
+  claim if result { follows(@building, old @building, tally) }
+
+  ended = copy @visit.now.tally
+  if not judge(@building, ended).is_final() { return false }
+  main = carried_forward(@building.main, ended)
+  homes = @building.homes.map(home => carried_forward(home, ended))
+  @building = Building { ..@building, main, homes }
+  @visit = Visit()
+  @reports.push(report)
+  true
+}
+
+spec fn follows(next: Building, closed: Building, tally: Tally) -> Bool {
+  next.id == closed.id
+    and next.name == closed.name
+    and next.tolerance == closed.tolerance
+    and next.main == carried_forward(closed.main, tally)
+    and next.homes.size == closed.homes.size
+    and every i, home in closed.homes { next.homes[i] == carried_forward(home, tally) }
+}
+
+// The meter as the next month finds it.
+pub fn carried_forward(meter: Meter, tally: Tally) -> Meter {
+  claim result.label == meter.label and result.register == meter.register
+  spec billed = tally.use_of(meter)
+  claim if tally.taken(meter) is some(read) {
+    result.start == read.reading and result.estimates.is_empty() and result.replaced is none
+  } else {
+    result.start == meter.start
+      and result.replaced == meter.replaced
+      and result.estimates.size == meter.estimates.size + 1
+      and result.charged().tenths == meter.charged().tenths + billed.tenths
+  }
+
+  // No estimate ever feeds the next one.
+  claim if billed.is_estimated { result.history == meter.history }
+  claim if tally.has(meter) and not billed.is_estimated {
+    result.history[4] == billed.tenths
+      and every i in 0..4 { result.history[i] == meter.history[i + 1] }
+  }
+
+  used = tally.use_of(meter)
+  taken = tally.taken(meter)
+    else return Meter { ..meter, estimates: meter.estimates + [u32(used.tenths)] }
+
+  [_, second, third, fourth, fifth] = meter.history
+  history = if used.is_estimated {
+    meter.history
+  } else {
+    [second, third, fourth, fifth, u32(used.tenths)]
+  }
+
+  Meter { label: meter.label, register: meter.register, start: taken.reading, history }
 }

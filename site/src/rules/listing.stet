@@ -103,7 +103,7 @@ fn parse_meter(line: Int, text: Str) -> Meter {
   usual =
     parse_volume(unicode.trim(fields[2])) else fail bad_line(line, "the usual use {number_rule}")
 
-  Meter { label, register, start, history: [usual; 5] }
+  Meter { label, register, start, history: [u32(usual); 5] }
 }
 
 fn bad_line(line: Int, why: Str) -> Refusal { Refusal { field: :meters, line, why } }

@@ -22,7 +22,7 @@ pub data Meter {
   // What it showed when it was last read, or when it was fitted if that was later.
   start: Reading,
   // The use in each earlier month, oldest first.
-  history: [u16; 5],
+  history: [u32; 5],
   replaced: OldMeter? = none,
   // The estimates that its home has been charged since it was last read.
   estimates: List<u32> = [],
@@ -106,7 +106,7 @@ pub spec fn spelled_by(digits: [Digit]) -> Int {
 }
 
 // What the gears do: `water` turns the register from `start` to `end`, less than once round.
-spec fn turns(register: Register, start: Reading, water: Int, end: Reading) -> Bool {
+pub spec fn turns(register: Register, start: Reading, water: Int, end: Reading) -> Bool {
   0 <= water < register.capacity and end == (start + water) % register.capacity
 }
 

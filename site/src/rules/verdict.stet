@@ -20,6 +20,8 @@ pub data Walk { leads: List<Lead> = [], stops: List<Text> = [] }
 // In an overcount the homes used more than came in, which no leak can cause.
 pub type Verdict = unfinished | balanced | recheck(Walk) | possible_leak | overcount
 
+pub fn Verdict.is_final(self) -> Bool { self is :balanced | :possible_leak | :overcount }
+
 pub fn judge(building: Building, tally: Tally) -> Verdict {
   spec gap = tally.totals(building).gap.tenths
   spec tolerance = tally.totals(building).tolerance.tenths
