@@ -11,7 +11,7 @@ test "her buildings are listed first, in the order that she added them" {
   add_building(tab, name: "Abbey Row", meters: "Main, 100.0, 3\n1, 0100.0, 3")
   tab.reload()
   expect tab.texts(css(".name strong"))[..3] == ["Mill Yard", "Abbey Row", "Alder Court"]
-  expect tab.texts(css(".name small"))[..2] == ["3 homes · dials", "1 home"]
+  expect tab.texts(css(".name small"))[..2] == ["Month 1 · 3 homes · dials", "Month 1 · 1 home"]
 }
 
 test "a bad line is named, her text is kept, and nothing is added" {

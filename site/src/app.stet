@@ -9,6 +9,7 @@ import ./locked { Locked }
 import ./notepad
 import ./placard { LockedKey }
 import ./round
+import ./rules/book { Book }
 import ./rules/visit { Visit }
 import ./street_screen { StreetScreen }
 import ./top_bar { TopBar }
@@ -25,8 +26,10 @@ claim never uses notepad.enter except [EnterKey, DialPad]
 claim never uses Visit.undo except [TopBar, keyboard.press]
 claim never uses Visit.start_over except [TopBar]
 
-// Clearing the round is the one step that can't be undone.
+// These are the steps that can't be undone.
 claim before round.clear() { dialog.confirm returned true }
+claim before round.close_month(_, _) { dialog.confirm returned true }
+claim never uses Book.close_month except [round.close_month]
 
 // The building is in the query, so that any host of plain files can serve every address.
 live building = round.buildings.first_where(other => router.query("building") == other.id)
@@ -41,6 +44,7 @@ view Page() {
     } else if not round.is_loading {
       <StreetScreen/>
     }
+    <dialog.ConfirmDialog/>
     <toasts.ToastList/>
   </div>
 }

@@ -7,6 +7,8 @@
   background: radial-gradient(closest-side, #4a3a2c, #201a16 80%, #0a0c0c 130%);
 }
 
-h2 { flex: 1; margin: 0; font: 600 min(3.5rem, 36cqh) var(--mono); text-align: center }
+hgroup { flex: 1; text-align: center }
+h2, p { margin: 0; color: var(--ink) }
+h2 { font: 600 min(3rem, 30cqh) var(--mono) }
 button { width: 6rem; color: var(--guess) }
 :global(.left-handed) .placard { flex-direction: row-reverse }

@@ -8,7 +8,10 @@ import ./rules/visit { Finding }
 
 pub view Placard(building: Building, meter: Meter, tally: Tally) {
   <div class="placard">
-    <h2>{meter.label}</h2>
+    <hgroup>
+      <h2>{meter.label}</h2>
+      if round.month_of(building) is some(month) { <p class="caption">"Month {month}"</p> }
+    </hgroup>
     if tally.can_estimate(meter) { <LockedKey building={building} meter={meter}/> }
   </div>
 }

@@ -89,3 +89,15 @@ pub const month_one = "01031.0 0111.0 locked 0311.5"
 pub fn figures(tab: BrowserTab) -> Text {
   shown(tab, ".gap .segments, .gauge dd, .findings h2").replace(" m³", "")
 }
+
+pub fn close_month(tab: BrowserTab) {
+  tab.click("Close the month")
+  tab.click("Yes, close it")
+}
+
+pub fn open_month_two() -> BrowserTab {
+  tab = open_mill_yard()
+  read_month(tab, month_one)
+  close_month(tab)
+  tab
+}

@@ -1,4 +1,5 @@
 // What the finished tally says, and what to do next.
+import widgets/dialog
 import widgets/toasts
 import ./leads { Leads }
 import ./ledger { Ledger }
@@ -10,13 +11,25 @@ import ./rules/tally { Tally }
 import ./rules/verdict { Verdict }
 import ./wording
 
-action copy_report(text: Text) {
+pub action copy_report(text: Text) {
   skip if running
 
   if await Clipboard.write(text) {
     toasts.show("The report is copied.", kind: :success)
   } else {
     toasts.show("This browser wouldn’t copy the report.", kind: :error)
+  }
+}
+
+action close_month(building: Building, tally: Tally, month: Int) {
+  skip if running
+
+  detail = "Its report is kept, and month {month + 1} starts unread. This can’t be undone."
+  if not await dialog.confirm("Close month {month}?", detail: detail, accept: "Yes, close it", is_destructive: true) { return }
+  if round.close_month(building, tally) {
+    notepad.clear()
+  } else {
+    toasts.show("Another tab has changed this month. Look at it again.", kind: :error)
   }
 }
 
@@ -50,6 +63,9 @@ pub view Result(building: Building, tally: Tally, verdict: Verdict) {
       <button class="key word" on.click={copy_report(report.write(building, tally))}>
         "Copy report"
       </button>
+      if round.month_of(building) is some(month) {
+        <button class="key word" on.click={close_month(building, tally, month)}>"Close the month"</button>
+      }
       <a class="button key go" href="./">"Leave the building"</a>
     }
   </div>

@@ -5,7 +5,9 @@ import ./rules/book { Book }
 import ./rules/building { Building }
 import ./rules/visit { Finding, Visit }
 import ./rules/meter { Meter }
+import ./rules/tally { Tally }
 import ./basement
+import ./report
 import ./street
 
 data Saved {
@@ -44,6 +46,20 @@ pub live has_begun =
 pub fn visit_to(building: Building) -> Visit {
   if @books.all.get(building.id) is some(book) { return book.visit }
   @current.visits.get(building.id) else Visit()
+}
+
+// A made-up building has just the one month, with no number.
+pub fn month_of(building: Building) -> Int? { @books.all.get(building.id).map(book => book.month()) }
+
+pub fn reports_of(building: Building) -> List<Text> { @books.all.get(building.id)?.reports else [] }
+
+// Closes nothing if another tab has changed the month since she saw it as `seen`.
+pub fn close_month(building: Building, seen: Tally) -> Bool {
+  var book = @books.all.get(building.id) else return false
+  if book.building != building or book.visit.now.tally != seen { return false }
+  if not book.close_month(report.write(building, seen)) { return false }
+  @books.set(building.id, book)
+  true
 }
 
 pub fn add(building: Building) {

@@ -32,3 +32,4 @@ small { display: block; color: var(--dim); font-size: 0.75rem }
 .standing { font: 0.8125rem/1.5 var(--mono); color: var(--tone); text-align: end }
 .standing.waiting { color: var(--dim) }
 footer { display: grid; justify-items: center; gap: 0.5rem }
+.own { display: flex; justify-content: end }

@@ -1,11 +1,13 @@
 import icons { Icon }
 import widgets/dialog
 import ./add_building { AddBuilding }
+import ./closed_months { ClosedMonths }
 import ./notepad
 import ./rules/building { Building }
 import ./round
 import ./save_warning { SaveWarning }
 import ./skyline { Skyline }
+import ./street
 import ./rules/verdict { judge }
 import ./volume { Volume }
 import ./wording
@@ -45,7 +47,14 @@ pub view StreetScreen() {
       </p>
     }
     <ul aria-label="Buildings">
-      for building in round.buildings { <li><BuildingLink building={building}/></li> }
+      for building in round.buildings {
+        <li>
+          <BuildingLink building={building}/>
+          if not street.is_made_up(building) {
+            <div class="own"><ClosedMonths building={building}/></div>
+          }
+        </li>
+      }
     </ul>
     <footer>
       <small>
@@ -56,7 +65,6 @@ pub view StreetScreen() {
         <button class="ghost" on.click={clear_round()}>"Clear the round"</button>
       }
     </footer>
-    <dialog.ConfirmDialog/>
   </main>
 }
 
@@ -89,5 +97,6 @@ fn description(building: Building) -> Text {
   var parts: List<Text> = [building.homes.size.with_noun("home", "homes")]
   if building.homes.any(home => home.register == :dials) { parts.push("dials") }
   if building.homes.any(home => home.replaced is not none) { parts.push("new meter") }
+  if round.month_of(building) is some(month) { parts.insert(0, "Month {month}") }
   parts.join(" · ")
 }
