@@ -30,9 +30,13 @@ pub view Gauge(building: Building, tally: Tally) {
 }
 
 view Bar(building: Building, tally: Tally, totals: Totals) {
-  (main, homes, allowed) = (totals.main.tenths, totals.homes.tenths, totals.tolerance.tenths)
-  whole = max(max(main + allowed, homes), 1)
   uses = building.homes.map(home => tally.use_of(home))
+
+  // A credit takes no room. It adds to the water that the other homes have to explain.
+  shares = uses.map(used => max(used.tenths, 0))
+  homes = shares.sum()
+  (main, allowed) = (homes + totals.gap.tenths, totals.tolerance.tenths)
+  whole = max(max(main + allowed, homes), 1)
 
   <div class="bar">
     <div
@@ -47,10 +51,10 @@ view Bar(building: Building, tally: Tally, totals: Totals) {
         class.estimated={uses[i].is_estimated}
         class.hatched={uses[i].is_estimated}
         aria-hidden="true"
-        style.left="{percent(uses[..i].sum(used => used.tenths), whole)}%"
-        style.width="{percent(uses[i].tenths, whole)}%"
+        style.left="{percent(shares[..i].sum(), whole)}%"
+        style.width="{percent(shares[i], whole)}%"
       >
-        if percent(uses[i].tenths, whole) >= 6.0 { {home.label} }
+        if percent(shares[i], whole) >= 3.0 * F64(home.label.char_count()) { {home.label} }
       </div>
     }
     if tally.has(building.main) {

@@ -1,5 +1,7 @@
 import test_tabs { BrowserTab, css }
-import ./reader { current_meter, enter, gap, open_building, shown, tap_digits }
+import ./reader {
+  current_meter, enter, gap, open_building, open_month_two, read_month, shown, tap_digits,
+}
 
 with test_tabs
 
@@ -100,4 +102,17 @@ test "each total that's drawn or printed is marked exactly while a home is estim
   expect tab.texts(css(".gap .segments, .gauge dd, .sum small + span"))
       .map(total => total.starts_with("≈"))
     == [true, false, true, true, true, true, false]
+}
+
+test "a credit adds to the bar's water, and no home's share lies over another's" {
+  tab = open_month_two()
+  tab.set_reduced_motion(true)
+  read_month(tab, "01061.0")
+  tab.click("1B, unread")
+  read_month(tab, "998.2")
+  expect gap(tab) == "≈ 35.0" and spans(tab, ".water.hatched", 380.0) == [(0, 350)]
+  read_month(tab, "0323.0 0121.0")
+  expect spans(tab, ".share", 380.0) == [(0, 100), (100, 100), (100, 215)]
+  expect gap(tab) == "≈ 13.5" and spans(tab, ".water.hatched", 380.0) == [(215, 350)]
+  expect spans(tab, ".target.hatched", 380.0) == [(320, 380)]
 }

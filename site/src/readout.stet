@@ -14,6 +14,9 @@ pub view Readout(meter: Meter, draft: Draft) {
     <p class="records">
       if meter.replaced is none {
         "Last {meter.register.show(meter.start)}"
+        if not meter.estimates.is_empty() {
+          ", " <span class="estimated">"{meter.charged().figure()} already charged"</span>
+        }
       } else {
         "New at {meter.register.show(meter.start)}, old one used "
         <Volume amount={Amount.measured(meter.carried_over())}/>
@@ -39,19 +42,20 @@ fn with_blanks(register: Register, draft: Draft) -> Text {
 
 view Preview(meter: Meter, reading: Reading) {
   <strong class.unusual={not meter.is_ordinary_at(reading)}>
-    "Used " <Volume amount={Amount.measured(meter.use_at(reading))}/>
+    "Used " <Volume amount={meter.marked_use_at(reading)}/>
+    if meter.use_at(reading) < 0 { ", a credit" }
     if meter.rolls_over_at(reading) { ", rolled over" }
     if not meter.is_ordinary_at(reading) { ", unusual" }
   </strong>
 }
 
-// A bar for each earlier month, and a last one for this reading.
+// A bar for each earlier month, and a last one for this reading, which is flat for a credit.
 view History(meter: Meter, reading: Reading?) {
   used = reading.map(whole => meter.use_at(whole)) else 0
   months = meter.history.map(month => Int(month)) + [used]
   tallest = max(months.max() else 0, 1)
 
   <div class="history" aria-hidden="true">
-    for i, month in months key i { <i style.height="{100 * month / tallest}%"></i> }
+    for i, month in months key i { <i style.height="{100 * max(month, 0) / tallest}%"></i> }
   </div>
 }
