@@ -28,6 +28,7 @@ claim never uses Visit.start_over except [TopBar]
 
 // These are the steps that can't be undone.
 claim before round.clear() { dialog.confirm returned true }
+claim before round.remove(_) { dialog.confirm returned true }
 claim before round.close_month(_, _) { dialog.confirm returned true }
 claim never uses Book.close_month except [round.close_month]
 

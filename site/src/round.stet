@@ -67,6 +67,8 @@ pub fn add(building: Building) {
   @books.set(building.id, Book(last + 1, building))
 }
 
+pub fn remove(building: Building) { @books.remove(building.id) }
+
 // Unreadable text is only set aside once she acts, since a later release's tab may be using it.
 fn change_round(change: pure fn(edit Saved)) {
   if @is_unreadable { @saved.set(@current) }

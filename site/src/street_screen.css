@@ -33,3 +33,4 @@ small { display: block; color: var(--dim); font-size: 0.75rem }
 .standing.waiting { color: var(--dim) }
 footer { display: grid; justify-items: center; gap: 0.5rem }
 .own { display: flex; justify-content: end }
+.own button { min-height: 2.75rem; color: var(--dim) }

@@ -28,6 +28,20 @@ action clear_round() {
   }
 }
 
+action remove(building: Building) {
+  skip if running
+
+  detail = "Its readings, estimates and reports are erased. This can’t be undone."
+  if await dialog.confirm(
+    "Remove {building.name}?",
+    detail: detail,
+    accept: "Yes, remove it",
+    is_destructive: true,
+  ) {
+    round.remove(building)
+  }
+}
+
 pub view StreetScreen() {
   <title>"Building Water Tally"</title>
   <main>
@@ -51,7 +65,12 @@ pub view StreetScreen() {
         <li>
           <BuildingLink building={building}/>
           if not street.is_made_up(building) {
-            <div class="own"><ClosedMonths building={building}/></div>
+            <div class="own">
+              <ClosedMonths building={building}/>
+              <button class="ghost" aria-label="Remove {building.name}" on.click={remove(building)}>
+                "Remove"
+              </button>
+            </div>
           }
         </li>
       }
