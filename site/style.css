@@ -86,6 +86,7 @@ button, a { touch-action: manipulation }
 .verdict-recheck { --tone: var(--amber) }
 .verdict-alarm { --tone: var(--alarm) }
 
+dialog { overflow-wrap: anywhere }
 .toasts { --toasts-inset: auto 1rem 5.5rem auto }
 
 /* A wide window has room for the ledger beside the panel. */

@@ -28,6 +28,7 @@ view BuildingForm(on.close) {
     names = round.buildings.map(other => other.name)
     building = @typed.to_building(page.uuid(), names) catch refused {
       @refusal = refused
+      Window.scroll_into_view("refusal")
       return
     }
 
@@ -68,7 +69,7 @@ view BuildingForm(on.close) {
         "Main comes first, then the homes in walking order."
       </small>
     </label>
-    if @refusal is some(refusal) { <p role="alert">{refusal.message()}</p> }
+    if @refusal is some(refusal) { <p id="refusal" role="alert">{refusal.message()}</p> }
     <footer>
       <button type="button" on.click={on.close()}>"Cancel"</button>
       <button class="primary">"Add"</button>

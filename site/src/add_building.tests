@@ -77,3 +77,12 @@ test "a failed save in her building is warned of, and made good by the next" {
   tab.reload()
   expect gap(tab) == "20.0"
 }
+
+test "a refusal comes into view on a low screen" {
+  tab = open_tab("/")
+  tab.resize(760, 360)
+  tab.click("Add a building")
+  tab.press_in("Name", "enter")
+  box = tab.bounding_box(css("#refusal"))
+  expect 0.0 <= box.y and box.y + box.height <= 360.0
+}

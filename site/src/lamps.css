@@ -47,4 +47,10 @@ i {
 .lamp:disabled { opacity: 1; color: #4c6668 }
 .lamp[aria-current] { box-shadow: inset 0 0 0 1px #ffbd5c88; color: var(--amber) }
 
+/* The flag stays at the end of a row that scrolls, and the next lamp shows beside the current one. */
+.long { overflow: auto hidden; scroll-padding-inline: 2.75rem 5.5rem; scrollbar-width: thin }
+.long .lamp { flex: 1 0 auto; min-width: 2.75rem }
+.long .result { position: sticky; right: 0 }
+span { max-width: 100%; overflow: hidden; white-space: nowrap }
+
 @keyframes beckon { to { outline-color: #ffbd5c33 } }

@@ -5,11 +5,27 @@ import ./rules/building { Building }
 import ./rules/visit { Progress }
 import ./wording
 
+// A phone has room for this many homes' lamps. With more, the row scrolls.
+const homes_that_fit = 8
+
 pub view Lamps(building: Building, now: Progress) {
-  <nav aria-label="Meters">
-    for meter in building.meters() {
+  live current = building.meters().find_where(meter => now.at == meter.label)
+
+  task keep_current_in_view {
+    restart on @current
+
+    position = @current else return
+    loop {
+      Window.scroll_into_view("lamp-{position}")
+      await Window.wait_for(["resize"])
+    }
+  }
+
+  <nav aria-label="Meters" class.long={building.homes.size > homes_that_fit}>
+    for position, meter in building.meters() {
       status = wording.status(meter, now.tally)
       <button
+        id="lamp-{position}"
         class="plain lamp {status.name}"
         class.on-walk={now.walk.has(meter.label)}
         aria-label="{meter.label}, {status.name}"

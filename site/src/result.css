@@ -28,6 +28,12 @@ p { margin: 0 }
 .remarks { margin: 0; padding-left: 1.1rem; font-size: 0.8125rem; color: var(--dim) }
 .remarks:not(:has(li)) { display: none }
 .next { display: flex; flex: none; gap: 0.375rem; height: 3.75rem }
-.next .word { flex: 0 1 auto; padding: 0 1rem }
+.next .word { padding: 0 1rem }
 .next .go { flex: 1 }
-.next .key { white-space: normal }
+
+.next:has(> :nth-child(3)) .key {
+  flex: 1;
+  padding: 0 0.5rem;
+  white-space: normal;
+  text-align: center;
+}

@@ -28,7 +28,7 @@ a {
 
 a:hover { border-color: var(--tone) }
 small { display: block; color: var(--dim); font-size: 0.75rem }
-.name { flex: 1 }
+.name { flex: 1; overflow-wrap: anywhere }
 .standing { font: 0.8125rem/1.5 var(--mono); color: var(--tone); text-align: end }
 .standing.waiting { color: var(--dim) }
 footer { display: grid; justify-items: center; gap: 0.5rem }

@@ -8,8 +8,13 @@ header {
 header :global(.ghost) { min-width: 2.75rem; height: 2.75rem }
 
 h1 {
+  display: -webkit-box;
   flex: 1;
   margin: 0;
+  overflow: hidden;
+  overflow-wrap: anywhere;
+  -webkit-box-orient: vertical;
+  -webkit-line-clamp: 2;
   font: 500 0.9rem var(--mono);
   letter-spacing: 0.08em;
   text-transform: uppercase;

@@ -43,7 +43,7 @@ main {
 
 .hurry { right: 0; border-radius: 0 0 0 var(--radius); color: var(--ink) }
 
-aside { width: 26rem }
+aside { width: 26rem; max-height: 100dvh; overflow: hidden auto }
 aside > :global(svg) { margin-bottom: 1.5rem }
 
 @media (height < 40rem) {

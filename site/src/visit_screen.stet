@@ -61,7 +61,9 @@ view AtMeter(building: Building, meter: Meter, now: Progress) {
       <p class="tag">"Entered as {meter.register.show(taken.reading)}"</p>
     } else if sight is none and now.tally.has(meter) {
       <p class="tag">"Estimated at {now.tally.use_of(meter).with_unit()}, until you read it"</p>
-    } else if sight is not none and now.tally.has(building.main) and not now.tally.is_complete(building) {
+    } else if sight is not none
+        and now.tally.has(building.main)
+        and not now.tally.is_complete(building) {
       <button class="plain tag hurry" on.click={round.hurry(building)}>"Rush the rest »"</button>
     }
   </div>

@@ -1,5 +1,8 @@
 import test_tabs { BoundingBox, BrowserTab, css }
-import ./reader { damaged_round, drag, enter, gap, open_building, point, tap_digits }
+import ./reader {
+  add_building, close_month, current_meter, damaged_round, drag, enter, gap, go_into, open_building,
+  point, read_month, shown, tap_digits,
+}
 
 with test_tabs
 
@@ -71,7 +74,7 @@ test "a dial meter is read by the dials on a small phone, either way up and with
 fn expect_a_clear_view(tab: BrowserTab, screen: Screen) {
   expect_keys_to_fit(tab, screen)
   expect not tab.overflows_horizontally(css("html"))
-  register = ".drum rect, .dial circle, .dial .scale, .shackle"
+  register = ".drum rect, .dial circle, .dial .scale, .shackle, .placard h2"
   beam = tab.bounding_box(css(".beam"))
   for part in tab.bounding_boxes(css(register)) { expect encloses(beam, part) }
 
@@ -146,4 +149,64 @@ test "the notice of a lost round hides nothing on a small phone, even with a fai
   enter(tab, ["61682"])
   expect tab.count(css("main [role=alert]")) == 2
   expect_a_clear_view(tab, screen)
+}
+
+// Every other home has dials.
+fn go_into_largest_building(tab: BrowserTab) {
+  tab.click("All buildings")
+  homes = List.filled_by(30, i => "W{101 + i}, {"0".repeat(i % 2)}100.0, 10")
+  add_building(tab, name: "W".repeat(30), meters: "Main, 01000.0, 300\n" + homes.join("\n"))
+  expect not tab.overflows_horizontally(css("html"))
+  go_into(tab, name: "W".repeat(30))
+  read_month(tab, "01300.0")
+}
+
+fn expect_lamp_in_view(tab: BrowserTab, lamp: Str) {
+  (row, flag, box) =
+    (tab.bounding_box(css("nav")), tab.bounding_box("Result"), tab.bounding_box(lamp))
+  expect encloses(row, box) and encloses(row, flag) and not box.overlaps(flag)
+}
+
+test "with thirty homes, a small phone shows the current lamp, the keys or dials, and Locked" {
+  set_time_limit(120s)
+  screen = each(upright, sideways)
+  tab = open_on(screen, "alder", is_left_handed: each(false, true))
+  go_into_largest_building(tab)
+  for i in 0..30 {
+    expect current_meter(tab) == "W{101 + i}"
+    expect_lamp_in_view(tab, css(".lamp[aria-current]"))
+    expect_a_clear_view(tab, screen)
+    expect encloses(tab.bounding_box(css(".beam")), tab.bounding_box("Locked"))
+    tab.click("Locked")
+  }
+
+  // In the next month, each home's screen has to say what was charged too.
+  expect_keys_to_fit(tab, screen)
+  close_month(tab)
+  for entry in ["01600.0", "locked"] {
+    read_month(tab, entry)
+    expect_a_clear_view(tab, screen)
+  }
+}
+
+test "she can scroll to the last lamp, and it stays in view through a reload and a turn" {
+  set_time_limit(120s)
+  tab = open_on(sideways, "alder")
+  go_into_largest_building(tab)
+  tab.scroll_by(css("nav"), 2000.0, 0.0)
+  expect_lamp_in_view(tab, "W130, unread")
+  tab.click("W130, unread")
+  tab.reload()
+  expect_lamp_in_view(tab, "W130, unread")
+  tab.resize(upright.width, upright.height)
+  expect_lamp_in_view(tab, "W130, unread")
+  tab.click("Result")
+  expect shown(tab, ".findings h2") == "Not finished"
+}
+
+test "a long ledger doesn't push the keys out of a wide window" {
+  desk = Screen { width: 1280, height: 800 }
+  tab = open_on(desk, "alder")
+  go_into_largest_building(tab)
+  expect_keys_to_fit(tab, desk)
 }
