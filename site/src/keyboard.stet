@@ -28,5 +28,9 @@ pub fn press(building: Building, key: KeyEvent) {
 
   meter = round.visit_to(building).meter_in(building) else return
   if street.is_made_up(building) and basement.look_at(building, meter).reading is none { return }
-  if pressed is :digit(digit) { notepad.type_digit(building, meter, digit) } else { notepad.erase(building, meter) }
+  if pressed is :digit(digit) {
+    notepad.type_digit(building, meter, digit)
+  } else {
+    notepad.erase(building, meter)
+  }
 }

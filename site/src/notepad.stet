@@ -17,7 +17,9 @@ pub fn draft_for(building: Building, meter: Meter) -> Draft {
   if meter.register == :dials and @prefers_dials { Draft.blank_dials() } else { :typed([]) }
 }
 
-pub fn write(building: Building, meter: Meter, take draft: Draft) { @jotted = (building.id, meter, draft) }
+pub fn write(building: Building, meter: Meter, take draft: Draft) {
+  @jotted = (building.id, meter, draft)
+}
 
 pub fn clear() { @jotted = none }
 
@@ -28,7 +30,9 @@ pub fn type_digit(building: Building, meter: Meter, digit: Digit) {
   if draft_for(building, meter).reading(meter.register) is not none { Window.focus("enter") }
 }
 
-pub fn erase(building: Building, meter: Meter) { write(building, meter, draft_for(building, meter).erased()) }
+pub fn erase(building: Building, meter: Meter) {
+  write(building, meter, draft_for(building, meter).erased())
+}
 
 pub fn turn_hand(building: Building, meter: Meter, place: Int, hand: Hand) {
   write(building, meter, draft_for(building, meter).with_hand(place, hand))

@@ -25,7 +25,15 @@ action close_month(building: Building, tally: Tally, month: Int) {
   skip if running
 
   detail = "Its report is kept, and month {month + 1} starts unread. This can’t be undone."
-  if not await dialog.confirm("Close month {month}?", detail: detail, accept: "Yes, close it", is_destructive: true) { return }
+  if not await dialog.confirm(
+    "Close month {month}?",
+    detail: detail,
+    accept: "Yes, close it",
+    is_destructive: true,
+  ) {
+    return
+  }
+
   if round.close_month(building, tally) {
     notepad.clear()
   } else {
@@ -64,7 +72,9 @@ pub view Result(building: Building, tally: Tally, verdict: Verdict) {
         "Copy report"
       </button>
       if round.month_of(building) is some(month) {
-        <button class="key word" on.click={close_month(building, tally, month)}>"Close the month"</button>
+        <button class="key word" on.click={close_month(building, tally, month)}>
+          "Close the month"
+        </button>
       }
       <a class="button key go" href="./">"Leave the building"</a>
     }

@@ -49,7 +49,9 @@ pub fn visit_to(building: Building) -> Visit {
 }
 
 // A made-up building has just the one month, with no number.
-pub fn month_of(building: Building) -> Int? { @books.all.get(building.id).map(book => book.month()) }
+pub fn month_of(building: Building) -> Int? {
+  @books.all.get(building.id).map(book => book.month())
+}
 
 pub fn reports_of(building: Building) -> List<Text> { @books.all.get(building.id)?.reports else [] }
 

@@ -86,6 +86,27 @@ class Tab {
     return this.until(`the control "${label}"`, press, label);
   }
 
+  // From the street, this adds a building and goes into it.
+  async addBuilding(name, allowedGap, lines) {
+    const fill = (values) => {
+      const fields = document.querySelectorAll("dialog :is(input, textarea)");
+      fields.forEach((field, i) => {
+        field.value = values[i];
+        field.dispatchEvent(new Event("input", { bubbles: true }));
+      });
+      return fields.length > 0;
+    };
+    const goIn = (text) => {
+      const title = [...document.querySelectorAll("a strong")].find((a) => a.textContent === text);
+      title?.click();
+      return title !== undefined;
+    };
+    await this.click("Add a building");
+    await this.until("the form", fill, [name, allowedGap, lines.join("\n")]);
+    await this.click("Add");
+    await this.until(`"${name}" on the street`, goIn, name);
+  }
+
   async enter(...readings) {
     for (const digits of readings) {
       for (const key of [...digits, "Enter"]) await this.click(key);

@@ -8,7 +8,13 @@ pub data Month { tally: Tally, water: Size }
 
 // Whether each reading is what the register showed, and the last month has one. The meter was last
 // read as `last`, and `unread` is the water that had passed since then when these months began.
-spec fn is_read_rightly(label: Str, register: Register, last: Reading, unread: Int, months: [Month]) -> Bool {
+spec fn is_read_rightly(
+  label: Str,
+  register: Register,
+  last: Reading,
+  unread: Int,
+  months: [Month],
+) -> Bool {
   month = months.first() else return false
   flowed = unread + month.water
   match month.tally.entries.get(label) {

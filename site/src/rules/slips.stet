@@ -1,5 +1,5 @@
 // The search for ordinary slips that would explain a gap. It only reads the tally.
-import ./building { Building }
+import ./building { Building, main_label }
 import ./meter { Digit, Meter, Reading, Register, reading_of, spelled_by }
 import ./suspicion {
   blames_only_suspects, covers_misreadings, covers_exchange, covers_read_twice, is_digit_slip,
@@ -38,13 +38,14 @@ pub fn explain(building: Building, tally: Tally) -> List<Explanation> {
   claim every i in 1..building.homes.size { covers_read_twice(building, tally, i, result) }
 
   candidates = single_slips(building, tally)
-  singles = candidates.filter(one => one.closes_gap(building, tally))
+  totals = tally.totals(building)
+  singles = candidates.filter(one => closes_gap(totals, one.shift()))
   prove every one in candidates {
     if would_close(building, tally, one.guesses) { singles.has(one) }
   }
 
   closing = if singles.all(one => one.is_long_shot()) {
-    singles + double_slips(candidates).filter(two => two.closes_gap(building, tally))
+    singles + double_slips(candidates, totals)
   } else {
     singles
   }
@@ -84,12 +85,18 @@ pub fn Explanation.totals_if_right(self, building: Building, tally: Tally) -> To
   imagined.totals(building)
 }
 
-fn Explanation.closes_gap(self, building: Building, tally: Tally) -> Bool {
-  claim if blames_only_suspects(building, tally, self) {
-    result == would_close(building, tally, @guesses)
-  }
+// How far the gap would move. Thirty homes have too many pairs of slips to total each afresh.
+fn Explanation.shift(self) -> Int {
+  claim result == shift_of(@guesses)
 
-  @totals_if_right(building, tally).is_within_tolerance()
+  @guesses.sum(guess => {
+    more = guess.meter.counted_at(guess.likely) - guess.meter.counted_at(guess.entered)
+    if guess.meter.label == main_label { more } else { -more }
+  })
+}
+
+fn closes_gap(totals: Totals, shift: Int) -> Bool {
+  (totals.gap.tenths + shift).abs() <= totals.tolerance.tenths
 }
 
 fn single_slips(building: Building, tally: Tally) -> List<Explanation> {
@@ -131,15 +138,20 @@ fn single_slips(building: Building, tally: Tally) -> List<Explanation> {
 
 // Some two slips can explain nearly any gap, even a real leak. So both have to be at meters whose
 // readings look wrong by themselves.
-fn double_slips(singles: [Explanation]) -> List<Explanation> {
+fn double_slips(singles: [Explanation], totals: Totals) -> List<Explanation> {
   claim every two in result { joins_two_of(singles, two) }
+  claim every two in result { closes_gap(totals, two.shift()) }
 
   strong = singles.filter(one => one.guesses.all(guess => guess.makes_ordinary()))
+  shifts = strong.map(one => one.shift())
   var pairs = List<Explanation>()
   for i, first in strong {
     invariant every two in pairs { joins_two_of(singles, two) }
+    invariant every two in pairs { closes_gap(totals, two.shift()) }
 
-    for second in strong[i + 1..] {
+    for j in i + 1..strong.size {
+      if not closes_gap(totals, shifts[i] + shifts[j]) { continue }
+      second = strong[j]
       overlaps = first.guesses.any(a => second.guesses.any(b => a.meter.label == b.meter.label))
       if not overlaps {
         pairs.push(Explanation { guesses: first.guesses + second.guesses })
