@@ -1,6 +1,6 @@
 // Why no water is charged twice or lost, however many months a home is locked. Nothing here runs.
 import ./book { carried_forward }
-import ./meter { Meter, Reading, Register, turns }
+import ./meter { Meter, Reading, Register, max_months, turns, use_is_what_flowed }
 import ./tally { Tally }
 
 // A closed month, and the water that really went through one meter in it.
@@ -33,13 +33,22 @@ spec fn billed(meter: Meter, months: [Month]) -> Int {
 
 // Straight after a real reading nothing is charged or unread, so the uses are just the water.
 pub proof fn bills_add_up_to_the_water(meter: Meter, unread: Int, months: [Month]) {
-  require meter.replaced is none
+  require meter.replaced is none and meter.estimates.size + months.size <= max_months
   require is_read_rightly(meter.label, meter.register, meter.start, unread, months)
   claim meter.charged().tenths + billed(meter, months) == unread + months.sum(month => month.water)
 
   first = months[0]
   still_unread = if first.tally.taken(meter) is none { unread + first.water } else { 0 }
-  if months.size > 1 {
-    bills_add_up_to_the_water(carried_forward(meter, first.tally), still_unread, months[1..])
+  next = carried_forward(meter, first.tally)
+
+  // The first month leaves the home owing, or owed, just what the later months start with.
+  if first.tally.taken(meter) is some(taken) {
+    use_is_what_flowed(meter, 0, unread + first.water, taken.reading)
   }
+
+  prove meter.charged().tenths + first.tally.use_of(meter).tenths - unread - first.water
+    == next.charged().tenths - still_unread
+  prove months.sum(month => month.water) == first.water + months[1..].sum(month => month.water)
+  prove billed(meter, months) == first.tally.use_of(meter).tenths + billed(next, months[1..])
+  if months.size > 1 { bills_add_up_to_the_water(next, still_unread, months[1..]) }
 }

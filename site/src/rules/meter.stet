@@ -13,6 +13,10 @@ pub table Register | digit_count: Int | capacity: Int {
 pub type Reading = Int where 0 <= it <= 999_999
 pub type Digit = Int where 0 <= it <= 9
 
+// No home is locked for this long. The bound only tells the prover that its estimates' sum fits.
+pub const max_months = 1_000_000
+pub type Estimates = List<u32> where it.size <= max_months
+
 // A meter that was taken out since the last visit. The fitter noted its `final` reading.
 pub data OldMeter { register: Register, start: Reading, final: Reading }
 
@@ -25,7 +29,7 @@ pub data Meter {
   history: [u32; 5],
   replaced: OldMeter? = none,
   // The estimates that its home has been charged since it was last read.
-  estimates: List<u32> = [],
+  estimates: Estimates = [],
 }
 
 pub Register is Json
@@ -51,6 +55,8 @@ pub fn Meter.marked_use_at(self, reading: Reading) -> Amount {
 }
 
 pub fn Meter.charged(self) -> Amount {
+  claim never panics
+
   tenths = @estimates.sum(estimate => Int(estimate))
   if @estimates.is_empty() { Amount.measured(0) } else { Amount.estimated(tenths) }
 }

@@ -140,26 +140,31 @@ fn single_slips(building: Building, tally: Tally) -> List<Explanation> {
 // readings look wrong by themselves.
 fn double_slips(singles: [Explanation], totals: Totals) -> List<Explanation> {
   claim every two in result { joins_two_of(singles, two) }
-  claim every two in result { closes_gap(totals, two.shift()) }
+  claim every two in result { leaves_allowed_gap(totals, two) }
 
   strong = singles.filter(one => one.guesses.all(guess => guess.makes_ordinary()))
   shifts = strong.map(one => one.shift())
   var pairs = List<Explanation>()
   for i, first in strong {
     invariant every two in pairs { joins_two_of(singles, two) }
-    invariant every two in pairs { closes_gap(totals, two.shift()) }
+    invariant every two in pairs { leaves_allowed_gap(totals, two) }
 
     for j in i + 1..strong.size {
       if not closes_gap(totals, shifts[i] + shifts[j]) { continue }
       second = strong[j]
       overlaps = first.guesses.any(a => second.guesses.any(b => a.meter.label == b.meter.label))
       if not overlaps {
+        prove shift_of(first.guesses + second.guesses) == shifts[i] + shifts[j]
         pairs.push(Explanation { guesses: first.guesses + second.guesses })
       }
     }
   }
 
   pairs
+}
+
+spec fn leaves_allowed_gap(totals: Totals, found: Explanation) -> Bool {
+  (totals.gap.tenths + shift_of(found.guesses)).abs() <= totals.tolerance.tenths
 }
 
 spec fn joins_two_of(singles: [Explanation], two: Explanation) -> Bool {
