@@ -35,6 +35,9 @@ claim never uses Book.close_month except [round.close_month]
 // The building is in the query, so that any host of plain files can serve every address.
 live building = round.buildings.first_where(other => router.query("building") == other.id)
 
+// Her own buildings take a moment to load, and the street mustn't flash by on the way to one.
+live awaits_building = round.is_loading and router.query("building") is not none
+
 view Page() {
   <div
     class="app dark"
@@ -42,7 +45,7 @@ view Page() {
   >
     if @building is some(building) {
       <VisitScreen key={building.id} building={building}/>
-    } else if not round.is_loading {
+    } else if not @awaits_building {
       <StreetScreen/>
     }
     <dialog.ConfirmDialog/>
