@@ -50,6 +50,20 @@ function connect(browser) {
   };
 }
 
+// A read queues behind the writes that have begun, however slow the disk is.
+async function haveWritesEnded() {
+  for (const { name } of await indexedDB.databases()) {
+    const opening = indexedDB.open(name);
+    await new Promise((resolve) => (opening.onsuccess = resolve));
+    for (const store of opening.result.objectStoreNames) {
+      const reading = opening.result.transaction(store).objectStore(store).count();
+      await new Promise((resolve) => (reading.onsuccess = resolve));
+    }
+  }
+
+  return true;
+}
+
 class Tab {
   constructor(send) {
     this.send = send;
@@ -70,6 +84,17 @@ class Tab {
     }
 
     assert.fail(`gave up waiting for ${what}`);
+  }
+
+  async waitForSaves() {
+    await sleep(2000);
+    await this.until("the disk", haveWritesEnded);
+  }
+
+  waitForOfflineCopy() {
+    return this.until("the page to save a copy of itself", async () => {
+      return (await navigator.serviceWorker.getRegistration())?.active?.state === "activated";
+    });
   }
 
   sees(words) {
@@ -129,7 +154,7 @@ export async function inChromium(profile, steps, { isKilled = false } = {}) {
   try {
     const { targetId } = await send("Target.createTarget", { url: "about:blank" });
     const { sessionId } = await send("Target.attachToTarget", { targetId, flatten: true });
-    await steps(new Tab((method, params) => send(method, params, sessionId)));
+    return await steps(new Tab((method, params) => send(method, params, sessionId)));
   } finally {
     if (isKilled) process.kill(-browser.pid, "SIGKILL");
     else send("Browser.close");

@@ -9,9 +9,7 @@ await withProfile(async (profile) => {
     await tab.visit(`${home}?building=alder`);
     await tab.enter("128759", "04657");
     await tab.sees("26.9 m³");
-    await tab.until("the page to save a copy of itself", async () => {
-      return (await navigator.serviceWorker.getRegistration())?.active?.state === "activated";
-    });
+    await tab.waitForOfflineCopy();
   });
 
   stopServer();
