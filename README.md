@@ -1,7 +1,8 @@
 # Building Water Tally
 
 A phone tally that checks apartment water readings against the main meter, and suggests which to
-reread before you leave the building. It follows a reader through five made-up buildings.
+reread before you leave the building. It keeps a reader's own buildings from month to month, and has
+five made-up ones to try.
 
 1. Pick a building. Its main meter appears in your torch's beam. Type every digit that it shows.
 2. Do the same for each home, and watch the bar of unexplained water shrink. At a dial meter, drag
@@ -40,16 +41,16 @@ is refused, by its field or its first bad line, and her text is kept.
 Her buildings are listed first, and have no pretend register and no "Rush the rest". She can remove
 one, after a yes. "Clear the round" clears only their open months.
 
-- **Locked** uses the estimate, at any home with no entry. If she gets in later, her reading replaces
-  it, as a first look. Each is one undo step.
+- **Locked** uses the estimate, at any home with no entry. If she gets in later, her reading
+  replaces it, as a first look. Each is one undo step.
 - **Close the month** is offered at "Balanced", "Possible leak" and "Possible meter fault". It waits
   for a yes, and can't be undone. The report is kept under the month's number, and never changes.
   Each reading becomes its meter's last, and each use without ≈ replaces the oldest month of its
   history. An estimated home keeps its last real reading, and remembers each estimate since.
 - **Catching up.** When that home is next read, its use is the water since its last real reading,
-  less those estimates, so no water is charged twice or lost. The use is marked ≈, and is a credit if
-  it's negative. Once it's entered, the allowed gap grows by a quarter of each of those estimates. A
-  home that's locked again gets just this month's estimate, and its quarter.
+  less those estimates, so no water is charged twice or lost. The use is marked ≈, and is a credit
+  if it's negative. Once it's entered, the allowed gap grows by a quarter of each of those
+  estimates. A home that's locked again gets just this month's estimate, and its quarter.
 
 **A bad estimate can raise a false alarm twice:** in its own month, and the other way when it's
 caught up, since the main meter counted that water in the month when it flowed.
@@ -63,12 +64,16 @@ bar, the dials and the report.
 
 | Rule | Proved | Only tested |
 |-|-|-|
-| The homes' use plus the gap is the main meter's use | For every tally. A meter's use is also the water that really passed, through a rollover or a replacement, if no register went all the way round | The printed digits |
+| The homes' use plus the gap is the main meter's use | For every tally. A meter's use, with any estimates already charged, is also the water that really passed, through a rollover or a replacement, if no register went all the way round | The printed digits |
+| No water is charged twice or lost | From one real reading to any later one, a home's monthly uses, estimates included, add up to the water that passed, if those readings are right and its register didn't go all the way round between two in a row. Closing a month carries each meter forward in that way | The "already charged" figure, and a credit's words and bar |
+| Closing a month | A month closes exactly at "Balanced", "Possible leak" or "Possible meter fault". The next has no entries and no undo steps. Each reading becomes the last, and a use replaces the oldest month of history exactly when it has no ≈. Closing, and removing a building, wait for a yes | That two tabs can't close a month twice |
+| A closed month's report never changes | Closing puts the report under its month's number, and changes no earlier one | That it's the report she could copy then, and outlasts reloads and "Clear the round" |
+| A bad list is refused | A building that's accepted has 1 to 30 homes, an allowed gap of at most 999.9, last readings that its registers can show, and nothing charged | Which lists are accepted, what they're read as, and each refusal's words |
 | A reading lands on its own meter | A step changes no meter that it doesn't name. One that it names once gets just that reading, or its estimate, if the main has been read. A rush names only meters with no entry, once each. Typed digits give the number that they spell, once they're all there | That a key adds its digit, and that digits don't linger on the pad or move to another meter |
 | A correction keeps the first reading | No later entry changes it. A meter is confirmed exactly when its last two looks agree | The report's "corrected from" |
-| Estimates stay marked | The homes' total, the gap, the allowed gap and the gap that a suggestion would leave are marked exactly when a home is estimated, and a marked amount prints with ≈. An estimate is the average of five months, is made for just the one home, and never replaces an entry | The marks in the bar, the advice, the suggestions, the ledger, the report and the street |
-| The allowed gap | It's the building's own, plus a quarter of each estimate, rounded down to a tenth. No reading widens it | |
-| Suggestions never change a reading | Starting or giving up a walk leaves the tally as it was. The compiler holds the search to reading the tally, and lets only the Enter key, the dial pad, a locked cupboard and a rush make an entry. Short of clearing the round, only the top bar and Ctrl+Z take one away | That a recheck starts blank, and that the page doesn't show the entry of a stop that's ahead |
+| Estimates stay marked | The homes' total, the gap, the allowed gap and the gap that a suggestion would leave are marked exactly when a home is estimated or its catch-up is entered, and a marked amount prints with ≈. An estimate is the average of five months, is made for just the one home, and never replaces an entry | The marks in the bar, the advice, the suggestions, the ledger, the report and the street |
+| The allowed gap | It's the building's own, plus a quarter of each estimate that's made or caught up this month, each rounded down to a tenth. The size of a reading never changes it | |
+| Suggestions never change a reading | Starting or giving up a walk leaves the tally as it was. The compiler holds the search to reading the tally, and lets only the Enter key, the dial pad, a locked cupboard, the Locked key and a rush make an entry. Short of clearing the round, closing the month or removing the building, only the top bar and Ctrl+Z take one away | That a recheck starts blank, and that the page doesn't show the entry of a stop that's ahead |
 | Undo is exact | Undo after an entry, an estimate, a rush or a fresh start gives back the whole visit, with its earlier steps. Moving between meters changes neither the tally nor those steps. "Clear the round", which has no undo, waits for a yes | Undo after a reload, and that a held Ctrl+Z undoes one step |
 | The main meter comes first | No home has an entry until the main has a reading, and after that any meter can be read | |
 | A doubtful reading never balances a building | A building is balanced exactly when it's complete, its gap is allowed and no reading is doubtful. While the gap is allowed, a walk is offered only to doubtful meters. An entry takes another stop off the walk exactly when it leaves the gap allowed and that stop isn't doubtful | That the result, the street and the report say so, for saved rounds too, and the reason that's given for each stop |
@@ -78,15 +83,17 @@ bar, the dials and the report.
 | The search finds the slip | It lists every single slip that would close the gap at unconfirmed meters, however unusual the true use: one digit wrong, two adjacent digits swapped, one dial hand left anywhere while the others are exact, and neighbors with the same kind of register exchanged or read twice | Finding two slips at once, the order of the guesses, and their titles |
 | A suggested slip explains the gap | Each is at unconfirmed meters, and the gap that it "would leave" is the one that the correction gives. That gap is allowed, which the search ensures by trying each one, on every call | |
 | Dials forgive a thumb | Hands that are each within 0.4 of a number of their true places give the exact reading | Turning a drag into a hand's place |
-| A small screen needs no scrolling | | On eight phone screens, among them 375×553 and 760×360, with either hand: the gap, the whole register, her entry and the keys or dials are in view and uncovered, and keys are 44 pixels or more each way |
+| A small screen needs no scrolling | | On eight phone screens, among them 375×553 and 760×360, with either hand: the gap, the whole register, her entry and the keys or dials are in view and uncovered, and keys are 44 pixels or more each way. On those two, so are the current lamp and "Locked" in a building of 30 homes |
+| A result comes within a second | | site/test/largest.mjs times three buildings of 30 homes, whose readings are all far from usual |
 | An idle page stops drawing | | site/test/idle.mjs finds no endless animation in the style sheets, and sees the street, a meter, the result and a walk come to rest |
-| The page opens offline | | site/test/offline.mjs loads a build of the site, stops the server, restarts Chromium and finishes a building |
+| The page opens offline | | site/test/offline.mjs loads a build of the site, stops the server, restarts Chromium and finishes a building. own_building.mjs adds one of her own offline, closes a month, and finds it after Chromium is killed |
 | Entries aren't lost | | site/test/killed.mjs kills Chromium two seconds after an entry, and finds the tally and its undo steps. Every screen warns while a save has failed |
 | A lost round is announced | | For several kinds of damaged save, at the street and at a building, through entries, reloads, a second tab and failed saves |
 
-Two things are checked as values are made: that no two of a building's meters share a label, and
-that a saved tally has its main meter first. The claims about the page's controls, in app.stet, rest
-on Stet's experimental model of a page.
+Some things are checked as values are made: that no two of a building's meters share a label, that
+its main meter has no estimates and no home has over a million, and that a saved tally has its main
+meter first. The claims about the page's controls, in app.stet, rest on Stet's experimental model of
+a page.
 
 ## What was decided
 
@@ -117,15 +124,29 @@ on Stet's experimental model of a page.
 - In a wide window, the ledger hides a stop's reading and use until she has read it, it has fallen
   away, or she has given up the walk by going to the result. The totals stay.
 - When the saved round can't be read, a fresh one begins, and every screen says so until she
-  dismisses the notice or clears the round. At her next step the old text is copied to
+  dismisses the notice or clears the round. When the round is next saved, the old text is copied to
   "round.unread". If it's from a release that kept the round elsewhere, it's left where it was.
+- Each of her own buildings is saved by itself, with its open month and its reports, so a lost round
+  doesn't touch it. One that can't be read is left as it was, and the street says so. **They're only
+  in this browser,** and go if its site data is cleared.
+- A name is in use whatever its case, and the made-up names count. Labels that differ in case are
+  distinct. Blank lines count toward a bad line's number.
+- "Locked" makes the estimate in one press. A yes closes nothing if another tab has changed the
+  month since she was asked.
+- A catch-up is unusual or not by its use after the estimates, so a credit always needs a second
+  look. It's called a rollover only if the reading is below the last real one. A register that goes
+  all the way round while its home is locked can't be told from one that didn't.
+- In the bar, a credit takes no room, and adds to the water that the other homes have to explain.
+- With over eight homes, the lamps scroll sideways and the flag stays put. The skyline draws only
+  the made-up buildings.
 - On a screen under 640 pixels high, the panel closes up. Held sideways, it has the keys beside the
   meter, on the side of her thumb.
 
 ## The code
 
-site/src/rules has the arithmetic, the search, the verdict and undo, with no vars or views. Its
-suspicion.stet and rechecking.stet never run. They say what the search finds, and why the walks end.
+site/src/rules has the arithmetic, the search, the verdict, undo, her typed list (listing.stet) and
+the months (book.stet), with no vars or views. Its suspicion.stet, rechecking.stet and billing.stet
+never run. They say what the search finds, why the walks end, and why the bills add up.
 street.stet has the office's records, and basement.stet what the meters really show, which the rules
 never see. round.stet and notepad.stet hold the state, and most other files are views.
 
