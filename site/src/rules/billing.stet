@@ -40,15 +40,12 @@ pub proof fn bills_add_up_to_the_water(meter: Meter, unread: Int, months: [Month
   first = months[0]
   still_unread = if first.tally.taken(meter) is none { unread + first.water } else { 0 }
   next = carried_forward(meter, first.tally)
-
-  // The first month leaves the home owing, or owed, just what the later months start with.
   if first.tally.taken(meter) is some(taken) {
     use_is_what_flowed(meter, 0, unread + first.water, taken.reading)
   }
 
+  // The first month leaves the home owing, or owed, just what the later months start with.
   prove meter.charged().tenths + first.tally.use_of(meter).tenths - unread - first.water
     == next.charged().tenths - still_unread
-  prove months.sum(month => month.water) == first.water + months[1..].sum(month => month.water)
-  prove billed(meter, months) == first.tally.use_of(meter).tenths + billed(next, months[1..])
   if months.size > 1 { bills_add_up_to_the_water(next, still_unread, months[1..]) }
 }

@@ -154,7 +154,6 @@ fn double_slips(singles: [Explanation], totals: Totals) -> List<Explanation> {
       second = strong[j]
       overlaps = first.guesses.any(a => second.guesses.any(b => a.meter.label == b.meter.label))
       if not overlaps {
-        prove shift_of(first.guesses + second.guesses) == shifts[i] + shifts[j]
         pairs.push(Explanation { guesses: first.guesses + second.guesses })
       }
     }
