@@ -1,5 +1,8 @@
-import test_tabs { BrowserTab, css }
-import ./reader { enter, enter_rightly, open_building, shown }
+import test_tabs { BoundingBox, BrowserTab, css, open_tab }
+import ./reader {
+  add_building, close_month, current_meter, encloses, enter, enter_rightly, go_into, open_building,
+  shown, type_month,
+}
 import ./street
 
 with test_tabs
@@ -97,4 +100,95 @@ test "on any walk, the page shows a reading exactly when its meter isn't a stop 
       enter_rightly(tab)
     }
   }
+}
+
+fn open_long_row(homes: Int = 30) -> BrowserTab {
+  tab = open_tab("/")
+  tab.resize(1280, 800)
+  listed = List.filled_by(homes, i => "H{i + 1}, 0100.0, 10.0")
+  add_building(tab, name: "Long Row", meters: "Main, 01000.0, 300.0\n" + listed.join("\n"))
+  go_into(tab, name: "Long Row")
+  tab
+}
+
+// Main as 01300.0, and each home as 0110.0, but for the one with the `other` entry.
+fn read_long_row(tab: BrowserTab, home: Int = 1, other: Str = "0110.0") {
+  type_month(tab, "01300.0 {"0110.0 ".repeat(home - 1)}{other} {"0110.0 ".repeat(30 - home)}")
+}
+
+fn usual_lines(homes: Int) -> List<Text> {
+  List.filled_by(homes, i => "H{i + 1} | 0100.0 | 0110.0 | 10.0")
+}
+
+test "scrolling alone reaches each of thirty homes' lines and then the sum, on any screen" {
+  set_time_limit(120s)
+  (width, height, pane) =
+    each((375, 553, ".findings"), (760, 360, ".findings"), (1280, 800, "aside"))
+  tab = open_long_row()
+  tab.resize(width, height)
+  read_long_row(tab)
+  expect shown(tab, ".findings h2") == "Balanced"
+  expect lines(tab) == ["Main | 01000.0 | 01300.0 | 300.0"] + usual_lines(30)
+  expect shown(tab, ".sum") == "Homes 300.0 m³ + Gap 0.0 m³ = Main 300.0 m³"
+
+  window = BoundingBox { x: 0.0, y: 0.0, width: F64(width), height: F64(height) }
+  view = tab.bounding_box(css(pane))
+  expect encloses(window, view)
+
+  // Each turn of the wheel is short enough that no line can slip past unseen.
+  var reached = List<Int>()
+  for _ in 0..15 {
+    for i, box in tab.bounding_boxes(css("tr:has(td), .sum")) {
+      if encloses(view, box) and not reached.has(i) { reached.push(i) }
+    }
+
+    tab.scroll_by(css(pane), 0.0, 100.0)
+  }
+
+  expect reached == List.filled_by(32, i => i)
+}
+
+test "the ledger has the last of twenty-five homes" {
+  set_time_limit(120s)
+  tab = open_long_row(homes: 25)
+  type_month(tab, "01250.0 " + "0110.0 ".repeat(25))
+  expect lines(tab) == ["Main | 01000.0 | 01250.0 | 250.0"] + usual_lines(25)
+  expect shown(tab, ".sum") == "Homes 250.0 m³ + Gap 0.0 m³ = Main 250.0 m³"
+}
+
+test "a late home's line is marked when it's locked, and again when it's caught up" {
+  set_time_limit(120s)
+  tab = open_long_row()
+  read_long_row(tab, home: 27, other: "locked")
+  expect lines(tab).get(27) == "H27 | 0100.0 | locked | ≈ 10.0"
+  expect shown(tab, ".sum") == "Homes ≈ 300.0 m³ + Gap ≈ 0.0 m³ = Main 300.0 m³"
+  expect tab.texts(css(".gauge dd")).last() == "≈ 3.5 m³"
+  close_month(tab)
+  type_month(tab, "01600.0 " + "0120.0 ".repeat(30))
+  expect lines(tab).get(27) == "H27 | 0100.0 | 0120.0 | ≈ 10.0"
+  expect lines(tab).get(30) == "H30 | 0110.0 | 0120.0 | 10.0"
+}
+
+test "a late home's line is hidden while it's a stop, and then has its new reading" {
+  set_time_limit(120s)
+  tab = open_long_row()
+  read_long_row(tab, home: 28, other: "0117.0")
+  expect lines(tab).get(28) == "H28 | 0100.0 | 0117.0 | 17.0"
+  expect shown(tab, ".sum") == "Homes 307.0 m³ + Gap −7.0 m³ = Main 300.0 m³"
+  tab.click(css(".next .go"))
+  expect lines(tab).get(28) == "H28 | 0100.0 | reread | ?"
+  expect current_meter(tab) == "H28"
+  type_month(tab, "0110.0")
+  expect lines(tab).get(28) == "H28 | 0100.0 | 0110.0 | 10.0"
+}
+
+test "the last home's line has dashes until it's read, and again after an undo" {
+  tab = open_long_row()
+  type_month(tab, "01300.0")
+  expect lines(tab).size == 31 and lines(tab)[30] == "H30 | 0100.0 | – | –"
+  tab.click("H30, unread")
+  type_month(tab, "0110.0")
+  expect lines(tab)[30] == "H30 | 0100.0 | 0110.0 | 10.0"
+  tab.click("Undo")
+  expect lines(tab)[30] == "H30 | 0100.0 | – | –"
 }

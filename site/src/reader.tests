@@ -1,5 +1,5 @@
 // What a person does with the page, for the page tests to share.
-import test_tabs { BrowserTab, css, open_tab, role }
+import test_tabs { BoundingBox, BrowserTab, css, open_tab, role }
 
 // The main meter can't be estimated, so this save can't be read.
 pub const damaged_round = `{"visits":{"alder":{"past":[],"now":`
@@ -35,6 +35,13 @@ pub fn shown(tab: BrowserTab, selector: Str) -> Text { tab.texts(css(selector)).
 pub fn gap(tab: BrowserTab) -> Text { shown(tab, ".gap .segments") }
 
 pub fn current_meter(tab: BrowserTab) -> Text { shown(tab, ".lamp[aria-current] span") }
+
+pub fn encloses(outer: BoundingBox, inner: BoundingBox) -> Bool {
+  outer.x <= inner.x
+    and outer.y <= inner.y
+    and inner.x + inner.width <= outer.x + outer.width
+    and inner.y + inner.height <= outer.y + outer.height
+}
 
 // A spot on a dial, at an angle that's clockwise from the top. A reach over 0.5 is outside it.
 pub fn spot(tab: BrowserTab, dial: Str, degrees: F64, reach: F64) -> (F64, F64) {
@@ -80,6 +87,18 @@ pub fn read_month(tab: BrowserTab, entries: Str) {
   for entry in entries.words() {
     if tab.is_visible("Keys") { tab.click("Keys") }
     if entry == "locked" { tab.click("Locked") } else { enter(tab, [entry.replace(".", "")]) }
+  }
+}
+
+// The same on a keyboard, which takes a test much less time in a large building.
+pub fn type_month(tab: BrowserTab, entries: Str) {
+  for entry in entries.words() {
+    if entry == "locked" {
+      tab.click("Locked")
+    } else {
+      for digit in entry.replace(".", "").chars { tab.press("{digit}") }
+      tab.press("enter")
+    }
   }
 }
 

@@ -1,6 +1,6 @@
 import test_tabs { BoundingBox, BrowserTab, css }
 import ./reader {
-  add_building, close_month, current_meter, damaged_round, drag, enter, gap, go_into, open_building,
+  add_building, close_month, current_meter, damaged_round, drag, encloses, enter, gap, go_into, open_building,
   point, read_month, shown, tap_digits,
 }
 
@@ -22,13 +22,6 @@ fn open_on(screen: Screen, building: Str, is_left_handed: Bool = false) -> Brows
   }
 
   tab
-}
-
-fn encloses(outer: BoundingBox, inner: BoundingBox) -> Bool {
-  outer.x <= inner.x
-    and outer.y <= inner.y
-    and inner.x + inner.width <= outer.x + outer.width
-    and inner.y + inner.height <= outer.y + outer.height
 }
 
 fn expect_keys_to_fit(tab: BrowserTab, screen: Screen) {
