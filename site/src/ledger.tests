@@ -1,8 +1,10 @@
+import random
 import test_tabs { BoundingBox, BrowserTab, css, open_tab }
 import ./reader {
   add_building, close_month, current_meter, encloses, enter, enter_rightly, go_into, open_building,
   shown, type_month,
 }
+import ./rules/listing { max_homes }
 import ./street
 
 with test_tabs
@@ -191,4 +193,64 @@ test "the last home's line has dashes until it's read, and again after an undo" 
   expect lines(tab)[30] == "H30 | 0100.0 | 0110.0 | 10.0"
   tab.click("Undo")
   expect lines(tab)[30] == "H30 | 0100.0 | – | –"
+}
+
+// A printed volume, such as "≈ −8.4 m³", in tenths. An unread meter's dash counts for nothing.
+fn tenths_in(figure: Str) -> Int {
+  if figure == "–" { return 0 }
+  number = figure.replace("≈ ", "").replace(" m³", "").replace("−", "-").replace(".", "")
+  number.to_int() else panic("{figure} isn't a volume")
+}
+
+fn expect_a_whole_ledger(tab: BrowserTab, labels: List<Text>) {
+  rows = tab.texts(css("td")).chunks(4).map(cells => (cells[0], cells[3]))
+  expect rows.map(row => row.0) == labels
+  stops = tab.texts(css(".on-walk span"))
+  expect rows.filter(row => row.1 == "?").map(row => row.0) == stops
+  if not stops.is_empty() { return }
+
+  (uses, total) = (rows[1..].map(row => row.1), tab.texts(css(".sum small + span"))[0])
+  expect uses.sum(used => tenths_in(used)) == tenths_in(total)
+  expect uses.any(used => used.starts_with("≈")) == total.starts_with("≈")
+}
+
+test "at every allowed size, the page lists each meter once, and the ledger's lines make its sum" {
+  set_time_limit(120s)
+  size = each(1..=max_homes)
+  var draws = random.new(size)
+  var homes = List.filled_by(size, i => "H{i + 1}")
+  draws.shuffle(edit homes)
+  labels: List<Text> = ["Main"] + homes
+  tab = open_tab("/")
+  tab.resize(1280, 800)
+  listed = homes.map(home => "{home}, 0100.0, 10.0")
+  add_building(tab, meters: "Main, 01000.0, {10 * size}\n" + listed.join("\n"))
+  go_into(tab)
+
+  // The first month balances, and leaves some homes to catch up.
+  type_month(tab, "0{1000 + 10 * size}.0")
+  for _ in homes {
+    type_month(tab, if draws.below(2) == 0 { "locked" } else { "0110.0" })
+  }
+
+  expect_a_whole_ledger(tab, labels)
+  close_month(tab)
+
+  // In the second, the uses differ, some are credits, and the main's is too high.
+  type_month(tab, "02500.0")
+  for _ in homes {
+    expect_a_whole_ledger(tab, labels)
+    reading = "0{105 + draws.below(25)}.{draws.below(10)}"
+    type_month(tab, if draws.below(4) == 0 { "locked" } else { reading })
+  }
+
+  for width in [390, 1280] {
+    tab.resize(width, 800)
+    expect_a_whole_ledger(tab, labels)
+    expect tab.texts(css(".lamp span")) == labels and tab.count(css(".share")) == size
+  }
+
+  tab.click(css(".next .go"))
+  expect tab.count(css(".on-walk")) > 0
+  expect_a_whole_ledger(tab, labels)
 }

@@ -5,7 +5,7 @@ import ./meter { Meter, Reading, Register }
 
 const max_name_size = 30
 const max_label_size = 4
-const max_homes = 30
+pub const max_homes = 30
 const number_rule = "must be a number from 0 to 999.9, with one decimal at most"
 
 pub data Listing { name: Text = "", allowed_gap: Text = "", meters: Text = "" }
