@@ -65,6 +65,7 @@ bar, the dials and the report.
 | Rule | Proved | Only tested |
 |-|-|-|
 | The homes' use plus the gap is the main meter's use | For every tally. A meter's use, with any estimates already charged, is also the water that really passed, through a rollover or a replacement, if no register went all the way round | The printed digits |
+| The ledger has each meter once, Main first and then the homes in walking order | | At every size from 1 to 30 homes, with unread meters, estimates, catch-ups and a walk. Unless a walk is hiding a stop, the homes' lines add up to the total under them. With 30 homes, scrolling alone reaches every line and then the sum, at 375×553, 760×360 and 1280×800 |
 | No water is charged twice or lost | From one real reading to any later one, a home's monthly uses, estimates included, add up to the water that passed, if those readings are right and its register didn't go all the way round between two in a row. Closing a month carries each meter forward in that way | The "already charged" figure, and a credit's words and bar |
 | Closing a month | A month closes exactly at "Balanced", "Possible leak" or "Possible meter fault". The next has no entries and no undo steps. Each reading becomes the last, and a use replaces the oldest month of history exactly when it has no ≈. Closing, and removing a building, wait for a yes | That two tabs can't close a month twice |
 | A closed month's report never changes | Closing puts the report under its month's number, and changes no earlier one | That it's the report she could copy then, and outlasts reloads and "Clear the round" |
@@ -121,6 +122,8 @@ a page.
   way to walk, but a false report costs more.
 - There's no redo, so an undone reading has to be typed again. Digits that haven't been entered
   aren't saved, and go at a reload, or when she types at another meter.
+- The ledger has no pages. It scrolls with the result on a phone, and beside the panel in a wide
+  window.
 - In a wide window, the ledger hides a stop's reading and use until she has read it, it has fallen
   away, or she has given up the walk by going to the result. The totals stay.
 - When the saved round can't be read, a fresh one begins, and every screen says so until she

@@ -32,7 +32,10 @@ pub view Ledger(building: Building, tally: Tally, stops_ahead: [Text]) {
     data_table.column("used", "Used m³", sortable: false, numeric: true),
   ]
   live lines = building.meters().map(meter => line_for(meter, tally, stops_ahead))
-  live table = data_table.table(@lines, line => line.label, @columns)
+
+  // The table shows a page at a time, and nothing here turns it, so one page holds every line.
+  live query = data_table.Query { page_size: @lines.size }
+  live table = data_table.table(@lines, line => line.label, @columns, @query)
   totals = tally.totals(building)
 
   <div class="ledger">
