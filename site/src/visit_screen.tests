@@ -1,7 +1,7 @@
 import test_tabs { BoundingBox, BrowserTab, css }
 import ./reader {
-  add_building, close_month, current_meter, damaged_round, drag, encloses, enter, gap, go_into, open_building,
-  point, read_month, shown, tap_digits,
+  add_building, close_month, current_meter, damaged_round, drag, encloses, enter, gap, go_into,
+  open_building, point, read_month, shown, tap_digits,
 }
 
 with test_tabs
