@@ -43,6 +43,13 @@ one, after a yes. "Clear the round" clears only their open months.
 
 - **Locked** uses the estimate, at any home with no entry. If she gets in later, her reading
   replaces it, as a first look. Each is one undo step.
+- **New meter** is offered at any meter that has no entry, Main too. It takes two figures from the
+  fitter's tag: the old meter's final reading, with all of the old register's digits, and the new
+  one's first, whose 4 (dials), 5 or 6 digits give its register. Each has a point before its last
+  digit. Anything else is refused, by its field, and her text is kept. The month's use is what the
+  old meter counted plus what the new one has, and the usual use stays as it was. It's one undo
+  step, and using it again there that month corrects both figures. Starting the building over, or
+  clearing the round, takes it away. Once the month is closed, the new meter is an ordinary one.
 - **Close the month** is offered at "Balanced", "Possible leak" and "Possible meter fault". It waits
   for a yes, and can't be undone. The report is kept under the month's number, and never changes.
   Each reading becomes its meter's last, and each use without ≈ replaces the oldest month of its
@@ -54,6 +61,10 @@ one, after a yes. "Clear the round" clears only their open months.
 
 **A bad estimate can raise a false alarm twice:** in its own month, and the other way when it's
 caught up, since the main meter counted that water in the month when it flowed.
+
+**The fitter's figures aren't searched for slips.** A wrong one can survive every recheck, and be
+reported as a possible leak or meter fault. To correct it once that meter has an entry, she has to
+undo back to before the entry, or start the building over.
 
 ## The rules, and how they're checked
 
@@ -139,6 +150,10 @@ a page.
 - A catch-up is unusual or not by its use after the estimates, so a credit always needs a second
   look. It's called a rollover only if the reading is below the last real one. A register that goes
   all the way round while its home is locked can't be told from one that didn't.
+- **A home can get a new meter and then be locked.** It's charged just its estimate, and once the
+  month is closed nothing calls its meter new. What the old meter counted is **brought forward**,
+  and is part of the catch-up when the home is next read, since that water would otherwise be lost.
+- A home that's catching up can get a new meter too. Its estimates come off what both meters counted.
 - In the bar, a credit takes no room, and adds to the water that the other homes have to explain.
 - With over eight homes, the lamps scroll sideways and the flag stays put. The skyline draws only
   the made-up buildings.
