@@ -1,7 +1,7 @@
 // All that's kept about one of her own buildings, from month to month.
 import json { Json }
 import ./building { Building }
-import ./meter { Meter }
+import ./meter { Meter, Replacement }
 import ./tally { Tally }
 import ./verdict { judge }
 import ./visit { Visit }
@@ -25,10 +25,22 @@ pub fn Book.new(position: Int, take building: Building) -> Book {
 
 pub fn Book.month(self) -> Int { @reports.size + 1 }
 
+// The building with this month's new meters in place, which is the one that she reads.
+pub fn Book.standing(self) -> Building {
+  replacements = @visit.now.replacements
+  main = fitted(@building.main, replacements.get(@building.main.label))
+  homes = @building.homes.map(home => fitted(home, replacements.get(home.label)))
+  Building { ..@building, main, homes }
+}
+
+pub fn fitted(meter: Meter, replacement: Replacement?) -> Meter {
+  meter.replaced_by(replacement else return meter)
+}
+
 // Returns false if the month isn't ready to close.
 pub fn Book.close_month(edit self, report: Str) -> Bool {
   spec tally = old @visit.now.tally
-  claim result == (judge(old @building, tally) is :balanced | :possible_leak | :overcount)
+  claim result == (judge(old @standing(), tally) is :balanced | :possible_leak | :overcount)
   claim if not result { identical(self, old self) }
 
   // The report goes under this month's number, and no earlier one changes.
@@ -43,13 +55,14 @@ pub fn Book.close_month(edit self, report: Str) -> Bool {
     @visit.now.tally.entries.is_empty() and not @visit.can_undo()
   }
 
-  claim if result { follows(@building, old @building, tally) }
+  claim if result { follows(@building, old @standing(), tally) }
 
   ended = copy @visit.now.tally
-  if not judge(@building, ended).is_final() { return false }
-  main = carried_forward(@building.main, ended)
-  homes = @building.homes.map(home => carried_forward(home, ended))
-  @building = Building { ..@building, main, homes }
+  standing = @standing()
+  if not judge(standing, ended).is_final() { return false }
+  main = carried_forward(standing.main, ended)
+  homes = standing.homes.map(home => carried_forward(home, ended))
+  @building = Building { ..standing, main, homes }
   @visit = Visit()
   @reports.push(report)
   true
@@ -67,12 +80,13 @@ spec fn follows(next: Building, closed: Building, tally: Tally) -> Bool {
 // The meter as the next month finds it.
 pub fn carried_forward(meter: Meter, tally: Tally) -> Meter {
   claim result.label == meter.label and result.register == meter.register
+  claim result.replaced is none
   spec billed = tally.use_of(meter)
   claim if tally.taken(meter) is some(read) {
-    result.start == read.reading and result.estimates.is_empty() and result.replaced is none
+    result.start == read.reading and result.estimates.is_empty() and result.brought_forward == 0
   } else {
     result.start == meter.start
-      and result.replaced == meter.replaced
+      and result.brought_forward == meter.brought_forward + meter.carried_over()
       and result.estimates.size == meter.estimates.size + 1
       and result.charged().tenths == meter.charged().tenths + billed.tenths
   }
@@ -85,8 +99,12 @@ pub fn carried_forward(meter: Meter, tally: Tally) -> Meter {
   }
 
   used = tally.use_of(meter)
-  taken = tally.taken(meter)
-    else return Meter { ..meter, estimates: meter.estimates + [u32(used.tenths)] }
+  taken = tally.taken(meter) else return Meter {
+    ..meter,
+    replaced: none,
+    estimates: meter.estimates + [u32(used.tenths)],
+    brought_forward: meter.brought_forward + meter.carried_over(),
+  }
 
   [_, second, third, fourth, fifth] = meter.history
   history = if used.is_estimated {
@@ -95,5 +113,12 @@ pub fn carried_forward(meter: Meter, tally: Tally) -> Meter {
     [second, third, fourth, fifth, u32(used.tenths)]
   }
 
-  Meter { label: meter.label, register: meter.register, start: taken.reading, history }
+  Meter {
+    ..meter,
+    start: taken.reading,
+    history,
+    replaced: none,
+    estimates: [],
+    brought_forward: 0,
+  }
 }

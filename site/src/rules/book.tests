@@ -1,10 +1,10 @@
-import ./meter { Reading }
+import ./meter { Reading, Register }
 import ./samples { sample }
 import ./visit { Finding }
 
 // Looks at each meter twice, which settles any verdict, and returns the last home's use.
 fn read_and_close(edit book: Book, readings: [Reading?]) -> Int {
-  building = copy book.building
+  building = book.standing()
   for i, meter in building.meters() {
     for _ in 0..2 {
       book.visit.enter(building, [Finding { meter, reading: readings[i] }])
@@ -54,6 +54,57 @@ test "from one real reading to any later one, the uses add up to the water, thro
     flowed += 4 * Int(water)
     shown: Reading? = if is_locked { none } else { (7180 + flowed) % 10_000 }
     billed += read_and_close(edit book, [500_000 + flowed, 1250, none, shown])
+    book = json.decode<Book>(json.encode(book))
+    if not is_locked { expect billed == flowed }
+  }
+}
+
+fn replace_last_home(edit book: Book, replacement: Replacement) {
+  building = book.standing()
+  book.visit.enter(building, [Finding { meter: building.main, reading: building.main.start }])
+  book.visit.replace_meter(building.homes[2], replacement)
+}
+
+test "a correction starts again from the old meter, and closing is done with that" {
+  var book = Book(1, sample)
+  replace_last_home(edit book, Replacement { final: 7777, register: :bulk, first: 50 })
+  replace_last_home(edit book, Replacement { final: 7240, register: :drums, first: 5 })
+  expect read_and_close(edit book, [500_303, 1348, 42_162, 55]) == 110
+  expect book.standing().homes[2]
+    == Meter { label: "C", register: :drums, start: 55, history: [100, 100, 100, 100, 110] }
+}
+
+test "a locked home's old meters are done with too, but their water is still charged" {
+  var book = Book(1, sample)
+  replace_last_home(edit book, Replacement { final: 7240, register: :drums, first: 5 })
+  expect read_and_close(edit book, [500_300, 1350, 42_160, none]) == 100
+  expect book.standing().homes[2].replaced is none
+  replace_last_home(edit book, Replacement { final: 125, register: :dials, first: 9990 })
+  expect read_and_close(edit book, [500_600, 1450, 42_260, none]) == 100
+  expect read_and_close(edit book, [500_900, 1550, 42_360, 123]) == 60 + 120 + 133 - 200
+  expect read_and_close(edit book, [501_200, 1650, 42_460, 224]) == 101
+}
+
+// A new meter is fitted `below_top` tenths short of rolling over, after `water_before` has flowed.
+data Fitting { water_before: u8, register: Register, below_top: u8 }
+
+test "the uses add up to the water through any new meters, whether or not the home is locked" (
+  months: [(Fitting?, u8, Bool); 8],
+) {
+  var book = Book(1, sample), register = Register.dials, shown = 7180, flowed = 0, billed = 0
+  for (fitting, water, is_locked) in months {
+    if fitting is some(fitter) {
+      final = (shown + fitter.water_before) % register.capacity
+      flowed += fitter.water_before
+      register = fitter.register
+      shown = (-Int(fitter.below_top)).floor_mod(register.capacity)
+      replace_last_home(edit book, Replacement { final, register, first: shown })
+    }
+
+    flowed += water
+    shown = (shown + water) % register.capacity
+    reading: Reading? = if is_locked { none } else { shown }
+    billed += read_and_close(edit book, [500_000 + flowed, 1250, none, reading])
     book = json.decode<Book>(json.encode(book))
     if not is_locked { expect billed == flowed }
   }

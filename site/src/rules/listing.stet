@@ -43,7 +43,10 @@ pub fn Listing.to_building(self, id: Str, names_in_use: [Text]) -> Building {
 }
 
 spec fn is_fresh(meter: Meter) -> Bool {
-  meter.estimates.is_empty() and meter.replaced is none and meter.start < meter.register.capacity
+  meter.estimates.is_empty()
+    and meter.brought_forward == 0
+    and meter.replaced is none
+    and meter.start < meter.register.capacity
 }
 
 fn parse_name(typed: Str, names_in_use: [Text]) -> Text {

@@ -20,6 +20,9 @@ pub type Estimates = List<u32> where it.size <= max_months
 // A meter that was taken out since the last visit. The fitter noted its `final` reading.
 pub data OldMeter { register: Register, start: Reading, final: Reading }
 
+// What the fitter's tag says: the old meter's final reading, and the new one's register and first.
+pub data Replacement { final: Reading, register: Register, first: Reading }
+
 pub data Meter {
   key label: Text,
   register: Register,
@@ -30,10 +33,14 @@ pub data Meter {
   replaced: OldMeter? = none,
   // The estimates that its home has been charged since it was last read.
   estimates: Estimates = [],
+  // The water that earlier meters counted since its home was last read, if they were taken out in
+  // months when it was locked.
+  brought_forward: Size = 0,
 }
 
 pub Register is Json
 pub OldMeter is Json
+pub Replacement is Json
 pub Meter is Json
 
 fn Register.advance(self, from: Reading, to: Reading) -> Int { (to - from).floor_mod(@capacity) }
@@ -42,8 +49,11 @@ fn Register.advance(self, from: Reading, to: Reading) -> Int { (to - from).floor
 pub fn Meter.counted_at(self, reading: Reading) -> Int {
   claim result >= 0
 
-  @carried_over() + @register.advance(@start, reading)
+  @brought_forward + @carried_over() + @turned_to(reading)
 }
+
+// The part of that water which this register counted.
+pub fn Meter.turned_to(self, reading: Reading) -> Int { @register.advance(@start, reading) }
 
 // What's left to charge of that water. It's negative, a credit, if the estimates were too high.
 pub fn Meter.use_at(self, reading: Reading) -> Int { @counted_at(reading) - @charged().tenths }
@@ -65,6 +75,16 @@ pub fn Meter.charged(self) -> Amount {
 pub fn Meter.carried_over(self) -> Int {
   removed = @replaced else return 0
   removed.register.advance(removed.start, removed.final)
+}
+
+// The new meter that takes this one's place, and keeps its home's history and estimates.
+pub fn Meter.replaced_by(self, replacement: Replacement) -> Meter {
+  Meter {
+    ..self,
+    register: replacement.register,
+    start: replacement.first,
+    replaced: OldMeter { register: @register, start: @start, final: replacement.final },
+  }
 }
 
 pub fn Meter.rolls_over_at(self, reading: Reading) -> Bool { reading < @start }
@@ -126,5 +146,5 @@ pub proof fn use_is_what_flowed(meter: Meter, through_old: Int, through_new: Int
   }
 
   claim meter.use_at(shown) + meter.estimates.sum(estimate => Int(estimate))
-    == through_old + through_new
+    == meter.brought_forward + through_old + through_new
 }

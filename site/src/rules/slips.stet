@@ -345,7 +345,7 @@ fn read_twice(meter: Meter, tally: Tally, gap: Int) -> Explanation? {
 
   entered = try unconfirmed_reading(meter, tally)
   capacity = meter.register.capacity
-  turned = (meter.counted_at(entered) - meter.carried_over() + gap).clamp(0, capacity - 1)
+  turned = (meter.turned_to(entered) + gap).clamp(0, capacity - 1)
   likely = (meter.start + turned) % capacity
   Explanation { guesses: [Guess { meter, slip: :neighbor_read_twice, entered, likely }] }
 }

@@ -1,7 +1,7 @@
 // One visit to a building: the tally, where the reader stands, and the steps that she can undo.
 import json { Json }
 import ./building { Building, main_label }
-import ./meter { Meter, Reading }
+import ./meter { Meter, Reading, Replacement }
 import ./tally { Entry, Taken, Tally }
 
 pub data Progress {
@@ -10,6 +10,8 @@ pub data Progress {
   at: Text?,
   // The stops that are left on a recheck walk.
   walk: List<Text>,
+  // The meters that she has found replaced this month, by their labels.
+  replacements: Map<Text, Replacement> = Map(),
 }
 
 pub type Visit { pub readonly now: Progress, past: List<Progress> }
@@ -103,6 +105,14 @@ fn Progress.next_stop(self, building: Building, from: Meter) -> Text? {
   (meters[here..] + meters[..here]).first_where(meter => not @tally.has(meter))?.label
 }
 
+// Notes a new meter as one step, in place of any earlier figures for it. Does nothing at a meter
+// that has an entry, since that was made on the register which she knew of then.
+pub fn Visit.replace_meter(edit self, meter: Meter, replacement: Replacement) {
+  if not @now.tally.can_replace(meter) { return }
+  @past.push(@now)
+  @now.replacements[meter.label] = replacement
+}
+
 pub fn Visit.meter_in(self, building: Building) -> Meter? {
   claim if result is some(meter) { building.meters().has(meter) and @now.at == meter.label }
   claim every meter in building.meters() {
@@ -132,6 +142,10 @@ pub fn Visit.start_walk(edit self, take stops: List<Text>) {
 
   @now.at = stops.first()
   @now.walk = stops
+}
+
+pub fn Visit.can_start_over(self) -> Bool {
+  not @now.tally.entries.is_empty() or not @now.replacements.is_empty()
 }
 
 pub fn Visit.start_over(edit self) {

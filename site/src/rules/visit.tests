@@ -33,14 +33,30 @@ test "a walk goes from stop to stop, and drops those not in doubt when the gap c
 }
 
 type Position = Int where 0 <= it <= 3
-type Step = enter(Position, Reading?) | go_to(Position) | walk | result | undo | reload
+
+type Step =
+  | enter(Position, Reading?)
+  | replace(Position, Replacement)
+  | start_over
+  | go_to(Position)
+  | walk
+  | result
+  | undo
+  | reload
+
+fn noted(visit: Visit) -> Text {
+  json.encode(visit.now.tally) + json.encode(visit.now.replacements)
+}
 
 test "undo goes back through every earlier tally" (steps: List<Step>) {
   var visit = Visit(), earlier = List<Text>()
   for step in [Step.enter(0, 500_300)] + steps {
-    before = json.encode(visit.now.tally)
+    before = noted(visit)
+    entered = visit.now.tally.entries.keys()
     match step {
       :enter(at, reading) => read(edit visit, sample.meters()[at], reading)
+      :replace(at, replacement) => visit.replace_meter(sample.meters()[at], replacement)
+      :start_over => visit.start_over()
       :go_to(at) => visit.go_to(sample.meters()[at])
       :walk => visit.start_walk(["Main"])
       :result => visit.show_result()
@@ -49,9 +65,12 @@ test "undo goes back through every earlier tally" (steps: List<Step>) {
     }
 
     match step {
-      :enter(_, _) => earlier.push(before)
-      :undo => expect json.encode(visit.now.tally) == (earlier.pop() else before)
-      else => expect json.encode(visit.now.tally) == before
+      :enter(_, _) | :start_over => earlier.push(before)
+      :replace(0, _) if entered.is_empty() => earlier.push(before)
+      :replace(at, _) if entered.has("Main") and not entered.has(sample.meters()[at].label) =>
+        earlier.push(before)
+      :undo => expect noted(visit) == (earlier.pop() else before)
+      else => expect noted(visit) == before
     }
   }
 }
