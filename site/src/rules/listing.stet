@@ -1,7 +1,7 @@
-// A building as she types it in, and the reasons to refuse one.
+// A building or a fitter's tag as she types it in, and the reasons to refuse one.
 import unicode
 import ./building { Building, main_label }
-import ./meter { Meter, Reading, Register }
+import ./meter { Meter, Reading, Register, Replacement }
 
 const max_name_size = 30
 const max_label_size = 4
@@ -10,10 +10,14 @@ const number_rule = "must be a number from 0 to 999.9, with one decimal at most"
 
 pub data Listing { name: Text = "", allowed_gap: Text = "", meters: Text = "" }
 
+pub data FittersTag { final: Text = "", first: Text = "" }
+
 pub table Field | title: Str {
   building_name | "Name"
   allowed_gap   | "Allowed gap"
   meters        | "Meters"
+  final_reading | "Old meter’s final reading"
+  first_reading | "New meter’s first reading"
 }
 
 pub data Refusal { field: Field, line: Int? = none, why: Text }
@@ -47,6 +51,35 @@ spec fn is_fresh(meter: Meter) -> Bool {
     and meter.brought_forward == 0
     and meter.replaced is none
     and meter.start < meter.register.capacity
+}
+
+pub fn FittersTag.to_replacement(self, meter: Meter) -> Replacement {
+  // Each figure is one that its own register can show.
+  claim if succeeds {
+    result.final < meter.old_register().capacity and result.first < result.register.capacity
+  }
+
+  old_register = meter.old_register()
+  final = parse_reading_on(old_register, unicode.trim(@final)) else fail Refusal {
+    field: :final_reading,
+    why: "it must have {old_register.digit_count} digits, with a point before the last",
+  }
+
+  (register, first) = parse_reading(unicode.trim(@first)) else fail Refusal {
+    field: :first_reading,
+    why: "it must have 4, 5 or 6 digits, with a point before the last",
+  }
+
+  Replacement { final, register, first }
+}
+
+// What she gave for this meter earlier in the month, which is blank if it hasn't been replaced.
+pub fn FittersTag.of(meter: Meter) -> FittersTag {
+  removed = meter.replaced else return FittersTag {}
+  FittersTag {
+    final: removed.register.show(removed.final),
+    first: meter.register.show(meter.start),
+  }
 }
 
 fn parse_name(typed: Str, names_in_use: [Text]) -> Text {
@@ -116,6 +149,11 @@ fn parse_reading(text: Str) -> (Register, Reading)? {
   if not text.has('.') { return none }
   register = try Register.all.first_where(kind => kind.digit_count == text.size - 1)
   (register, try parse_tenths(text, register.capacity))
+}
+
+fn parse_reading_on(register: Register, text: Str) -> Reading? {
+  (kind, reading) = try parse_reading(text)
+  if kind == register { reading } else { none }
 }
 
 fn parse_volume(text: Str) -> u16? { u16(try parse_tenths(text, 10_000)) }

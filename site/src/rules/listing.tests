@@ -109,3 +109,44 @@ test "whatever a register shows reads back" (register: Register, number: Reading
   reading = Reading(number % register.capacity)
   expect parse_reading(register.show(reading)) == some((register, reading))
 }
+
+const drum_meter = Meter { label: "1A", register: :drums, start: 1000, history: [100; 5] }
+
+test "a first reading's digits give the new register, and spaces round a figure don't count" {
+  (first, register) =
+    each(("000.5", Register.dials), ("0000.5", Register.drums), (" 00000.5 ", Register.bulk))
+  expect FittersTag { final: " 0106.0 ", first }.to_replacement(drum_meter)
+    == Replacement { final: 1060, register, first: 5 }
+}
+
+test "a final reading needs just the old register's digits, and its point" {
+  final = each("106.0", "00106.0", "0106", "01060", "", "010.60", "0106,0", "+106.0", "0106.x")
+  expect FittersTag { final, first: "0000.5" }.to_replacement(drum_meter) fails Refusal {
+    field: :final_reading,
+    ..,
+  }
+}
+
+test "a first reading needs 4, 5 or 6 digits, and its point" {
+  first = each("00.5", "000000.5", "-000.5", "", "00005", "00000.", ".00005", "0 00.5", "00.0.5")
+  expect FittersTag { final: "0106.0", first }.to_replacement(drum_meter) fails Refusal {
+    field: :first_reading,
+    ..,
+  }
+}
+
+test "any tag reads back as it's shown, and its final reading stays on the old register" (
+  old_register: Register,
+  final: Reading,
+  register: Register,
+  first: Reading,
+) {
+  given = Replacement {
+    final: final % old_register.capacity,
+    register,
+    first: first % register.capacity,
+  }
+
+  meter = Meter { ..drum_meter, register: old_register }.replaced_by(given)
+  expect FittersTag.of(meter).to_replacement(meter) == given
+}

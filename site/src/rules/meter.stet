@@ -87,6 +87,9 @@ pub fn Meter.replaced_by(self, replacement: Replacement) -> Meter {
   }
 }
 
+// The register that it had when the month began.
+pub fn Meter.old_register(self) -> Register { @replaced?.register else @register }
+
 pub fn Meter.rolls_over_at(self, reading: Reading) -> Bool { reading < @start }
 
 pub fn Meter.usual_use(self) -> Int {
