@@ -1,4 +1,5 @@
 // What's in the torch's beam in her own buildings, where she has a real meter to look at.
+import ./new_meter { NewMeterKey }
 import ./notepad
 import ./round
 import ./rules/building { Building }
@@ -8,6 +9,7 @@ import ./rules/visit { Finding }
 
 pub view Placard(building: Building, meter: Meter, tally: Tally) {
   <div class="placard">
+    if tally.can_replace(meter) { <NewMeterKey building={building} meter={meter}/> }
     <hgroup>
       <h2>{meter.label}</h2>
       if round.month_of(building) is some(month) { <p class="caption">"Month {month}"</p> }

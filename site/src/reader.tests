@@ -102,6 +102,16 @@ pub fn type_month(tab: BrowserTab, entries: Str) {
   }
 }
 
+pub const final_field = "Old meter’s final reading"
+pub const first_field = "New meter’s first reading"
+
+pub fn give_new_meter(tab: BrowserTab, final: Str, first: Str) {
+  tab.click("New meter")
+  tab.type(final_field, final)
+  tab.type(first_field, first)
+  tab.click("Save")
+}
+
 pub const month_one = "01031.0 0111.0 locked 0311.5"
 
 // The gap, the main, the homes, the allowed gap, and the verdict if she's at the result.

@@ -4,7 +4,7 @@ import storage
 import ./rules/book { Book }
 import ./rules/building { Building }
 import ./rules/visit { Finding, Visit }
-import ./rules/meter { Meter }
+import ./rules/meter { Meter, Replacement }
 import ./rules/tally { Tally }
 import ./basement
 import ./report
@@ -32,7 +32,7 @@ pub live is_loading = @books.is_loading
 pub live has_unreadable_building = @books.is_unavailable or not @books.unreadable.is_empty()
 pub live has_save_failed = @saved.has_failed or @books.has_failed
 
-live positioned = @books.all.map((_, book) => (book.position, book.building))
+live positioned = @books.all.map((_, book) => (book.position, book.standing()))
 pub live buildings = @positioned.sorted_by(one => one.0).map(one => one.1) + street.buildings
 
 // While saves fail, the text stays unreadable, but `found` has the round that she has begun since.
@@ -58,7 +58,7 @@ pub fn reports_of(building: Building) -> List<Text> { @books.all.get(building.id
 // Closes nothing if another tab has changed the month since she saw it as `seen`.
 pub fn close_month(building: Building, seen: Tally) -> Bool {
   var book = @books.all.get(building.id) else return false
-  if book.building != building or book.visit.now.tally != seen { return false }
+  if book.standing() != building or book.visit.now.tally != seen { return false }
   if not book.close_month(report.write(building, seen)) { return false }
   @books.set(building.id, book)
   true
@@ -89,6 +89,10 @@ fn change_visit(building: Building, change: pure fn(edit Visit)) {
 
 pub fn enter(building: Building, findings: [Finding]) {
   change_visit(building, visit => visit.enter(building, findings))
+}
+
+pub fn replace_meter(building: Building, meter: Meter, replacement: Replacement) {
+  change_visit(building, visit => visit.replace_meter(meter, replacement))
 }
 
 pub fn undo(building: Building) { change_visit(building, visit => visit.undo()) }

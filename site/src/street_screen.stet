@@ -115,7 +115,7 @@ view BuildingLink(building: Building) {
 fn description(building: Building) -> Text {
   var parts: List<Text> = [building.homes.size.with_noun("home", "homes")]
   if building.homes.any(home => home.register == :dials) { parts.push("dials") }
-  if building.homes.any(home => home.replaced is not none) { parts.push("new meter") }
+  if building.meters().any(meter => meter.replaced is not none) { parts.push("new meter") }
   if round.month_of(building) is some(month) { parts.insert(0, "Month {month}") }
   parts.join(" · ")
 }
