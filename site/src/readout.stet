@@ -14,12 +14,15 @@ pub view Readout(meter: Meter, draft: Draft) {
     <p class="records">
       if meter.replaced is none {
         "Last {meter.register.show(meter.start)}"
-        if not meter.estimates.is_empty() {
-          ", " <span class="estimated">"{meter.charged().figure()} already charged"</span>
-        }
       } else {
         "New at {meter.register.show(meter.start)}, old one used "
         <Volume amount={Amount.measured(meter.carried_over())}/>
+      }
+      if meter.brought_forward > 0 {
+        ", {Amount.measured(meter.brought_forward).figure()} brought forward"
+      }
+      if not meter.estimates.is_empty() {
+        ", " <span class="estimated">"{meter.charged().figure()} already charged"</span>
       }
     </p>
     <p class="usual">"usually {Amount.measured(meter.usual_use()).figure()}"</p>

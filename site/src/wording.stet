@@ -78,10 +78,20 @@ pub fn remarks(building: Building, tally: Tally) -> List<Text> {
 fn remarks_on(meter: Meter, tally: Tally) -> List<Text> {
   if not tally.has(meter) { return [] }
   used = tally.use_of(meter).with_unit()
+  carried = Amount.measured(meter.carried_over()).with_unit()
   var found = List<Text>()
+  if meter.brought_forward > 0 {
+    earlier = Amount.measured(meter.brought_forward).with_unit()
+    found.push("has {earlier} brought forward from an earlier meter, to count in its catch-up")
+  }
+
   if not meter.estimates.is_empty() { found.push(already_charged(meter, tally)) }
   taken = tally.taken(meter) else {
     found.push("was locked, so {used} is an estimate, and the gap rests on it")
+    if meter.replaced is not none {
+      found.push("has a new meter, and {carried} from the old one will count in its catch-up")
+    }
+
     return found
   }
 
@@ -96,7 +106,6 @@ fn remarks_on(meter: Meter, tally: Tally) -> List<Text> {
   }
 
   if meter.replaced is not none {
-    carried = Amount.measured(meter.carried_over()).with_unit()
     found.push("has a new meter, and its use includes {carried} from the old one")
   }
 
