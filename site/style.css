@@ -18,12 +18,13 @@
   --mono: ui-monospace, "SF Mono", Menlo, Consolas, "DejaVu Sans Mono", monospace;
   --radius: 10px;
   --keypad-height: clamp(12.25rem, 29dvh, 15.5rem);
+  --least-keypad-height: 11.75rem;
   --key-gap: 0.375rem;
 }
 
 /* On a low screen each part of the panel closes up, and the keys are as low as a thumb allows. */
 @media (height < 40rem) {
-  :root { --keypad-height: 11.75rem; --key-gap: 0.25rem }
+  :root { --keypad-height: var(--least-keypad-height); --key-gap: 0.25rem }
 }
 
 html { background: var(--night) }

@@ -1,10 +1,10 @@
 .dial-pad {
   display: grid;
-  flex: none;
   grid-template-rows: 1fr auto auto;
   align-items: center;
   gap: 0.5rem;
   height: var(--keypad-height);
+  min-height: var(--least-keypad-height);
 }
 
 .dials, .keys { display: grid; grid-template-columns: repeat(4, minmax(0, 1fr)) }

@@ -1,9 +1,9 @@
 .keypad {
   display: grid;
-  flex: none;
   grid-template: repeat(4, minmax(0, 1fr)) / repeat(4, minmax(0, 1fr));
   gap: var(--key-gap);
   height: var(--keypad-height);
+  min-height: var(--least-keypad-height);
 }
 
 .zero { grid-area: 4 / 1 / 5 / 4 }

@@ -9,6 +9,6 @@
 
 hgroup { flex: 1; text-align: center }
 h2, p { margin: 0; color: var(--ink) }
-h2 { font: 600 min(3rem, 30cqh) var(--mono) }
+h2 { font: 600 min(3rem, 30cqh, 12.5cqw) var(--mono) }
 button { width: 6rem; color: var(--guess) }
 :global(.left-handed) .placard { flex-direction: row-reverse }

@@ -63,7 +63,7 @@ aside > :global(svg) { margin-bottom: 1.5rem }
   }
 
   .controls {
-    --keypad-height: clamp(11.75rem, 100dvh - 6.5rem, 17rem);
+    --keypad-height: clamp(var(--least-keypad-height), 100dvh - 6.5rem, 17rem);
     position: absolute;
     inset: 0.25rem 0.75rem 0.25rem calc(var(--half) + 0.75rem);
     display: flex;

@@ -1,7 +1,7 @@
 import test_tabs { BoundingBox, BrowserTab, css }
 import ./reader {
-  add_building, close_month, current_meter, damaged_round, drag, encloses, enter, gap, go_into,
-  open_building, point, read_month, shown, tap_digits,
+  add_building, close_month, current_meter, damaged_round, drag, encloses, enter, gap,
+  give_new_meter, go_into, mill_yard, open_building, point, read_month, shown, tap_digits,
 }
 
 with test_tabs
@@ -142,6 +142,53 @@ test "the notice of a lost round hides nothing on a small phone, even with a fai
   enter(tab, ["61682"])
   expect tab.count(css("main [role=alert]")) == 2
   expect_a_clear_view(tab, screen)
+}
+
+fn open_own_building_on(screen: Screen, meters: Str, is_left_handed: Bool = false) -> BrowserTab {
+  tab = open_on(screen, "alder", is_left_handed: is_left_handed)
+  tab.click("All buildings")
+  add_building(tab, meters: meters)
+  go_into(tab)
+  read_month(tab, "01031.0")
+  tab
+}
+
+fn expect_both_keys_in_a_clear_view(tab: BrowserTab, screen: Screen) {
+  expect_a_clear_view(tab, screen)
+  expect encloses(tab.bounding_box(css("main")), tab.bounding_box(css(".readout")))
+  for key in ["New meter", "Locked"] {
+    expect encloses(tab.bounding_box(css(".beam")), tab.bounding_box(key))
+  }
+}
+
+test "a small phone shows New meter and Locked with the keys or dials, before and after" {
+  set_time_limit(120s)
+  screen = each(upright, sideways)
+  tab = open_own_building_on(screen, mill_yard, is_left_handed: each(false, true))
+  for (label, final, first) in [("1A", "0106.0", "000.5"), ("1B", "001.0", "0000.0")] {
+    tab.click("{label}, unread")
+    expect_both_keys_in_a_clear_view(tab, screen)
+    give_new_meter(tab, final, first)
+    expect shown(tab, ".records").starts_with("New at {first}")
+    expect_both_keys_in_a_clear_view(tab, screen)
+  }
+}
+
+test "any phone has room for a long label, and a second new meter at a home that was locked" {
+  set_time_limit(120s)
+  screen = screens[each(0..screens.size)]
+  tab = open_own_building_on(screen, "Main, 01000.0, 30\nWWWW, 00000.0, 30")
+  give_new_meter(tab, "99999.9", "00000.0")
+  read_month(tab, "locked")
+  close_month(tab)
+  read_month(tab, "01061.0")
+  for first in ["00000.0", "000.0"] {
+    give_new_meter(tab, "99999.9", first)
+    expect shown(tab, ".records")
+      == "New at {first}, old one used 99999.9 m³, 99999.9 brought forward, ≈ 30.0 already charged"
+    expect_both_keys_in_a_clear_view(tab, screen)
+    expect tab.bounding_box("Locked").width == tab.bounding_box("New meter").width
+  }
 }
 
 // Every other home has dials.
