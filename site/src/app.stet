@@ -6,6 +6,7 @@ import ./dial_pad { DialPad }
 import ./keyboard
 import ./keypad { EnterKey }
 import ./locked { Locked }
+import ./new_meter { TagForm }
 import ./notepad
 import ./placard { LockedKey }
 import ./round
@@ -21,6 +22,9 @@ const config = site.Config { base: "./", offline: site.Offline {} }
 // Only the Enter key, a locked cupboard and rushing can make an entry, so no suggestion can.
 claim never uses Visit.enter except [notepad.enter, Locked, LockedKey, round.hurry]
 claim never uses notepad.enter except [EnterKey, DialPad]
+
+// Nor can one change a meter, which only the form for a fitter's tag does.
+claim never uses Visit.replace_meter except [TagForm]
 
 // Nor can one take an entry away, which only the top bar and Ctrl+Z do.
 claim never uses Visit.undo except [TopBar, keyboard.press]

@@ -25,10 +25,7 @@ pub view TopBar(building: Building, visit: Visit) {
       >
         "Keypad for the left thumb"
       </menus.CheckboxItem>
-      <menus.MenuItem
-        disabled={not visit.can_start_over()}
-        on.click={notepad.start_over(building)}
-      >
+      <menus.MenuItem disabled={not visit.can_start_over()} on.click={notepad.start_over(building)}>
         "Start this building over"
       </menus.MenuItem>
     </menus.Menu>

@@ -1,13 +1,16 @@
-// Why no water is charged twice or lost, however many months a home is locked. Nothing here runs.
-import ./book { carried_forward }
-import ./meter { Meter, Reading, Register, max_months, turns, use_is_what_flowed }
+// Why no water is charged twice or lost, however many months a home is locked, and however often
+// its meter is replaced. Nothing here runs.
+import ./book { carried_forward, fitted }
+import ./meter { Meter, Reading, Register, Replacement, max_months, turns, use_is_what_flowed }
 import ./tally { Tally }
 
-// A closed month, and the water that really went through one meter in it.
-pub data Month { tally: Tally, water: Size }
+// A closed month, and the water that really went to one home in it. If its meter was replaced,
+// `water_before` went through the old one, and `water` through the new.
+pub data Month { tally: Tally, replacement: Replacement?, water_before: Size, water: Size }
 
-// Whether each reading is what the register showed, and the last month has one. The meter was last
-// read as `last`, and `unread` is the water that had passed since then when these months began.
+// Whether each reading, hers or the fitter's, is what the register showed, and the last month has
+// one of hers. The register last showed `last`, and `unread` is the water that had passed through
+// it since then when these months began.
 spec fn is_read_rightly(
   label: Str,
   register: Register,
@@ -16,36 +19,62 @@ spec fn is_read_rightly(
   months: [Month],
 ) -> Bool {
   month = months.first() else return false
-  flowed = unread + month.water
-  match month.tally.entries.get(label) {
-    some(:taken(taken)) => turns(register, last, flowed, taken.reading)
-      and (months.size == 1 or is_read_rightly(label, register, taken.reading, 0, months[1..]))
-    some(:estimated) => is_read_rightly(label, register, last, flowed, months[1..])
+  kind = month.replacement?.register else register
+  start = month.replacement?.first else last
+  flowed = through_present_meter(month, unread)
+  is_tag_right = if month.replacement is some(tag) {
+    turns(register, last, unread + month.water_before, tag.final)
+  } else {
+    true
+  }
+
+  is_tag_right and match month.tally.entries.get(label) {
+    some(:taken(taken)) => turns(kind, start, flowed, taken.reading)
+      and (months.size == 1 or is_read_rightly(label, kind, taken.reading, 0, months[1..]))
+    some(:estimated) => is_read_rightly(label, kind, start, flowed, months[1..])
     none => false
   }
 }
 
-// The sum of the meter's monthly uses, estimates included, as each month is closed in turn.
-spec fn billed(meter: Meter, months: [Month]) -> Int {
-  month = months.first() else return 0
-  month.tally.use_of(meter).tenths + billed(carried_forward(meter, month.tally), months[1..])
+// The unread water that has passed through the meter which is there at the end of the month.
+spec fn through_present_meter(month: Month, unread: Int) -> Int {
+  if month.replacement is none { unread + month.water_before + month.water } else { month.water }
 }
 
-// Straight after a real reading nothing is charged or unread, so the uses are just the water.
+// The sum of the home's monthly uses, estimates included, as each month is closed in turn.
+spec fn billed(meter: Meter, months: [Month]) -> Int {
+  month = months.first() else return 0
+  standing = fitted(meter, month.replacement)
+  month.tally.use_of(standing).tenths + billed(carried_forward(standing, month.tally), months[1..])
+}
+
+// Straight after a real reading nothing is charged, brought forward or unread, so the uses are just
+// the water.
 pub proof fn bills_add_up_to_the_water(meter: Meter, unread: Int, months: [Month]) {
   require meter.replaced is none and meter.estimates.size + months.size <= max_months
+
+  // Each locked month brings forward less than one register's worth, so the sum fits.
+  require meter.brought_forward <= meter.estimates.size * Register.bulk.capacity
   require is_read_rightly(meter.label, meter.register, meter.start, unread, months)
-  claim meter.charged().tenths + billed(meter, months) == unread + months.sum(month => month.water)
+  claim meter.charged().tenths + billed(meter, months)
+    == meter.brought_forward + unread + months.sum(month => month.water_before + month.water)
 
   first = months[0]
-  still_unread = if first.tally.taken(meter) is none { unread + first.water } else { 0 }
-  next = carried_forward(meter, first.tally)
+  standing = fitted(meter, first.replacement)
+  through_old = if first.replacement is none { 0 } else { unread + first.water_before }
+  through_new = through_present_meter(first, unread)
+  still_unread = if first.tally.taken(meter) is none { through_new } else { 0 }
+  next = carried_forward(standing, first.tally)
   if first.tally.taken(meter) is some(taken) {
-    use_is_what_flowed(meter, 0, unread + first.water, taken.reading)
+    use_is_what_flowed(standing, through_old, through_new, taken.reading)
   }
 
   // The first month leaves the home owing, or owed, just what the later months start with.
-  prove meter.charged().tenths + first.tally.use_of(meter).tenths - unread - first.water
-    == next.charged().tenths - still_unread
+  prove meter.charged().tenths
+      + first.tally.use_of(standing).tenths
+      - meter.brought_forward
+      - through_old
+      - through_new
+    == next.charged().tenths - next.brought_forward - still_unread
   if months.size > 1 { bills_add_up_to_the_water(next, still_unread, months[1..]) }
 }

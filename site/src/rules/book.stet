@@ -27,6 +27,16 @@ pub fn Book.month(self) -> Int { @reports.size + 1 }
 
 // The building with this month's new meters in place, which is the one that she reads.
 pub fn Book.standing(self) -> Building {
+  // Each new meter stands in for the one that began the month, so a correction leaves no trace.
+  claim result.homes.size == @building.homes.size
+  claim every i, meter in @building.meters() {
+    result.meters()[i] == fitted(meter, @visit.now.replacements.get(meter.label))
+  }
+
+  claim result.id == @building.id
+    and result.name == @building.name
+    and result.tolerance == @building.tolerance
+
   replacements = @visit.now.replacements
   main = fitted(@building.main, replacements.get(@building.main.label))
   homes = @building.homes.map(home => fitted(home, replacements.get(home.label)))
@@ -56,6 +66,12 @@ pub fn Book.close_month(edit self, report: Str) -> Bool {
   }
 
   claim if result { follows(@building, old @standing(), tally) }
+
+  // The old meters are done with.
+  claim if result {
+    @visit.now.replacements.is_empty()
+      and every meter in @building.meters() { meter.replaced is none }
+  }
 
   ended = copy @visit.now.tally
   standing = @standing()

@@ -79,6 +79,9 @@ pub fn Meter.carried_over(self) -> Int {
 
 // The new meter that takes this one's place, and keeps its home's history and estimates.
 pub fn Meter.replaced_by(self, replacement: Replacement) -> Meter {
+  claim result.label == @label and result.register == replacement.register
+  claim result.history == @history and result.estimates == @estimates
+
   Meter {
     ..self,
     register: replacement.register,

@@ -74,7 +74,12 @@ pub fn Tally.record(edit self, meter: Meter, reading: Reading) {
   })
 }
 
-pub fn Tally.can_replace(self, meter: Meter) -> Bool { @can_read(meter) and not @has(meter) }
+pub fn Tally.can_replace(self, meter: Meter) -> Bool {
+  claim result
+    == (not @entries.has(meter.label) and (meter.label == main_label or not @entries.is_empty()))
+
+  @can_read(meter) and not @has(meter)
+}
 
 pub fn Tally.can_estimate(self, meter: Meter) -> Bool {
   claim result == (meter.label != main_label and @can_read(meter) and not @has(meter))

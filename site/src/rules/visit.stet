@@ -30,7 +30,8 @@ pub fn Visit.enter(edit self, building: Building, findings: [Finding]) {
   // Undo brings back the steps before this one too, so it's exact however often it's used.
   claim identical(undone(self), old self)
 
-  // No other meter's entry changes.
+  // No meter is replaced or put back, and no other meter's entry changes.
+  claim identical(@now.replacements, old @now.replacements)
   claim every label: Text {
     mentions(findings, label) or @now.tally.entries.get(label) == old @now.tally.entries.get(label)
   }
@@ -108,6 +109,18 @@ fn Progress.next_stop(self, building: Building, from: Meter) -> Text? {
 // Notes a new meter as one step, in place of any earlier figures for it. Does nothing at a meter
 // that has an entry, since that was made on the register which she knew of then.
 pub fn Visit.replace_meter(edit self, meter: Meter, replacement: Replacement) {
+  claim if old @now.tally.can_replace(meter) {
+    @now.replacements.get(meter.label) == replacement and identical(undone(self), old self)
+  } else {
+    identical(self, old self)
+  }
+
+  // No entry changes, and no other meter.
+  claim identical(@now.tally, old @now.tally)
+  claim every label: Text {
+    label == meter.label or @now.replacements.get(label) == old @now.replacements.get(label)
+  }
+
   if not @now.tally.can_replace(meter) { return }
   @past.push(@now)
   @now.replacements[meter.label] = replacement
@@ -124,6 +137,7 @@ pub fn Visit.meter_in(self, building: Building) -> Meter? {
 
 pub fn Visit.go_to(edit self, meter: Meter) {
   claim identical(@now.tally, old @now.tally) and identical(@past, old @past)
+  claim identical(@now.replacements, old @now.replacements)
 
   if @now.tally.can_read(meter) { @now.at = meter.label }
 }
@@ -131,6 +145,7 @@ pub fn Visit.go_to(edit self, meter: Meter) {
 // Looking at the result gives up any walk, since the result offers a fresh one.
 pub fn Visit.show_result(edit self) {
   claim identical(@now.tally, old @now.tally) and identical(@past, old @past)
+  claim identical(@now.replacements, old @now.replacements)
 
   @now.at = none
   @now.walk.clear()
@@ -139,6 +154,7 @@ pub fn Visit.show_result(edit self) {
 pub fn Visit.start_walk(edit self, take stops: List<Text>) {
   // Taking up a suggestion changes no reading.
   claim identical(@now.tally, old @now.tally) and identical(@past, old @past)
+  claim identical(@now.replacements, old @now.replacements)
 
   @now.at = stops.first()
   @now.walk = stops
@@ -151,6 +167,7 @@ pub fn Visit.can_start_over(self) -> Bool {
 pub fn Visit.start_over(edit self) {
   claim identical(undone(self), old self)
   claim @now.tally.entries.is_empty() and @now.at == main_label and @now.walk.is_empty()
+  claim @now.replacements.is_empty()
 
   @past.push(replace(edit @now, Visit().now))
 }
