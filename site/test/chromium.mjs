@@ -111,8 +111,7 @@ class Tab {
     return this.until(`the control "${label}"`, press, label);
   }
 
-  // From the street, this adds a building and goes into it.
-  async addBuilding(name, allowedGap, lines) {
+  fillForm(...texts) {
     const fill = (values) => {
       const fields = document.querySelectorAll("dialog :is(input, textarea)");
       fields.forEach((field, i) => {
@@ -121,15 +120,27 @@ class Tab {
       });
       return fields.length > 0;
     };
+    return this.until("the form", fill, texts);
+  }
+
+  // From the street, this adds a building and goes into it.
+  async addBuilding(name, allowedGap, lines) {
     const goIn = (text) => {
       const title = [...document.querySelectorAll("a strong")].find((a) => a.textContent === text);
       title?.click();
       return title !== undefined;
     };
     await this.click("Add a building");
-    await this.until("the form", fill, [name, allowedGap, lines.join("\n")]);
+    await this.fillForm(name, allowedGap, lines.join("\n"));
     await this.click("Add");
     await this.until(`"${name}" on the street`, goIn, name);
+  }
+
+  async giveNewMeter(final, first) {
+    await this.click("New meter");
+    await this.fillForm(final, first);
+    await this.click("Save");
+    await this.sees(`New at ${first}`);
   }
 
   async enter(...readings) {

@@ -11,6 +11,12 @@ const buildings = [
   // Lowering almost any digit makes a home ordinary, so there are over half a million pairs of
   // slips to try. No likely single slip closes the gap, and tens of thousands of the pairs do.
   { gap: "999.9", main: ["00000.0", "999.9", "579970"], flat: ["8000.0", "999.9", "99999"] },
+  // This is the same, but every meter has a fitter's tag, and each old one rolled over.
+  {
+    gap: "999.9",
+    main: ["99999.9", "999.9", "579970", ["00000.0", "00000.0"]],
+    flat: ["999.9", "999.9", "99999", ["000.0", "8000.0"]],
+  },
 ];
 
 await withProfile((profile) =>
@@ -21,10 +27,14 @@ await withProfile((profile) =>
       const meters = [["Main", ...main], ...flats];
       const lines = meters.map((meter) => meter.slice(0, 3).join(", "));
       await tab.addBuilding(`${number}`.repeat(30), gap, lines);
+      if (main[3]) await tab.giveNewMeter(...main[3]);
       await tab.enter(main[2]);
       if (flat[2].length === 4) await tab.click("Keys");
-      await tab.enter(...Array(29).fill(flat[2]));
-      for (const key of flat[2]) await tab.click(key);
+      for (let left = 30; left > 0; left--) {
+        if (flat[3]) await tab.giveNewMeter(...flat[3]);
+        for (const key of flat[2]) await tab.click(key);
+        if (left > 1) await tab.click("Enter");
+      }
 
       const start = performance.now();
       await tab.click("Enter");

@@ -1,5 +1,6 @@
 #!/usr/bin/env node
-// With no server, adds a building and closes a month. Then kills the browser, and finds it all kept.
+// With no server, adds a building, closes a month and replaces a meter. Then kills the browser, and
+// finds it all kept.
 import { home, inChromium, stopServer, withProfile } from "./chromium.mjs";
 
 const meters = ["Main, 01000.0, 30.0", "1A, 0100.0, 10.0", "1B, 995.0, 8.2", "2A, 0300.0, 12.0"];
@@ -12,7 +13,9 @@ async function closeFirstMonth(tab) {
   await tab.enter("03115");
   await tab.click("Close the month");
   await tab.click("Yes, close it");
-  await tab.enter("010610", "01210");
+  await tab.enter("010610");
+  await tab.giveNewMeter("0117.0", "0000.5");
+  await tab.enter("00045");
   await tab.sees("≈ 8.2 already charged");
   await tab.waitForSaves();
   return (await tab.send("Runtime.evaluate", { expression: "location.href" })).result.value;
@@ -29,6 +32,8 @@ await withProfile(async (profile) => {
   await inChromium(profile, async (tab) => {
     await tab.visit(address);
     await tab.sees("≈ 8.2 already charged");
+    await tab.click("Undo");
+    await tab.sees("New at 0000.5, old one used 6.0 m³");
     await tab.click("Undo");
     await tab.sees("Last 0111.0");
     await tab.waitForSaves();
