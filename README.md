@@ -75,18 +75,19 @@ bar, the dials and the report.
 
 | Rule | Proved | Only tested |
 |-|-|-|
-| The homes' use plus the gap is the main meter's use | For every tally. A meter's use, with any estimates already charged, is also the water that really passed, through a rollover or a replacement, if no register went all the way round | The printed digits |
+| The homes' use plus the gap is the main meter's use | For every tally. A meter's use, with any estimates already charged, is also the water that really passed and any that was brought forward, through a rollover or a replacement, if no register went all the way round | The printed digits |
 | The ledger has each meter once, Main first and then the homes in walking order | | At every size from 1 to 30 homes, with unread meters, estimates, catch-ups and a walk. Unless a walk is hiding a stop, the homes' lines add up to the total under them. With 30 homes, scrolling alone reaches every line and then the sum, at 375×553, 760×360 and 1280×800 |
-| No water is charged twice or lost | From one real reading to any later one, a home's monthly uses, estimates included, add up to the water that passed, if those readings are right and its register didn't go all the way round between two in a row. Closing a month carries each meter forward in that way | The "already charged" figure, and a credit's words and bar |
-| Closing a month | A month closes exactly at "Balanced", "Possible leak" or "Possible meter fault". The next has no entries and no undo steps. Each reading becomes the last, and a use replaces the oldest month of history exactly when it has no ≈. Closing, and removing a building, wait for a yes | That two tabs can't close a month twice |
+| No water is charged twice or lost | From one real reading to any later one, a home's monthly uses, estimates included, add up to the water that passed, however often its meter was replaced, if those readings and the fitter's are right and no register went all the way round between two in a row. Closing a month carries each meter forward in that way | The "already charged" and "brought forward" figures, and a credit's words and bar |
+| Closing a month | A month closes exactly at "Balanced", "Possible leak" or "Possible meter fault". The next has no entries, no undo steps and no meter that's new. Each reading becomes the last, and a use replaces the oldest month of history exactly when it has no ≈. Closing, and removing a building, wait for a yes | That two tabs can't close a month twice |
 | A closed month's report never changes | Closing puts the report under its month's number, and changes no earlier one | That it's the report she could copy then, and outlasts reloads and "Clear the round" |
 | A bad list is refused | A building that's accepted has 1 to 30 homes, an allowed gap of at most 999.9, last readings that its registers can show, and nothing charged | Which lists are accepted, what they're read as, and each refusal's words |
+| A new meter | It's taken exactly at a meter that she can read and that has no entry. It replaces any earlier figures there, changes no entry and no other meter, and keeps the home's history and estimates. Entries, moves and walks change no meter, and starting over takes every new one away. An accepted figure is one that its own register can show. The compiler lets only the form make one | Which figures are accepted, what they're read as, and each refusal's words. Where the key is offered, that cancelling changes nothing, that clearing the round takes it away, and how the screen, the ledger and the report show it |
 | A reading lands on its own meter | A step changes no meter that it doesn't name. One that it names once gets just that reading, or its estimate, if the main has been read. A rush names only meters with no entry, once each. Typed digits give the number that they spell, once they're all there | That a key adds its digit, and that digits don't linger on the pad or move to another meter |
 | A correction keeps the first reading | No later entry changes it. A meter is confirmed exactly when its last two looks agree | The report's "corrected from" |
 | Estimates stay marked | The homes' total, the gap, the allowed gap and the gap that a suggestion would leave are marked exactly when a home is estimated or its catch-up is entered, and a marked amount prints with ≈. An estimate is the average of five months, is made for just the one home, and never replaces an entry | The marks in the bar, the advice, the suggestions, the ledger, the report and the street |
 | The allowed gap | It's the building's own, plus a quarter of each estimate that's made or caught up this month, each rounded down to a tenth. The size of a reading never changes it | |
 | Suggestions never change a reading | Starting or giving up a walk leaves the tally as it was. The compiler holds the search to reading the tally, and lets only the Enter key, the dial pad, a locked cupboard, the Locked key and a rush make an entry. Short of clearing the round, closing the month or removing the building, only the top bar and Ctrl+Z take one away | That a recheck starts blank, and that the page doesn't show the entry of a stop that's ahead |
-| Undo is exact | Undo after an entry, an estimate, a rush or a fresh start gives back the whole visit, with its earlier steps. Moving between meters changes neither the tally nor those steps. "Clear the round", which has no undo, waits for a yes | Undo after a reload, and that a held Ctrl+Z undoes one step |
+| Undo is exact | Undo after an entry, an estimate, a new meter, a rush or a fresh start gives back the whole visit, with its new meters and its earlier steps. Moving between meters changes neither the tally nor those steps. "Clear the round", which has no undo, waits for a yes | Undo after a reload, and that a held Ctrl+Z undoes one step |
 | The main meter comes first | No home has an entry until the main has a reading, and after that any meter can be read | |
 | A doubtful reading never balances a building | A building is balanced exactly when it's complete, its gap is allowed and no reading is doubtful. While the gap is allowed, a walk is offered only to doubtful meters. An entry takes another stop off the walk exactly when it leaves the gap allowed and that stop isn't doubtful | That the result, the street and the report say so, for saved rounds too, and the reason that's given for each stop |
 | A gap that survives rechecking is a possible leak | A leak is reported only if more water is missing than is allowed, and a meter fault only if the homes are over by more. Neither is reported until every meter that isn't estimated has read the same twice | That careful rechecks reach the true verdict after any single slip that starts a walk, in all five buildings, and clear a sound building after slips at several homes |
@@ -95,11 +96,11 @@ bar, the dials and the report.
 | The search finds the slip | It lists every single slip that would close the gap at unconfirmed meters, however unusual the true use: one digit wrong, two adjacent digits swapped, one dial hand left anywhere while the others are exact, and neighbors with the same kind of register exchanged or read twice | Finding two slips at once, the order of the guesses, and their titles |
 | A suggested slip explains the gap | Each is at unconfirmed meters, and the gap that it "would leave" is the one that the correction gives. That gap is allowed, which the search ensures by trying each one, on every call | |
 | Dials forgive a thumb | Hands that are each within 0.4 of a number of their true places give the exact reading | Turning a drag into a hand's place |
-| A small screen needs no scrolling | | On eight phone screens, among them 375×553 and 760×360, with either hand: the gap, the whole register, her entry and the keys or dials are in view and uncovered, and keys are 44 pixels or more each way. On those two, so are the current lamp and "Locked" in a building of 30 homes |
-| A result comes within a second | | site/test/largest.mjs times three buildings of 30 homes, whose readings are all far from usual |
+| A small screen needs no scrolling | | On eight phone screens, among them 375×553 and 760×360, with either hand: the gap, the whole register, her entry and the keys or dials are in view and uncovered, and keys are 44 pixels or more each way. On those two, so are the current lamp and "Locked" in a building of 30 homes, and "New meter" and "Locked" before a replacement and after one |
+| A result comes within a second | | site/test/largest.mjs times four buildings of 30 homes, whose readings are all far from usual. In one, every meter is new |
 | An idle page stops drawing | | site/test/idle.mjs finds no endless animation in the style sheets, and sees the street, a meter, the result and a walk come to rest |
-| The page opens offline | | site/test/offline.mjs loads a build of the site, stops the server, restarts Chromium and finishes a building. own_building.mjs adds one of her own offline, closes a month, and finds it after Chromium is killed |
-| Entries aren't lost | | site/test/killed.mjs kills Chromium two seconds after an entry, and finds the tally and its undo steps. Every screen warns while a save has failed |
+| The page opens offline | | site/test/offline.mjs loads a build of the site, stops the server, restarts Chromium and finishes a building. own_building.mjs adds one of her own offline, closes a month, replaces a meter, and finds it all after Chromium is killed |
+| Entries aren't lost | | site/test/killed.mjs kills Chromium two seconds after an entry, and finds the tally and its undo steps. Every screen warns while a save has failed. A building that was saved before "New meter" existed opens with its month, undo steps and reports |
 | A lost round is announced | | For several kinds of damaged save, at the street and at a building, through entries, reloads, a second tab and failed saves |
 
 Some things are checked as values are made: that no two of a building's meters share a label, that
@@ -153,7 +154,12 @@ a page.
 - **A home can get a new meter and then be locked.** It's charged just its estimate, and once the
   month is closed nothing calls its meter new. What the old meter counted is **brought forward**,
   and is part of the catch-up when the home is next read, since that water would otherwise be lost.
-- A home that's catching up can get a new meter too. Its estimates come off what both meters counted.
+- A home that's catching up can get a new meter too. Its estimates come off what both counted.
+- "New meter" opens with her earlier figures when she's correcting them, and otherwise blank. Spaces
+  round a figure don't count, and if both are bad the final reading is refused first. Saving drops
+  any digits on the pad. The form has a phone's full keyboard, since in some countries the decimal
+  one has no point.
+- A building can be started over once it has a new main meter, even if nothing has been read.
 - In the bar, a credit takes no room, and adds to the water that the other homes have to explain.
 - With over eight homes, the lamps scroll sideways and the flag stays put. The skyline draws only
   the made-up buildings.
@@ -162,9 +168,11 @@ a page.
 
 ## The code
 
-site/src/rules has the arithmetic, the search, the verdict, undo, her typed list (listing.stet) and
-the months (book.stet), with no vars or views. Its suspicion.stet, rechecking.stet and billing.stet
-never run. They say what the search finds, why the walks end, and why the bills add up.
+site/src/rules has the arithmetic, the search, the verdict, undo, her typed list and fitter's tag
+(listing.stet) and the months (book.stet), with no vars or views. A month's new meters are kept with
+her visit, so that undo covers them, and `Book.standing` puts them in place. suspicion.stet,
+rechecking.stet and billing.stet never run. They say what the search finds, why the walks end, and
+why the bills add up.
 street.stet has the office's records, and basement.stet what the meters really show, which the rules
 never see. round.stet and notepad.stet hold the state, and most other files are views.
 
