@@ -77,6 +77,14 @@ spec fn entry_after(tally: Tally, finding: Finding) -> Entry? {
 }
 
 fn Progress.enter(edit self, building: Building, finding: Finding) {
+  claim if old @tally.can_read(finding.meter) {
+    @tally.entries.get(finding.meter.label) == entry_after(old @tally, finding)
+  }
+
+  claim every label: Text {
+    label == finding.meter.label or @tally.entries.get(label) == old @tally.entries.get(label)
+  }
+
   // A stop stays on the walk until she reads it, or the gap closes with its reading not in doubt.
   claim every meter in building.meters() {
     is_ahead = (old @walk).has(meter.label) and meter.label != finding.meter.label
