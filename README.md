@@ -7,8 +7,8 @@ five made-up ones to try.
 1. Pick a building. Its main meter appears in your torch's beam. Type every digit that it shows.
 2. Do the same for each home, and watch the bar of unexplained water shrink. At a dial meter, drag
    the four hands to match, or press Keys. At a locked cupboard, use the estimate.
-3. If the gap is too wide, the page lists the slips that would explain it, and offers a short walk
-   to read those meters again. A gap that survives is reported as a possible leak.
+3. If the gap is too wide, the page lists the likeliest slips that would explain it, and offers a
+   short walk to read those meters again. A gap that survives is reported as a possible leak.
 4. Even with an allowed gap, a doubtful reading needs another look before the building balances.
 
 To see the search at work, read a main meter and press **Rush the rest**, which lets a careless
@@ -64,37 +64,43 @@ caught up, since the main meter counted that water in the month when it flowed.
 
 **The fitter's figures aren't searched for slips.** A wrong one can survive every recheck, and be
 reported as a possible leak or meter fault. To correct it once that meter has an entry, she has to
-undo back to before the entry, or start the building over.
+undo back to before the entry, or start the building over. At a locked home, a wrong one doesn't
+show in the gap until the catch-up. By then its month is closed, and it can't be corrected.
 
 ## The rules, and how they're checked
 
-The proofs hold for any building and any tally, and cover the calls that return: none says that the
-code can't panic. All but a few are about site/src/rules. That the page passes it the right building
-and meter, and draws what it returns, is only tested, by page tests that read back the figures, the
-bar, the dials and the report.
+The proofs hold for any building and any readings. Nearly all are about the rules in site/src/rules,
+and they leave out three things:
+
+- **The screen.** That the page hands the rules the right building and meter, and draws their answer,
+  is only tested. The tests read back the figures, the bar, the dials and the report.
+- **Saving.** That her work is kept through reloads and between tabs is only tested, and has a known
+  bug. A tab whose save has failed can later put back its old copy of a building, which erases any
+  months that another tab has closed since (see REVIEWS.md).
+- **Crashes.** A proof says that a step is right if it finishes, and not that it will.
 
 | Rule | Proved | Only tested |
 |-|-|-|
-| The homes' use plus the gap is the main meter's use | For every tally. A meter's use, with any estimates already charged, is also the water that really passed and any that was brought forward, through a rollover or a replacement, if no register went all the way round | The printed digits |
+| The homes' use plus the gap is the main meter's use | Always, even if a reading is wrong, since the gap is whatever is left over | The printed digits |
 | The ledger has each meter once, Main first and then the homes in walking order | | At every size from 1 to 30 homes, with unread meters, estimates, catch-ups and a walk. Unless a walk is hiding a stop, the homes' lines add up to the total under them. With 30 homes, scrolling alone reaches every line and then the sum, at 375×553, 760×360 and 1280×800 |
-| No water is charged twice or lost | From one real reading to any later one, a home's monthly uses, estimates included, add up to the water that passed, however often its meter was replaced, if those readings and the fitter's are right and no register went all the way round between two in a row. Closing a month carries each meter forward in that way | The "already charged" and "brought forward" figures, and a credit's words and bar |
-| Closing a month | A month closes exactly at "Balanced", "Possible leak" or "Possible meter fault". The next has no entries, no undo steps and no meter that's new. Each reading becomes the last, and a use replaces the oldest month of history exactly when it has no ≈. Closing, and removing a building, wait for a yes | That two tabs can't close a month twice |
-| A closed month's report never changes | Closing puts the report under its month's number, and changes no earlier one | That it's the report she could copy then, and outlasts reloads and "Clear the round" |
+| No water is charged twice or lost | From one real reading to any later one, a meter's monthly uses add up to the water that passed, through any estimates, rollovers and new meters. This assumes that her readings and the fitter's are right, and that no register goes all the way round between two of them | The "already charged" and "brought forward" figures, and a credit's words and bar |
+| Closing a month | A month closes exactly at "Balanced", "Possible leak" or "Possible meter fault". The next has no entries, no undo steps and no meter that's new. Each reading becomes its meter's last. A use replaces the oldest month of history, unless it's marked ≈. Closing, and removing a building, wait for a yes | That two tabs can't close a month twice |
+| A closed month's report never changes | Closing puts the report under its month's number, and changes no earlier one | That it's the report she could copy then, and outlasts reloads and "Clear the round". The bug in saving, above, can erase it |
 | A bad list is refused | A building that's accepted has 1 to 30 homes, an allowed gap of at most 999.9, last readings that its registers can show, and nothing charged | Which lists are accepted, what they're read as, and each refusal's words |
-| A new meter | It's taken exactly at a meter that she can read and that has no entry. It replaces any earlier figures there, changes no entry and no other meter, and keeps the home's history and estimates. Entries, moves and walks change no meter, and starting over takes every new one away. An accepted figure is one that its own register can show. The compiler lets only the form make one | Which figures are accepted, what they're read as, and each refusal's words. Where the key is offered, that cancelling changes nothing, that clearing the round takes it away, and how the screen, the ledger and the report show it |
-| A reading lands on its own meter | A step changes no meter that it doesn't name. One that it names once gets just that reading, or its estimate, if the main has been read. A rush names only meters with no entry, once each. Typed digits give the number that they spell, once they're all there | That a key adds its digit, and that digits don't linger on the pad or move to another meter |
+| A new meter | Only the form makes one, at any meter that she can read and that has no entry. Its figures fit their registers, and replace any that she gave there earlier in the month. It changes no entry and no other meter, and keeps the home's history and estimates. Entries, moves and walks leave it in place, and starting over takes it away | Which figures are accepted, what they're read as, and each refusal's words. Where the key is offered, that cancelling changes nothing, that clearing the round takes it away, and how the screen, the ledger and the report show it |
+| A reading lands on its own meter | A reading or an estimate goes to the meter that it's for, and changes no other. "Rush the rest" touches only meters with no entry, once each. A full row of typed digits gives the number that it spells | That a key adds its digit, and that digits don't linger on the pad or move to another meter |
 | A correction keeps the first reading | No later entry changes it. A meter is confirmed exactly when its last two looks agree | The report's "corrected from" |
 | Estimates stay marked | The homes' total, the gap, the allowed gap and the gap that a suggestion would leave are marked exactly when a home is estimated or its catch-up is entered, and a marked amount prints with ≈. An estimate is the average of five months, is made for just the one home, and never replaces an entry | The marks in the bar, the advice, the suggestions, the ledger, the report and the street |
-| The allowed gap | It's the building's own, plus a quarter of each estimate that's made or caught up this month, each rounded down to a tenth. The size of a reading never changes it | |
-| Suggestions never change a reading | Starting or giving up a walk leaves the tally as it was. The compiler holds the search to reading the tally, and lets only the Enter key, the dial pad, a locked cupboard, the Locked key and a rush make an entry. Short of clearing the round, closing the month or removing the building, only the top bar and Ctrl+Z take one away | That a recheck starts blank, and that the page doesn't show the entry of a stop that's ahead |
+| The allowed gap | It's the building's own, plus a quarter of each estimate that's made or caught up this month, each rounded down to a tenth. No reading this month can widen it by being large. An earlier month's can, by raising a home's estimate | |
+| Suggestions never change a reading | Starting or giving up a walk leaves the tally as it was. The search can't change the tally. Only the Enter key, the dial pad, a locked cupboard, the Locked key and a rush can make an entry. Only the top bar and the keyboard can undo, and only the top bar can start over | That a recheck starts blank, and that the page doesn't show the entry of a stop that's ahead |
 | Undo is exact | Undo after an entry, an estimate, a new meter, a rush or a fresh start gives back the whole visit, with its new meters and its earlier steps. Moving between meters changes neither the tally nor those steps. "Clear the round", which has no undo, waits for a yes | Undo after a reload, and that a held Ctrl+Z undoes one step |
 | The main meter comes first | No home has an entry until the main has a reading, and after that any meter can be read | |
-| A doubtful reading never balances a building | A building is balanced exactly when it's complete, its gap is allowed and no reading is doubtful. While the gap is allowed, a walk is offered only to doubtful meters. An entry takes another stop off the walk exactly when it leaves the gap allowed and that stop isn't doubtful | That the result, the street and the report say so, for saved rounds too, and the reason that's given for each stop |
+| A doubtful reading never balances a building | A building is balanced exactly when it's complete, its gap is allowed and no reading is doubtful. While the gap is allowed, a walk is offered only to doubtful meters. An entry takes just its own stop off the walk, unless it leaves the gap allowed. Then only the doubtful stops remain | That the result, the street and the report say so, for saved rounds too, and the reason that's given for each stop |
 | A gap that survives rechecking is a possible leak | A leak is reported only if more water is missing than is allowed, and a meter fault only if the homes are over by more. Neither is reported until every meter that isn't estimated has read the same twice | That careful rechecks reach the true verdict after any single slip that starts a walk, in all five buildings, and clear a sound building after slips at several homes |
 | A walk is short | It has one to four stops, all different, at meters that are read and not yet confirmed | That its stops are those of the suggestions shown |
-| Reading every stop rightly ends the walks | Each right look at a meter that's read and unconfirmed uses up one of a fixed number of looks, at most two for each meter | Whole runs of walks, from the first offer to the verdict |
-| The search finds the slip | It lists every single slip that would close the gap at unconfirmed meters, however unusual the true use: one digit wrong, two adjacent digits swapped, one dial hand left anywhere while the others are exact, and neighbors with the same kind of register exchanged or read twice | Finding two slips at once, the order of the guesses, and their titles |
-| A suggested slip explains the gap | Each is at unconfirmed meters, and the gap that it "would leave" is the one that the correction gives. That gap is allowed, which the search ensures by trying each one, on every call | |
+| Reading every stop rightly ends the walks | Each stop that she reads rightly brings the end one look nearer, and no meter needs more than two looks | Whole runs of walks, from the first offer to the verdict |
+| The search finds the slip | At unconfirmed meters, it finds each slip of these kinds that would close the gap by itself, however unusual the true use: one digit wrong, two adjacent digits swapped, one dial hand misplaced while the others are exact, and neighbors exchanged or read twice. Neighbors are homes that are next to each other in the list, with the same kind of register | Which of them she's shown, in what order and with what titles. A walk shows four at most, so the true slip may not be among them. Finding two slips at once |
+| A suggested slip explains the gap | Each slip that the search finds is at unconfirmed meters, and the gap that it "would leave" is the one that correcting it gives. That gap is allowed, which the search checks on every call | That a walk suggests only slips that the search found |
 | Dials forgive a thumb | Hands that are each within 0.4 of a number of their true places give the exact reading | Turning a drag into a hand's place |
 | A small screen needs no scrolling | | On eight phone screens, among them 375×553 and 760×360, with either hand: the gap, the whole register, her entry and the keys or dials are in view and uncovered, and keys are 44 pixels or more each way. On those two, so are the current lamp and "Locked" in a building of 30 homes, and "New meter" and "Locked" before a replacement and after one |
 | A result comes within a second | | site/test/largest.mjs times four buildings of 30 homes, whose readings are all far from usual. In one, every meter is new |
