@@ -72,3 +72,62 @@ These follow from rules in README.md or the ticket, but could hurt a user. I saw
    to have the meters tested and the pipes inspected, though both are sound.
 7. **Is it acceptable that an ordinary-looking slip can hide a leak?** As README.md says, Juniper
    Mansions is "Balanced" with 2A as 1194.3.
+
+## 2027-01-08, a second review, at 5d857a8
+
+The code is as it was in the review above, so its two bugs and seven questions stand. I tried the
+built site in Chromium, where that review didn't look:
+
+- 240 random buildings of 1 to 30 homes, with one to three planted slips, and some with a leak or a
+  fault, followed through every walk. Each verdict, and each of 260 "would leave" figures, matched a
+  separate sum. No leak or fault was reported while a slip remained.
+- 90 dial readings, dragged by touch, on six screens down to 320×568 and 568×320. All were exact.
+- A mouse and a keyboard together, Ctrl+Z behind a dialog, and Back while it waits for a yes.
+- A new release over the one before "New meter", then offline, and with a tab of the old one open.
+  Also a server that never answers, and an address that ends in index.html.
+- A month closed while storage was full, storage that wouldn't open, and a browser killed just after
+  a month was closed or the round was cleared. No saved work was lost.
+- 200 buildings of 30 homes, one of them for 36 months. The street opened in 0.7 s, and a reading
+  took under 0.1 s.
+
+Mill Yard is as above.
+
+### Bug
+
+**3. After a click on "Undo", Enter on a reading that's a digit short erases another meter's
+reading.** It takes a mouse and a keyboard, so it's minor on a phone.
+
+1. In Alder Court, type 128759, 04657, 13034 and 08937 on the keyboard, each with Enter.
+2. The last was a slip, so click "Undo". She's back at 2A, and 1B has 1303.4.
+3. Type 8397, forgetting the leading zero, and press Enter.
+
+Right: nothing is entered or undone, and the pad still asks for all 5 digits. That's what happens if
+she undoes by Ctrl+Z in step 2. README.md gives Enter as the key that enters a reading, and she asked
+for just one undo.
+
+Seen: 1B's reading is erased, her digits go, and the panel moves to 1B, with no message. There's no
+redo, so 1B has to be read again. If she takes it for a refusal and types 08397, that lands on 1B, as
+a use of 9547.9 m³. Her own buildings do the same: in Mill Yard, 1B's 003.4 went, and was still gone
+after a reload.
+
+### For the owner to decide
+
+I saw each of these too.
+
+8. **What should she do at a recheck that she can't get into?** Read 01024.0, 0104.0, 003.4 and
+   0311.5. 1A's use is unusual, so she's sent back to it. If the tenant has gone out by then, there's
+   no "Locked" there, and no "Close the month" or "Copy report". She can come back another day, or
+   undo every entry from 1A on, or type 0104.0 unseen, which is reported as "read the same twice".
+9. **Should her buildings have a backup?** README.md says that they go if the site's data is cleared,
+   and they did, with no notice. Only reports can be copied out, and nothing can be read back in. The
+   page never asks the browser to keep its storage, so a browser may also clear it unasked.
+10. **Should a building's list be open to correction?** `1A, 100.0, 10.0`, as from a spreadsheet that
+    dropped the leading zero, is accepted as a dial meter. Its 0111.0 then goes in as 011.1, a use of
+    911.1 m³. To mend the list she has to remove the building and give it all again. A list that she's
+    still typing also goes at a reload, with no warning.
+11. **Should a copied report name its month?** It begins "Mill Yard: Balanced", and has no month, no
+    date and no figure for the allowed gap. The office can only order two reports by their readings.
+12. **Should a tab of an older release tell her to reload?** Leave a tab of 7b2cf92 open, and do the
+    ticket's case 1 in a new one. The old tab shows 1A as 9905.5 m³, with no warning. At her first tap
+    it says "This browser can’t save. Keep the page open." The saved building is safe, but what she
+    enters in that tab isn't saved, and keeping it open doesn't help.
