@@ -115,3 +115,86 @@ test "and a change to one made-up building doesn't keep another's entries from b
   for tab in [first, second] { tab.reload() }
   expect gap(first) == "26.9" and gap(second) == "52.9"
 }
+
+type Which = Int where 0 <= it <= 1
+type Deed = read | close | remove
+data Step { tab: Which, building: Which, deed: Deed, is_full: Bool }
+
+// All that the steps below change in a building. It's none once that has been removed.
+data Standing { month: Int = 1, last: Int, main: Int? = none }
+
+fn take_step(tab: BrowserTab, name: Str, deed: Deed, was: Standing, main: Int) -> Standing? {
+  if deed == :remove {
+    for control in ["Remove {name}", "Yes, remove it"] { tab.click(control) }
+    return none
+  }
+
+  go_into(tab, name: name)
+  for _ in 0..if deed == :close { 2 } else { 1 } {
+    tap_main(tab)
+    type_month(tab, main.zero_pad(6))
+  }
+
+  if deed == :close {
+    tab.click("Locked")
+    close_month(tab)
+  }
+
+  tab.click("All buildings")
+  if deed == :read {
+    Standing { ..was, main }
+  } else {
+    Standing { month: was.month + 1, last: main }
+  }
+}
+
+fn expect_to_show(tab: BrowserTab, name: Str, expected: Standing?) {
+  expect tab.texts(css(".name strong")).has(name) == (expected is not none)
+  standing = expected else return
+  go_into(tab, name: name)
+  used = standing.main.map(main => "{(main - standing.last) / 10}.{(main - standing.last) % 10}")
+  expect gap(tab) == (used else "__._")
+  if name.starts_with("Mill") { expect shown(tab, ".placard p") == "Month {standing.month}" }
+  tab.click("All buildings")
+}
+
+test "whichever saves fail, each tab shows what's saved, under its own entries that nobody overtook" (
+  is_own: Bool,
+  steps: [Step; 6],
+) {
+  set_time_limit(120s)
+  tabs = [open_tab("/"), open_tab("/")]
+  names = if is_own { ["Mill Yard", "Mill Lane"] } else { ["Alder Court", "Heron Wharf"] }
+  lasts = if is_own { [10_000, 10_000] } else { [128_406, 402_118] }
+  if is_own {
+    for name in names {
+      add_building(tabs[0], name: name, meters: "Main, 01000.0, 10\n1A, 0100.0, 10")
+    }
+  }
+
+  var saved: List<Standing?> = lasts.map(last => some(Standing { last }))
+  var unsaved = List.filled(2, Map<Int, Standing?>()), has_lost = [false, false]
+  for i, step in steps {
+    was = (unsaved[step.tab].get(step.building) else saved[step.building]) else continue
+    deed = if is_own { step.deed } else { :read }
+    tabs[step.tab].set_storage_full(step.is_full)
+    unsaved[step.tab][step.building] =
+      take_step(tabs[step.tab], names[step.building], deed, was, was.last + 100 + i)
+    if not step.is_full {
+      for building, standing in replace(edit unsaved[step.tab], Map()) {
+        saved[building] = standing
+        other = 1 - step.tab
+        if unsaved[other].swap_remove(building) is not none { has_lost[other] = true }
+      }
+    }
+
+    for t, tab in tabs {
+      for b, name in names { expect_to_show(tab, name, unsaved[t].get(b) else saved[b]) }
+      expect alerts(tab).contains(dropped) == has_lost[t]
+      expect alerts(tab).contains(warning) == not unsaved[t].is_empty()
+    }
+  }
+
+  tabs[0].reload()
+  for b, name in names { expect_to_show(tabs[0], name, saved[b]) }
+}
