@@ -74,9 +74,8 @@ and they leave out three things:
 
 - **The screen.** That the page hands the rules the right building and meter, and draws their answer,
   is only tested. The tests read back the figures, the bar, the dials and the report.
-- **Saving.** That her work is kept through reloads and between tabs is only tested, and has a known
-  bug. A tab whose save has failed can later put back its old copy of a building, which erases any
-  months that another tab has closed since (see REVIEWS.md).
+- **Saving.** That her work is kept through reloads and between tabs is only tested. The browser has
+  no lock for it, so if two tabs save one building within a few milliseconds, the later save wins.
 - **Crashes.** A proof says that a step is right if it finishes, and not that it will.
 
 | Rule | Proved | Only tested |
@@ -85,7 +84,7 @@ and they leave out three things:
 | The ledger has each meter once, Main first and then the homes in walking order | | At every size from 1 to 30 homes, with unread meters, estimates, catch-ups and a walk. Unless a walk is hiding a stop, the homes' lines add up to the total under them. With 30 homes, scrolling alone reaches every line and then the sum, at 375×553, 760×360 and 1280×800 |
 | No water is charged twice or lost | From one real reading to any later one, a meter's monthly uses add up to the water that passed, through any estimates, rollovers and new meters. This assumes that her readings and the fitter's are right, and that no register goes all the way round between two of them | The "already charged" and "brought forward" figures, and a credit's words and bar |
 | Closing a month | A month closes exactly at "Balanced", "Possible leak" or "Possible meter fault". The next has no entries, no undo steps and no meter that's new. Each reading becomes its meter's last. A use replaces the oldest month of history, unless it's marked ≈. Closing, and removing a building, wait for a yes | That two tabs can't close a month twice |
-| A closed month's report never changes | Closing puts the report under its month's number, and changes no earlier one | That it's the report she could copy then, and outlasts reloads and "Clear the round". The bug in saving, above, can erase it |
+| A closed month's report never changes | Closing puts the report under its month's number, and changes no earlier one | That it's the report she could copy then, and outlasts reloads, "Clear the round" and a tab whose save failed |
 | A bad list is refused | A building that's accepted has 1 to 30 homes, an allowed gap of at most 999.9, last readings that its registers can show, and nothing charged | Which lists are accepted, what they're read as, and each refusal's words |
 | A new meter | Only the form makes one, at any meter that she can read and that has no entry. Its figures fit their registers, and replace any that she gave there earlier in the month. It changes no entry and no other meter, and keeps the home's history and estimates. Entries, moves and walks leave it in place, and starting over takes it away | Which figures are accepted, what they're read as, and each refusal's words. Where the key is offered, that cancelling changes nothing, that clearing the round takes it away, and how the screen, the ledger and the report show it |
 | A reading lands on its own meter | A reading or an estimate goes to the meter that it's for, and changes no other. "Rush the rest" touches only meters with no entry, once each. A full row of typed digits gives the number that it spells | That a key adds its digit, and that digits don't linger on the pad or move to another meter |
@@ -107,6 +106,7 @@ and they leave out three things:
 | An idle page stops drawing | | site/test/idle.mjs finds no endless animation in the style sheets, and sees the street, a meter, the result and a walk come to rest |
 | The page opens offline | | site/test/offline.mjs loads a build of the site, stops the server, restarts Chromium and finishes a building. own_building.mjs adds one of her own offline, closes a month, replaces a meter, and finds it all after Chromium is killed |
 | Entries aren't lost | | site/test/killed.mjs kills Chromium two seconds after an entry, and finds the tally and its undo steps. Every screen warns while a save has failed. A building that was saved before "New meter" existed opens with its month, undo steps and reports |
+| What another tab has saved wins | Given what's saved, a tab's unsaved change is kept if that's a copy which it began from, and otherwise gives way | That it's checked before each save, and the notices. Two tabs are compared with a model, through drawn readings, closed months, removals and failed saves |
 | A lost round is announced | | For several kinds of damaged save, at the street and at a building, through entries, reloads, a second tab and failed saves |
 
 Some things are checked as values are made: that no two of a building's meters share a label, that
@@ -150,6 +150,11 @@ a page.
 - Each of her own buildings is saved by itself, with its open month and its reports, so a lost round
   doesn't touch it. One that can't be read is left as it was, and the street says so. **They're only
   in this browser,** and go if its site data is cleared.
+- **After a failed save,** a tab keeps its entries, and its next save includes them. But if another
+  tab saves that building first, even just a move to another meter, that one wins. The tab that's
+  behind then shows the saved building, or the street if it was removed, and says that its unsaved
+  entries were dropped, until she dismisses that or reloads. This goes for made-up buildings too. If
+  it can't read what's saved for one of hers, it goes on warning, and writes nothing over it.
 - A name is in use whatever its case, and the made-up names count. Labels that differ in case are
   distinct. Blank lines count toward a bad line's number.
 - "Locked" makes the estimate in one press. A yes closes nothing if another tab has changed the
@@ -180,7 +185,8 @@ her visit, so that undo covers them, and `Book.standing` puts them in place. sus
 rechecking.stet and billing.stet never run. They say what the search finds, why the walks end, and
 why the bills add up.
 street.stet has the office's records, and basement.stet what the meters really show, which the rules
-never see. round.stet and notepad.stet hold the state, and most other files are views.
+never see. round.stet and notepad.stet hold the state, shelf.stet saves her buildings, and most other
+files are views.
 
 From Stet's parts it uses the look, data_table, dialog, menus, toasts, shortcuts and icons. It leaves:
 

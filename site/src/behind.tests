@@ -1,4 +1,5 @@
 // A tab whose save has failed, and which another tab may have got ahead of since.
+import random
 import test_tabs { BrowserTab, css, open_tab }
 import ./reader {
   add_building, close_month, gap, go_into, open_building, open_mill_yard, read_month, shown,
@@ -97,6 +98,14 @@ test "if no other tab has changed that building, the next save keeps its entries
   expect gap(first) == "11.6"
 }
 
+test "a tab that's behind doesn't write over a building that it can't read" {
+  tab = open_with_unsaved_1a()
+  key = "buildings/{tab.address().cut('=').1 else ""}"
+  tab.store_file(key, "[]".bytes)
+  read_month(tab, "003.4")
+  expect alerts(tab) == warning and tab.stored_file(key).map(file => file.text()) == "[]"
+}
+
 test "another tab's save wins in a made-up building too" {
   (first, second) = (open_building("alder"), open_building("alder"))
   read_month(first, "12875.9")
@@ -104,6 +113,15 @@ test "another tab's save wins in a made-up building too" {
   read_month(second, "0466.7 1303.4")
   tap_main(first)
   expect gap(first) == "14.3" and gap(second) == "14.3" and alerts(first) == dropped
+}
+
+test "even if the tab that's behind was frozen, and didn't hear of it" {
+  (first, second) = (open_building("alder"), open_tab("/?building=alder", browser: "other"))
+  read_unsaved(first, "12875.9")
+  read_month(second, "12876.9")
+  first.store(:unsent, "round", second.stored(:unsent, "round"), is_heard: false)
+  read_month(first, "0465.7")
+  expect gap(first) == "36.3" and alerts(first) == dropped
 }
 
 test "and a change to one made-up building doesn't keep another's entries from being saved" {
@@ -116,9 +134,19 @@ test "and a change to one made-up building doesn't keep another's entries from b
   expect gap(first) == "26.9" and gap(second) == "52.9"
 }
 
-type Which = Int where 0 <= it <= 1
 type Deed = read | close | remove
-data Step { tab: Which, building: Which, deed: Deed, is_full: Bool }
+data Step { tab: Int, building: Int, deed: Deed, is_full: Bool }
+
+fn drawn_steps(seed: Int) -> List<Step> {
+  var draws = random.new(seed), steps = List<Step>()
+  deeds: List<Deed> = [:read, :read, :close, :close, :remove]
+  for _ in 0..8 {
+    (tab, building) = (draws.below(2), draws.below(2))
+    steps.push(Step { tab, building, deed: deeds[draws.below(5)], is_full: draws.below(2) == 0 })
+  }
+
+  steps
+}
 
 // All that the steps below change in a building. It's none once that has been removed.
 data Standing { month: Int = 1, last: Int, main: Int? = none }
@@ -158,11 +186,10 @@ fn expect_to_show(tab: BrowserTab, name: Str, expected: Standing?) {
   tab.click("All buildings")
 }
 
-test "whichever saves fail, each tab shows what's saved, under its own entries that nobody overtook" (
-  is_own: Bool,
-  steps: [Step; 6],
-) {
+test "whichever saves fail, each tab shows what's saved, under its entries that nobody overtook" {
   set_time_limit(120s)
+  is_own = each(true, false)
+  steps = drawn_steps(each(0..12))
   tabs = [open_tab("/"), open_tab("/")]
   names = if is_own { ["Mill Yard", "Mill Lane"] } else { ["Alder Court", "Heron Wharf"] }
   lasts = if is_own { [10_000, 10_000] } else { [128_406, 402_118] }
@@ -177,10 +204,14 @@ test "whichever saves fail, each tab shows what's saved, under its own entries t
   for i, step in steps {
     was = (unsaved[step.tab].get(step.building) else saved[step.building]) else continue
     deed = if is_own { step.deed } else { :read }
-    tabs[step.tab].set_storage_full(step.is_full)
+
+    // A removal takes no room, so it only fails if it's saved together with other entries.
+    needs_room = deed != :remove or unsaved[step.tab].get(1 - step.building) is some(some(_))
+    is_full = step.is_full and needs_room
+    tabs[step.tab].set_storage_full(is_full)
     unsaved[step.tab][step.building] =
       take_step(tabs[step.tab], names[step.building], deed, was, was.last + 100 + i)
-    if not step.is_full {
+    if not is_full {
       for building, standing in replace(edit unsaved[step.tab], Map()) {
         saved[building] = standing
         other = 1 - step.tab

@@ -1,6 +1,7 @@
 // Her own buildings and the visits on this round, which are saved in the browser after every step.
 import json { Json }
 import storage
+import ./rules/backlog { Backlog }
 import ./rules/book { Book }
 import ./rules/building { Building }
 import ./rules/visit { Finding, Visit }
@@ -8,6 +9,7 @@ import ./rules/meter { Meter, Replacement }
 import ./rules/tally { Tally }
 import ./basement
 import ./report
+import ./shelf { shelf }
 import ./street
 
 data Saved {
@@ -25,19 +27,45 @@ live earlier = storage.slot("round", Saved {}, shows_notice: false)
 // the keypad, so the screen has its own.
 live saved = storage.slot("round", @earlier.value, area: :unsent, shows_notice: false)
 
+// Once a save has failed, that slot stops following other tabs. This one never saves, or stops.
+live followed = storage.slot("round", @earlier.value, area: :unsent, on.outside_change: catch_up())
+var backlog = Backlog<Visit>()
+
+// Another tab's save has replaced this one's unsaved entries, and she hasn't dismissed the notice.
+pub var has_drop_notice = false
+
 // Each of her buildings is saved by itself, with its visit. So neither a damaged round nor an
 // earlier release's tab can lose one, and they needn't fit in a slot.
-live books = storage.records<Book>("buildings", shows_notice: false)
+live books = shelf(on.drop: @has_drop_notice = true)
 pub live is_loading = @books.is_loading
-pub live has_unreadable_building = @books.is_unavailable or not @books.unreadable.is_empty()
-pub live has_save_failed = @saved.has_failed or @books.has_failed
+pub live has_unreadable_building = @books.has_unreadable
+
+pub live has_save_failed =
+  (@saved.has_failed and not @backlog.is_all_dropped()) or @books.has_failed
 
 live positioned = @books.all.map((_, book) => (book.position, book.standing()))
 pub live buildings = @positioned.sorted_by(one => one.0).map(one => one.1) + street.buildings
 
 // While saves fail, the text stays unreadable, but `found` has the round that she has begun since.
 live is_unreadable = @saved.found is none and (@saved.is_unreadable or @earlier.is_unreadable)
-live current = if @is_unreadable { Saved { has_loss_notice: true } } else { @saved.value }
+
+live current = if @is_unreadable {
+  Saved { has_loss_notice: true }
+} else if @saved.has_failed {
+  Saved {
+    visits: @backlog.over(@stored_visits),
+    has_loss_notice: @saved.value.has_loss_notice and (@followed.found?.has_loss_notice else true),
+  }
+} else {
+  @saved.value
+}
+
+live stored_visits: Map<Text, Visit> = if @followed.is_unreadable and @followed.found is none {
+  Map()
+} else {
+  @followed.value.visits
+}
+
 pub live has_loss_notice = @current.has_loss_notice
 
 pub live has_begun =
@@ -69,13 +97,44 @@ pub fn add(building: Building) {
   @books.set(building.id, Book(last + 1, building))
 }
 
-pub fn remove(building: Building) { @books.remove(building.id) }
+pub fn remove(building: Building) { @books.set(building.id, none) }
 
 // Unreadable text is only set aside once she acts, since a later release's tab may be using it.
 fn change_round(change: pure fn(edit Saved)) {
+  before = copy @current
+  if @saved.has_failed {
+    var after = copy before
+    change(edit after)
+    note_unsaved(before, after)
+    @saved.set(Saved { ..after, visits: @current.visits })
+    return
+  }
+
   if @is_unreadable { @saved.set(@current) }
   @saved.change(it => change(edit it))
+  @backlog = Backlog()
+  if @saved.has_failed { note_unsaved(before, @saved.value) }
 }
+
+fn note_unsaved(before: Saved, after: Saved) {
+  for building in street.buildings {
+    (was, now) = (copy before.visits.get(building.id), copy after.visits.get(building.id))
+    if now != was { @backlog.note(building.id, was, now) }
+  }
+
+  // A tab that was frozen hasn't heard of other tabs' saves.
+  @followed.read_again()
+  catch_up()
+}
+
+fn catch_up() {
+  if not @saved.has_failed { return }
+  for id in @backlog.ids() {
+    if @backlog.meet(id, @stored_visits.get(id)) { @has_drop_notice = true }
+  }
+}
+
+pub fn dismiss_drop_notice() { @has_drop_notice = false }
 
 pub fn dismiss_loss_notice() { change_round(it => it.has_loss_notice = false) }
 
@@ -118,6 +177,6 @@ pub fn hurry(building: Building) {
 
 pub fn clear() {
   @earlier.set(Saved {})
-  @saved.set(Saved {})
+  change_round(it => it = Saved {})
   for id in @books.all.keys() { @books.change(id, book => book.visit = Visit()) }
 }

@@ -9,6 +9,12 @@ pub view SaveWarning() {
       <button on.click={round.dismiss_loss_notice()}>"Dismiss"</button>
     </div>
   }
+  if round.has_drop_notice {
+    <div class="lost" role="alert">
+      <p>"Another tab changed the same building, so this tab’s unsaved entries were dropped."</p>
+      <button on.click={round.dismiss_drop_notice()}>"Dismiss"</button>
+    </div>
+  }
   if round.has_save_failed {
     <p class="unsaved" role="alert">"This browser can’t save. Keep the page open."</p>
   }
