@@ -5,8 +5,9 @@ import ./meter { Meter, Reading, Register, Replacement, max_months, turns, use_i
 import ./tally { Tally }
 
 // A closed month, and the water that really went to one home in it. If its meter was replaced,
-// `water_before` went through the old one, and `water` through the new.
-pub data Month { tally: Tally, replacement: Replacement?, water_before: Size, water: Size }
+// `water_before` went through the old one, and `water` through the new. Either may be negative, where
+// it takes back some of an earlier reading that was too high.
+pub data Month { tally: Tally, replacement: Replacement?, water_before: Int, water: Int }
 
 // Whether each reading, hers or the fitter's, is what the register showed, and the last month has
 // one of hers. The register last showed `last`, and `unread` is the water that had passed through
@@ -54,7 +55,7 @@ pub proof fn bills_add_up_to_the_water(meter: Meter, unread: Int, months: [Month
   require meter.replaced is none and meter.estimates.size + months.size <= max_months
 
   // Each locked month brings forward less than one register's worth, so the sum fits.
-  require meter.brought_forward <= meter.estimates.size * Register.bulk.capacity
+  require meter.brought_forward.abs() <= meter.estimates.size * Register.bulk.capacity
   require is_read_rightly(meter.label, meter.register, meter.start, unread, months)
   claim meter.charged().tenths + billed(meter, months)
     == meter.brought_forward + unread + months.sum(month => month.water_before + month.water)

@@ -109,7 +109,10 @@ pub fn carried_forward(meter: Meter, tally: Tally) -> Meter {
 
   // No estimate ever feeds the next one.
   claim if billed.is_estimated { result.history == meter.history }
-  claim if tally.has(meter) and not billed.is_estimated {
+
+  // Nor does a credit.
+  claim if billed.tenths < 0 { result.history == meter.history }
+  claim if tally.has(meter) and not billed.is_estimated and billed.tenths >= 0 {
     result.history[4] == billed.tenths
       and every i in 0..4 { result.history[i] == meter.history[i + 1] }
   }

@@ -109,3 +109,27 @@ test "the uses add up to the water through any new meters, whether or not the ho
     if not is_locked { expect billed == flowed }
   }
 }
+
+// Each month she reads `excess` tenths too high.
+test "a reading that's a little too high costs a home just that much, until the next one" (
+  months: [(Fitting?, u8, u8, Bool); 8],
+) {
+  var book = Book(1, sample), register = Register.dials, shown = 7180, flowed = 0, billed = 0
+  for (fitting, water, excess, is_locked) in months {
+    if fitting is some(fitter) {
+      final = (shown + fitter.water_before) % register.capacity
+      flowed += fitter.water_before
+      register = fitter.register
+      shown = (-Int(fitter.below_top)).floor_mod(register.capacity)
+      replace_last_home(edit book, Replacement { final, register, first: shown })
+    }
+
+    flowed += water
+    shown = (shown + water) % register.capacity
+    reading: Reading? = if is_locked { none } else { (shown + excess) % register.capacity }
+    billed += read_and_close(edit book, [500_000 + flowed, 1250, none, reading])
+    book = json.decode<Book>(json.encode(book))
+    if not is_locked { expect billed == flowed + excess }
+    expect book.building.homes[2].usual_use() <= 3 * 255
+  }
+}

@@ -137,13 +137,14 @@ pub spec fn spelled_by(digits: [Digit]) -> Int {
   10 * spelled_by(digits[..digits.size - 1]) + last
 }
 
-// What the gears do: `water` turns the register from `start` to `end`, less than once round.
+// `water` takes the register from `start` to `end`. It's up to 50.0 m³ below zero if `start` was
+// read too high, and otherwise it's more than that short of a whole turn.
 pub spec fn turns(register: Register, start: Reading, water: Int, end: Reading) -> Bool {
-  0 <= water < register.capacity and end == (start + water) % register.capacity
+  -500 <= water < register.capacity - 500 and end == (start + water).floor_mod(register.capacity)
 }
 
-// The use and the earlier estimates are the water that really flowed, whether or not either
-// register rolled over.
+// The use and the earlier estimates are the water that really flowed, whether either register
+// rolled over, was behind, or neither.
 pub proof fn use_is_what_flowed(meter: Meter, through_old: Int, through_new: Int, shown: Reading) {
   require turns(meter.register, meter.start, through_new, shown)
   require match meter.replaced {
