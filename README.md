@@ -53,7 +53,7 @@ one, after a yes. "Clear the round" clears only their open months.
 - **Close the month** is offered at "Balanced", "Possible leak" and "Possible meter fault". It waits
   for a yes, and can't be undone. The report is kept under the month's number, and never changes.
   Each reading becomes its meter's last, and each use without ≈ replaces the oldest month of its
-  history. An estimated home keeps its last real reading, and remembers each estimate since.
+  history, unless it's a credit. An estimated home keeps its last real reading, and remembers each estimate since.
 - **Catching up.** When that home is next read, its use is the water since its last real reading,
   less those estimates, so no water is charged twice or lost. The use is marked ≈, and is a credit
   if it's negative. Once it's entered, the allowed gap grows by a quarter of each of those
@@ -82,8 +82,9 @@ and they leave out three things:
 |-|-|-|
 | The homes' use plus the gap is the main meter's use | Always, even if a reading is wrong, since the gap is whatever is left over | The printed digits |
 | The ledger has each meter once, Main first and then the homes in walking order | | At every size from 1 to 30 homes, with unread meters, estimates, catch-ups and a walk. Unless a walk is hiding a stop, the homes' lines add up to the total under them. With 30 homes, scrolling alone reaches every line and then the sum, at 375×553, 760×360 and 1280×800 |
-| No water is charged twice or lost | From one real reading to any later one, a meter's monthly uses add up to the water that passed, through any estimates, rollovers and new meters. This assumes that her readings and the fitter's are right, and that no register goes all the way round between two of them | The "already charged" and "brought forward" figures, and a credit's words and bar |
-| Closing a month | A month closes exactly at "Balanced", "Possible leak" or "Possible meter fault". The next has no entries, no undo steps and no meter that's new. Each reading becomes its meter's last. A use replaces the oldest month of history, unless it's marked ≈. Closing, and removing a building, wait for a yes | That two tabs can't close a month twice |
+| No water is charged twice or lost | From one real reading to any later one, a meter's monthly uses add up to the water that passed, through any estimates, rollovers, credits and new meters. This assumes that from each figure to the next, hers or the fitter's, a register goes back by 50.0 m³ at most, or forward by over 50.0 less than a whole turn | The "already charged" and "brought forward" figures, and a credit's words and bar |
+| A reading just behind the last isn't a rollover | It's behind exactly when it's 0.1 to 50.0 m³ short of the last one, through zero too, and then counts as that much negative water. A negative use is never ordinary, and never joins the history | That the screen and the report say so, and the bar when Main is behind |
+| Closing a month | A month closes exactly at "Balanced", "Possible leak" or "Possible meter fault". The next has no entries, no undo steps and no meter that's new. Each reading becomes its meter's last. A use replaces the oldest month of history, unless it's marked ≈ or is a credit. Closing, and removing a building, wait for a yes | That two tabs can't close a month twice |
 | A closed month's report never changes | Closing puts the report under its month's number, and changes no earlier one | That it's the report she could copy then, and outlasts reloads, "Clear the round" and a tab whose save failed |
 | A bad list is refused | A building that's accepted has 1 to 30 homes, an allowed gap of at most 999.9, last readings that its registers can show, and nothing charged | Which lists are accepted, what they're read as, and each refusal's words |
 | A new meter | Only the form makes one, at any meter that she can read and that has no entry. Its figures fit their registers, and replace any that she gave there earlier in the month. It changes no entry and no other meter, and keeps the home's history and estimates. Entries, moves and walks leave it in place, and starting over takes it away | Which figures are accepted, what they're read as, and each refusal's words. Where the key is offered, that cancelling changes nothing, that clearing the round takes it away, and how the screen, the ledger and the report show it |
@@ -120,8 +121,13 @@ a page.
   meter fault". The brief calls any surviving gap a possible leak, but a leak can't make water.
 - Each building allows a gap of 1 to 2 m³ either way. An estimate is the average of the last five
   months, and adds a quarter of itself to that.
-- A reading below the last one counts as a rollover. A use under half or over twice the usual is
-  flagged, but never refused.
+- **A reading that's up to 50.0 m³ behind the last one,** through zero too, counts as that much
+  negative water, and the screen and the report say that it's behind. That goes for Main, a fitter's
+  final reading, and a reading behind a new meter's first, in every building. Anything further behind
+  is a rollover. So **a true use within 50.0 m³ of a whole turn is taken for a credit,** which on
+  dials is 950.0 or more.
+- A negative use is a **credit**. It's unusual, stays out of the history, and has ≈ only if it rests
+  on estimates. A use under half or over twice the usual is flagged, but never refused.
 - A reading is **doubtful** if it isn't confirmed, and either its use is flagged or it differs from her
   first entry for that meter. An estimate never is. With an allowed gap and a doubtful reading, the
   result is "Recheck needed", and the walk goes to just those meters, four at a time. An unusual
@@ -160,8 +166,8 @@ a page.
 - "Locked" makes the estimate in one press. A yes closes nothing if another tab has changed the
   month since she was asked.
 - A catch-up is unusual or not by its use after the estimates, so a credit always needs a second
-  look. It's called a rollover only if the reading is below the last real one. A register that goes
-  all the way round while its home is locked can't be told from one that didn't.
+  look. It's called a rollover only if the reading is over 50.0 behind the last real one. A register
+  that goes all the way round while its home is locked can't be told from one that didn't.
 - **A home can get a new meter and then be locked.** It's charged just its estimate, and once the
   month is closed nothing calls its meter new. What the old meter counted is **brought forward**,
   and is part of the catch-up when the home is next read, since that water would otherwise be lost.
@@ -171,7 +177,8 @@ a page.
   any digits on the pad. The form has a phone's full keyboard, since in some countries the decimal
   one has no point.
 - A building can be started over once it has a new main meter, even if nothing has been read.
-- In the bar, a credit takes no room, and adds to the water that the other homes have to explain.
+- In the bar, a credit takes no room, and adds to the water that the other homes have to explain. If
+  Main is behind, the bar starts below zero.
 - With over eight homes, the lamps scroll sideways and the flag stays put. The skyline draws only
   the made-up buildings.
 - On a screen under 640 pixels high, the panel closes up. Held sideways, it has the keys beside the

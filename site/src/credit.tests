@@ -1,8 +1,8 @@
 // Readings that are a little behind the last, which are credits and not rollovers.
 import test_tabs { BrowserTab, css, open_tab }
 import ./reader {
-  add_building, close_month, encloses, figures, go_into, open_mill_yard, read_month, shown,
-  tap_digits,
+  add_building, close_month, encloses, figures, give_new_meter, go_into, open_mill_yard, read_month,
+  shown, tap_digits,
 }
 
 with test_tabs
@@ -81,4 +81,33 @@ test "the main meter can be behind, and the bar still shows the allowed gap and 
       expect encloses(tab.bounding_box(css(".bar")), part) and part.width > 20.0
     }
   }
+}
+
+test "a reading can be behind a new meter's first, though its home used water" {
+  tab = open_mill_yard()
+  read_month(tab, "01025.7")
+  give_new_meter(tab, "0106.0", "0000.5")
+  expect preview_of(tab, "0000.3") == "Used 5.8 m³, behind"
+  tab.click("Enter")
+  read_month(tab, "003.4 0311.5")
+  expect figures(tab) == "0.0 | 25.7 | 25.7 | 1.0 | Balanced"
+  expect tab.texts(css(".remarks li"))[..2] == [
+    "1A is 0.2 m³ behind its new meter’s first reading.",
+    "1A has a new meter, and its use includes 6.0 m³ from the old one.",
+  ]
+}
+
+test "a final reading that's behind is brought forward from a locked home, and credited once" {
+  tab = open_mill_yard()
+  read_month(tab, "01031.0")
+  give_new_meter(tab, "0099.5", "0000.5")
+  expect shown(tab, ".records") == "New at 0000.5, old one used −0.5 m³, behind"
+  read_month(tab, "locked 003.4 0311.5")
+  expect tab.texts(css(".remarks li"))[0]
+    == "1A had an old meter whose final reading is 0.5 m³ behind its last."
+  close_month(tab)
+  tab.reload()
+  read_month(tab, "01061.0")
+  expect shown(tab, ".records") == "Last 0000.5, −0.5 brought forward, ≈ 10.0 already charged"
+  expect preview_of(tab, "0021.0") == "Used ≈ 10.0 m³"
 }

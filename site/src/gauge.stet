@@ -36,13 +36,16 @@ view Bar(building: Building, tally: Tally, totals: Totals) {
   shares = uses.map(used => max(used.tenths, 0))
   homes = shares.sum()
   (main, allowed) = (homes + totals.gap.tenths, totals.tolerance.tenths)
-  whole = max(max(main + allowed, homes), 1)
+
+  // The bar starts at zero, unless the main meter is behind and leaves less than that to explain.
+  start = if main < 0 { main - allowed } else { 0 }
+  whole = max(max(main + allowed, homes) - start, 1)
 
   <div class="bar">
     <div
       class="water"
       class.hatched={totals.gap.is_estimated}
-      style.left="{percent(min(homes, main), whole)}%"
+      style.left="{percent(min(homes, main) - start, whole)}%"
       style.width="{percent(max(main - homes, 0), whole)}%"
     ></div>
     for i, home in building.homes {
@@ -51,7 +54,7 @@ view Bar(building: Building, tally: Tally, totals: Totals) {
         class.estimated={uses[i].is_estimated}
         class.hatched={uses[i].is_estimated}
         aria-hidden="true"
-        style.left="{percent(shares[..i].sum(), whole)}%"
+        style.left="{percent(shares[..i].sum() - start, whole)}%"
         style.width="{percent(shares[i], whole)}%"
       >
         if percent(shares[i], whole) >= 3.0 * F64(home.label.char_count()) { {home.label} }
@@ -61,13 +64,13 @@ view Bar(building: Building, tally: Tally, totals: Totals) {
       <div
         class="excess"
         class.hatched={totals.gap.is_estimated}
-        style.left="{percent(main, whole)}%"
+        style.left="{percent(main - start, whole)}%"
         style.width="{percent(max(homes - main, 0), whole)}%"
       ></div>
       <div
         class="target"
         class.hatched={totals.tolerance.is_estimated}
-        style.left="{percent(main - allowed, whole)}%"
+        style.left="{percent(main - allowed - start, whole)}%"
         style.width="{percent(2 * allowed, whole)}%"
       ></div>
     } else {

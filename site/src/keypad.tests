@@ -22,11 +22,15 @@ test "a reading can be entered once all its digits are typed" {
   expect tab.is_disabled("Undo")
 }
 
-test "a reading below the last one is shown as a rollover before it's entered" {
+test "a reading below the last one is shown as behind, or as a rollover, before it's entered" {
+  (digits, preview) = each(
+    ("04567", "Used −0.6 m³, a credit, behind, unusual"),
+    ("04067", "Used 9949.4 m³, rolled over, unusual"),
+  )
   tab = open_building("alder")
   enter(tab, ["128759"])
-  tap_digits(tab, "04567")
-  expect shown(tab, ".preview") == "Used 9999.4 m³, rolled over, unusual"
+  tap_digits(tab, digits)
+  expect shown(tab, ".preview") == preview
 }
 
 test "half a reading doesn't follow her to another building" {

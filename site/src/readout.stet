@@ -17,8 +17,9 @@ pub view Readout(meter: Meter, draft: Draft) {
       } else {
         "New at {meter.register.show(meter.start)}, old one used "
         <Volume amount={Amount.measured(meter.carried_over())}/>
+        if meter.carried_over() < 0 { ", behind" }
       }
-      if meter.brought_forward > 0 {
+      if meter.brought_forward != 0 {
         ", {Amount.measured(meter.brought_forward).figure()} brought forward"
       }
       if not meter.estimates.is_empty() {
@@ -47,6 +48,7 @@ view Preview(meter: Meter, reading: Reading) {
   <strong class.unusual={not meter.is_ordinary_at(reading)}>
     "Used " <Volume amount={meter.marked_use_at(reading)}/>
     if meter.use_at(reading) < 0 { ", a credit" }
+    if meter.is_behind_at(reading) { ", behind" }
     if meter.rolls_over_at(reading) { ", rolled over" }
     if not meter.is_ordinary_at(reading) { ", unusual" }
   </strong>

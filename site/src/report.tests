@@ -27,7 +27,7 @@ test "a leak's report marks the estimate, and tells what each recheck found" {
 }
 
 test "the report points out a rollover" {
-  expect write(sample, tally_of([500_300, 1148]))
+  expect write(sample, tally_of([500_300, 749]))
     .lines()
     .has("A is below its last reading, which counts as a rollover.")
 }

@@ -178,14 +178,14 @@ test "any phone has room for a long label, and a second new meter at a home that
   set_time_limit(120s)
   screen = screens[each(0..screens.size)]
   tab = open_own_building_on(screen, "Main, 01000.0, 30\nWWWW, 00000.0, 30")
-  give_new_meter(tab, "99999.9", "00000.0")
+  give_new_meter(tab, "99949.9", "00000.0")
   read_month(tab, "locked")
   close_month(tab)
   read_month(tab, "01061.0")
   for first in ["00000.0", "000.0"] {
-    give_new_meter(tab, "99999.9", first)
+    give_new_meter(tab, "99949.9", first)
     expect shown(tab, ".records")
-      == "New at {first}, old one used 99999.9 m³, 99999.9 brought forward, ≈ 30.0 already charged"
+      == "New at {first}, old one used 99949.9 m³, 99949.9 brought forward, ≈ 30.0 already charged"
     expect_both_keys_in_a_clear_view(tab, screen)
     expect tab.bounding_box("Locked").width == tab.bounding_box("New meter").width
   }

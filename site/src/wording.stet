@@ -80,9 +80,14 @@ fn remarks_on(meter: Meter, tally: Tally) -> List<Text> {
   used = tally.use_of(meter).with_unit()
   carried = Amount.measured(meter.carried_over()).with_unit()
   var found = List<Text>()
-  if meter.brought_forward > 0 {
+  if meter.brought_forward != 0 {
     earlier = Amount.measured(meter.brought_forward).with_unit()
     found.push("has {earlier} brought forward from an earlier meter, to count in its catch-up")
+  }
+
+  if meter.carried_over() < 0 {
+    behind = Amount.measured(-meter.carried_over()).with_unit()
+    found.push("had an old meter whose final reading is {behind} behind its last")
   }
 
   if not meter.estimates.is_empty() { found.push(already_charged(meter, tally)) }
@@ -105,8 +110,19 @@ fn remarks_on(meter: Meter, tally: Tally) -> List<Text> {
     found.push("is below its last reading, which counts as a rollover")
   }
 
+  if meter.is_behind_at(taken.reading) {
+    behind = Amount.measured(-meter.turned_to(taken.reading)).with_unit()
+    mark = if meter.replaced is none { "last" } else { "new meter’s first" }
+    found.push("is {behind} behind its {mark} reading")
+  }
+
   if meter.replaced is not none {
     found.push("has a new meter, and its use includes {carried} from the old one")
+  }
+
+  // A catch-up's credit is given above, with what was already charged.
+  if meter.use_at(taken.reading) < 0 and meter.estimates.is_empty() {
+    found.push("has a credit of {tally.use_of(meter).abs().with_unit()}")
   }
 
   if not meter.is_ordinary_at(taken.reading) { found.push("used {used}, which is far from usual") }

@@ -5,8 +5,8 @@ import ./meter { Meter, Reading, Register, Replacement, max_months, turns, use_i
 import ./tally { Tally }
 
 // A closed month, and the water that really went to one home in it. If its meter was replaced,
-// `water_before` went through the old one, and `water` through the new. Either may be negative, where
-// it takes back some of an earlier reading that was too high.
+// `water_before` went through the old one, and `water` through the new. Either may be negative,
+// where it takes back some of an earlier reading that was too high.
 pub data Month { tally: Tally, replacement: Replacement?, water_before: Int, water: Int }
 
 // Whether each reading, hers or the fitter's, is what the register showed, and the last month has

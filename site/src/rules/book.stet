@@ -126,7 +126,7 @@ pub fn carried_forward(meter: Meter, tally: Tally) -> Meter {
   }
 
   [_, second, third, fourth, fifth] = meter.history
-  history = if used.is_estimated {
+  history = if used.is_estimated or used.tenths < 0 {
     meter.history
   } else {
     [second, third, fourth, fifth, u32(used.tenths)]

@@ -42,8 +42,8 @@ test "a real use joins the history, but neither an estimate nor its catch-up doe
 
 test "the history holds the largest use that a register can count" {
   var book = Book(1, sample)
-  _ = read_and_close(edit book, [499_999, 1348, 42_162, 7280])
-  expect book.building.main.history[4] == 999_999
+  _ = read_and_close(edit book, [499_499, 1348, 42_162, 7280])
+  expect book.building.main.history[4] == 999_499
 }
 
 test "from one real reading to any later one, the uses add up to the water, through rollovers" (

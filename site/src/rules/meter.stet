@@ -13,9 +13,15 @@ pub table Register | digit_count: Int | capacity: Int {
 pub type Reading = Int where 0 <= it <= 999_999
 pub type Digit = Int where 0 <= it <= 9
 
+// A reading that's at most this far behind the last is negative water, and not a rollover.
+pub const max_behind = 500
+
 // No home is locked for this long. The bound only tells the prover that its estimates' sum fits.
 pub const max_months = 1_000_000
 pub type Estimates = List<u32> where it.size <= max_months
+
+// This bound is only for the prover too.
+pub type Water = Int where -(1 << 56) <= it <= 1 << 56
 
 // A meter that was taken out since the last visit. The fitter noted its `final` reading.
 pub data OldMeter { register: Register, start: Reading, final: Reading }
@@ -34,8 +40,8 @@ pub data Meter {
   // The estimates that its home has been charged since it was last read.
   estimates: Estimates = [],
   // The water that earlier meters counted since its home was last read, if they were taken out in
-  // months when it was locked.
-  brought_forward: Size = 0,
+  // months when it was locked. It's negative if they were behind.
+  brought_forward: Water = 0,
 }
 
 pub Register is Json
@@ -43,11 +49,14 @@ pub OldMeter is Json
 pub Replacement is Json
 pub Meter is Json
 
-fn Register.advance(self, from: Reading, to: Reading) -> Int { (to - from).floor_mod(@capacity) }
+fn Register.advance(self, from: Reading, to: Reading) -> Int {
+  (to - from + max_behind).floor_mod(@capacity) - max_behind
+}
 
 // The water that has passed since it was last read, if the meter now shows `reading`.
 pub fn Meter.counted_at(self, reading: Reading) -> Int {
-  claim result >= 0
+  // Only its own register and the old one can be behind, each by 50.0 m³ at most.
+  claim result >= @brought_forward - 2 * 500
 
   @brought_forward + @carried_over() + @turned_to(reading)
 }
@@ -55,7 +64,8 @@ pub fn Meter.counted_at(self, reading: Reading) -> Int {
 // The part of that water which this register counted.
 pub fn Meter.turned_to(self, reading: Reading) -> Int { @register.advance(@start, reading) }
 
-// What's left to charge of that water. It's negative, a credit, if the estimates were too high.
+// What's left to charge of that water. It's negative, a credit, if the estimates were too high or
+// the register is behind.
 pub fn Meter.use_at(self, reading: Reading) -> Int { @counted_at(reading) - @charged().tenths }
 
 pub fn Meter.marked_use_at(self, reading: Reading) -> Amount {
@@ -93,7 +103,15 @@ pub fn Meter.replaced_by(self, replacement: Replacement) -> Meter {
 // The register that it had when the month began.
 pub fn Meter.old_register(self) -> Register { @replaced?.register else @register }
 
-pub fn Meter.rolls_over_at(self, reading: Reading) -> Bool { reading < @start }
+pub fn Meter.is_behind_at(self, reading: Reading) -> Bool {
+  claim result == (1 <= (@start - reading).floor_mod(@register.capacity) <= 500)
+
+  @turned_to(reading) < 0
+}
+
+pub fn Meter.rolls_over_at(self, reading: Reading) -> Bool {
+  reading < @start and not @is_behind_at(reading)
+}
 
 pub fn Meter.usual_use(self) -> Int {
   claim result == (@history[0] + @history[1] + @history[2] + @history[3] + @history[4]) / 5

@@ -1,6 +1,6 @@
 // The search for ordinary slips that would explain a gap. It only reads the tally.
 import ./building { Building, main_label }
-import ./meter { Digit, Meter, Reading, Register, reading_of, spelled_by }
+import ./meter { Digit, Meter, Reading, Register, max_behind, reading_of, spelled_by }
 import ./suspicion {
   blames_only_suspects, covers_misreadings, covers_exchange, covers_read_twice, is_digit_slip,
   hand_slip_is_near, is_hand_slip, is_misreading, is_within_half_a_turn, lists_alone, shift_of,
@@ -120,7 +120,7 @@ fn single_slips(building: Building, tally: Tally) -> List<Explanation> {
     prove lists_alone(digit_slips(real.meter, tally), real)
   }
 
-  gap = tally.totals(building).gap.tenths
+  totals = tally.totals(building)
   for i in 1..building.homes.size {
     // Adding the neighbors' slips loses none that were found before.
     invariant covers_misreadings(building, tally, found)
@@ -130,7 +130,7 @@ fn single_slips(building: Building, tally: Tally) -> List<Explanation> {
       blames_only_suspects(building, tally, one) and one.guesses.size <= 2
     }
 
-    found.append(neighbor_slips(building, tally, i, gap))
+    found.append(neighbor_slips(building, tally, i, totals))
   }
 
   found
@@ -304,8 +304,9 @@ spec fn offers_digits(found: [(Slip, Reading)], typed: [Digit], place: Int, belo
 }
 
 // The ways to have confused the home at `i` with the one before it.
-fn neighbor_slips(building: Building, tally: Tally, i: Int, gap: Int) -> List<Explanation> {
-  proved require 1 <= i < building.homes.size and gap == gap_in(building, tally)
+fn neighbor_slips(building: Building, tally: Tally, i: Int, totals: Totals) -> List<Explanation> {
+  proved require 1 <= i < building.homes.size and totals.gap.tenths == gap_in(building, tally)
+  proved require totals.tolerance.tenths == allowed_in(building, tally)
   claim every one in result {
     blames_only_suspects(building, tally, one) and one.guesses.size <= 2
   }
@@ -318,7 +319,7 @@ fn neighbor_slips(building: Building, tally: Tally, i: Int, gap: Int) -> List<Ex
   on_left = unconfirmed_reading(left, tally)
   on_right = unconfirmed_reading(right, tally)
   if tally.taken(left)?.reading == tally.taken(right)?.reading {
-    return [left, right].filter_map(meter => read_twice(meter, tally, gap))
+    return [left, right].filter_map(meter => read_twice(meter, tally, totals))
   }
 
   (some(a), some(b)) = (on_left, on_right) else return []
@@ -330,23 +331,25 @@ fn neighbor_slips(building: Building, tally: Tally, i: Int, gap: Int) -> List<Ex
 }
 
 // This meter was never looked at, so the guess is whatever reading would take up the most of the
-// gap. It stops at its last reading, since a tenth less than that would count as a rollover.
-fn read_twice(meter: Meter, tally: Tally, gap: Int) -> Explanation? {
+// gap. It only goes behind its last reading if stopping there would leave the gap too wide.
+fn read_twice(meter: Meter, tally: Tally, totals: Totals) -> Explanation? {
   claim (result is none) == (unconfirmed_reading(meter, tally) is none)
   claim if result is some(found) {
     found.guesses is [guess]
       and guess.meter == meter
       and unconfirmed_reading(meter, tally) == guess.entered
       and every shown: Reading {
-        (gap + meter.use_at(guess.entered) - meter.use_at(guess.likely)).abs()
-          <= (gap + meter.use_at(guess.entered) - meter.use_at(shown)).abs()
+        left = (totals.gap.tenths + meter.use_at(guess.entered) - meter.use_at(guess.likely)).abs()
+        left <= (totals.gap.tenths + meter.use_at(guess.entered) - meter.use_at(shown)).abs()
+          or (meter.is_behind_at(shown) and left <= totals.tolerance.tenths)
       }
   }
 
   entered = try unconfirmed_reading(meter, tally)
   capacity = meter.register.capacity
-  turned = (meter.turned_to(entered) + gap).clamp(0, capacity - 1)
-  likely = (meter.start + turned) % capacity
+  wanted = meter.turned_to(entered) + totals.gap.tenths
+  least = if wanted >= -totals.tolerance.tenths { 0 } else { -max_behind }
+  likely = (meter.start + wanted.clamp(least, capacity - max_behind - 1)).floor_mod(capacity)
   Explanation { guesses: [Guess { meter, slip: :neighbor_read_twice, entered, likely }] }
 }
 

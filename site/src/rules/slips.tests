@@ -36,10 +36,14 @@ test "finds a neighbor that was never read, though it used less than the others 
   expect likeliest(tally_of([500_191, 1348, 1348, 7280])) == ["B neighbor_read_twice 42060"]
 }
 
+test "finds a neighbor that was never read, though it's behind" {
+  expect likeliest(tally_of([500_180, 1348, 1348, 7280])) == ["B neighbor_read_twice 42042"]
+}
+
 test "a slip that would leave a home's use unusual is listed too, after the likelier ones" {
   found = explain(sample, tally_of([500_200, 1348, 42_162, 7280]))
-  expect found.map(one => one.guesses[0].likely) == [500_300, 500_290, 7180, 42_062]
-  expect found.map(one => one.is_long_shot()) == [false, false, true, true]
+  expect found.map(one => one.guesses[0].likely) == [500_300, 500_290, 7180, 42_062, 1248]
+  expect found.map(one => one.is_long_shot()) == [false, false, true, true, true]
 }
 
 test "finds two slips at once" {
@@ -50,7 +54,8 @@ test "finds two slips at once" {
 test "two slips at odd meters come before a long shot at one" {
   tally = tally_of([500_300, 1548, 42_362, 7280])
   expect likeliest(tally) == ["A wrong_digit 1348", "B wrong_digit 42162"]
-  expect explain(sample, tally).last().map(found => found.guesses[0].likely) == 500_700
+  guessed = explain(sample, tally).map(found => found.guesses[0].likely)
+  expect guessed[guessed.size - 3..] == [1148, 500_700, 6880]
 }
 
 test "of several homes that could close the gap, the one with an odd use comes first" {

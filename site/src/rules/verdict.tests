@@ -38,7 +38,7 @@ test "long shots wait for a walk of their own" {
   var tally = tally_of([500_200, 1348, 42_162, 7280])
   expect stops(tally) == ["Main"]
   tally.record(main_meter, 500_200)
-  expect stops(tally) == ["C", "B"]
+  expect stops(tally) == ["C", "B", "A"]
 }
 
 test "missing water is a leak only once the main meter, and then each home, is confirmed" {
