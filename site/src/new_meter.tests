@@ -1,7 +1,7 @@
-import test_tabs { BrowserTab, css, open_tab }
+import test_tabs { BoundingBox, BrowserTab, css, open_tab }
 import ./reader {
-  close_month, current_meter, figures, final_field, first_field, gap, give_new_meter, go_into,
-  open_building, open_mill_yard, read_month, shown, tap_digits,
+  close_month, current_meter, encloses, figures, final_field, first_field, gap, give_new_meter,
+  go_into, open_building, open_mill_yard, read_month, shown, tap_digits,
 }
 
 with test_tabs
@@ -236,4 +236,59 @@ test "the form goes if another tab reads that meter, so its figures can't land o
   expect not first.is_visible(final_field) and current_meter(first) == "1B"
   give_new_meter(second, "001.0", "0000.0")
   expect shown(first, ".records") == "New at 0000.0, old one used 6.0 m³"
+}
+
+fn question(tab: BrowserTab) -> Text { shown(tab, "[role=alertdialog] p") }
+
+test "a wild final reading is questioned, and a no leaves her at the form with nothing changed" {
+  (final, counted) = each(("0016.0", "9916.0"), ("0160.0", "60.0"), ("0120.1", "20.1"))
+  tab = open_at_1a()
+  before = tab.screen()
+  give_new_meter(tab, final, "0000.5")
+  expect question(tab)
+    == "The old meter counted {counted} m³, and the usual use is 10.0 m³ a month. Check the tag."
+  if each(true, false) { tab.click("No, go back") } else { tab.press("escape") }
+  expect (tab.value(final_field), tab.value(first_field)) == (final, "0000.5")
+  tab.click("Cancel")
+  expect tab.screen() == before
+  tab.click("Undo")
+  expect gap(tab) == "__._" and tab.is_disabled("Undo")
+}
+
+test "one that counted from nothing to twice the usual is saved at once" {
+  (final, counted) = each(("0120.0", "20.0"), ("0106.0", "6.0"), ("0100.0", "0.0"))
+  tab = open_at_1a()
+  give_new_meter(tab, final, "0000.5")
+  expect question(tab) == ""
+    and shown(tab, ".records") == "New at 0000.5, old one used {counted} m³"
+}
+
+test "a final reading that's behind is questioned, and a yes saves it" {
+  tab = open_at_1a()
+  give_new_meter(tab, "0099.5", "0000.5")
+  expect question(tab).starts_with("The old meter counted −0.5 m³, and")
+  tab.click("Yes, save it")
+  tap_digits(tab, "00055")
+  expect shown(tab, ".preview") == "Used 4.5 m³, unusual"
+}
+
+test "each estimated month allows as much again, and the question fits a small phone" {
+  set_time_limit(120s)
+  (width, height) = each((375, 553), (760, 360))
+  tab = open_mill_yard()
+  tab.set_reduced_motion(true)
+  tab.resize(width, height)
+  read_month(tab, "01031.0 locked 003.4 0311.5")
+  close_month(tab)
+  read_month(tab, "01061.0")
+  give_new_meter(tab, "0140.0", "0000.5")
+  expect shown(tab, ".records").starts_with("New at 0000.5, old one used 40.0 m³")
+
+  // A correction is measured from the old meter's last reading too.
+  give_new_meter(tab, "0140.1", "0000.5")
+  expect question(tab).starts_with("The old meter counted 40.1 m³, and the usual use is 10.0 m³")
+  window = BoundingBox { x: 0.0, y: 0.0, width: F64(width), height: F64(height) }
+  box = tab.bounding_box(css("[role=alertdialog]"))
+  parts = tab.bounding_boxes(css("[role=alertdialog] :is(h2, p, button)"))
+  expect encloses(window, box) and parts.size == 4 and parts.all(part => encloses(box, part))
 }
