@@ -30,6 +30,13 @@ claim never uses Visit.replace_meter except [TagForm]
 claim never uses Visit.undo except [TopBar, keyboard.press]
 claim never uses Visit.start_over except [TopBar]
 
+// A wild final reading can't be corrected once its month is closed, so it's never saved unasked.
+claim never uses Visit.replace_meter except [round.replace_meter]
+
+claim before round.replace_meter(_, meter, replacement) {
+  meter.could_end_at(replacement.final) or dialog.confirm returned true
+}
+
 // These are the steps that can't be undone.
 claim before round.clear() { dialog.confirm returned true }
 claim before round.remove(_) { dialog.confirm returned true }

@@ -100,6 +100,14 @@ pub fn Meter.replaced_by(self, replacement: Replacement) -> Meter {
   }
 }
 
+// Whether the old meter turned forward, by no more than twice the usual use for this month and for
+// each that was estimated since its last real reading.
+pub spec fn Meter.could_end_at(self, final: Reading) -> Bool {
+  capacity = @old_register().capacity
+  forward = (final - (@replaced?.start else @start)).floor_mod(capacity)
+  forward < capacity - 500 and forward <= 2 * @usual_use() + 2 * @usual_use() * @estimates.size
+}
+
 // The register that it had when the month began.
 pub fn Meter.old_register(self) -> Register { @replaced?.register else @register }
 
