@@ -50,6 +50,10 @@ one, after a yes. "Clear the round" clears only their open months.
   old meter counted plus what the new one has, and the usual use stays as it was. It's one undo
   step, and using it again there that month corrects both figures. Starting the building over, or
   clearing the round, takes it away. Once the month is closed, the new meter is an ordinary one.
+- **A wild final reading waits for a yes.** That's one where the old meter counted less than nothing,
+  or over twice the usual use for this month and for each month estimated since its last real
+  reading. The question gives what it counted and the usual use, and says to check the tag. After a
+  no, nothing has changed, and she's back at the form with her text.
 - **Close the month** is offered at "Balanced", "Possible leak" and "Possible meter fault". It waits
   for a yes, and can't be undone. The report is kept under the month's number, and never changes.
   Each reading becomes its meter's last, and each use without ≈ replaces the oldest month of its
@@ -62,10 +66,11 @@ one, after a yes. "Clear the round" clears only their open months.
 **A bad estimate can raise a false alarm twice:** in its own month, and the other way when it's
 caught up, since the main meter counted that water in the month when it flowed.
 
-**The fitter's figures aren't searched for slips.** A wrong one can survive every recheck, and be
-reported as a possible leak or meter fault. To correct it once that meter has an entry, she has to
-undo back to before the entry, or start the building over. At a locked home, a wrong one doesn't
-show in the gap until the catch-up. By then its month is closed, and it can't be corrected.
+**A wrong figure within those bounds still passes,** and so does any first reading. The fitter's
+figures aren't searched for slips, so one can survive every recheck, and be reported as a possible
+leak or meter fault. To correct it once that meter has an entry, she has to undo back to before the
+entry, or start the building over. At a locked home, a wrong one doesn't show in the gap until the
+catch-up. By then its month is closed, and it can't be corrected.
 
 ## The rules, and how they're checked
 
@@ -88,6 +93,7 @@ and they leave out three things:
 | A closed month's report never changes | Closing puts the report under its month's number, and changes no earlier one | That it's the report she could copy then, and outlasts reloads, "Clear the round" and a tab whose save failed |
 | A bad list is refused | A building that's accepted has 1 to 30 homes, an allowed gap of at most 999.9, last readings that its registers can show, and nothing charged | Which lists are accepted, what they're read as, and each refusal's words |
 | A new meter | Only the form makes one, at any meter that she can read and that has no entry. Its figures fit their registers, and replace any that she gave there earlier in the month. It changes no entry and no other meter, and keeps the home's history and estimates. Entries, moves and walks leave it in place, and starting over takes it away | Which figures are accepted, what they're read as, and each refusal's words. Where the key is offered, that cancelling changes nothing, that clearing the round takes it away, and how the screen, the ledger and the report show it |
+| A wild final reading is questioned | No final reading outside the bounds above is saved without a yes, and the form's test for one is true of just those | The question's words, that one within the bounds is saved at once, that a no keeps her text, and that the question fits 375×553 and 760×360 |
 | A reading lands on its own meter | A reading or an estimate goes to the meter that it's for, and changes no other. "Rush the rest" touches only meters with no entry, once each. A full row of typed digits gives the number that it spells | That a key adds its digit, and that digits don't linger on the pad or move to another meter |
 | A correction keeps the first reading | No later entry changes it. A meter is confirmed exactly when its last two looks agree | The report's "corrected from" |
 | Estimates stay marked | The homes' total, the gap, the allowed gap and the gap that a suggestion would leave are marked exactly when a home is estimated or its catch-up is entered, and a marked amount prints with ≈. An estimate is the average of five months, is made for just the one home, and never replaces an entry | The marks in the bar, the advice, the suggestions, the ledger, the report and the street |
@@ -164,7 +170,7 @@ a page.
 - A name is in use whatever its case, and the made-up names count. Labels that differ in case are
   distinct. Blank lines count toward a bad line's number.
 - "Locked" makes the estimate in one press. A yes closes nothing if another tab has changed the
-  month since she was asked.
+  month since she was asked, and saves no final reading if that has read or changed the meter.
 - A catch-up is unusual or not by its use after the estimates, so a credit always needs a second
   look. It's called a rollover only if the reading is over 50.0 behind the last real one. A register
   that goes all the way round while its home is locked can't be told from one that didn't.

@@ -1,8 +1,8 @@
 // Readings that are a little behind the last, which are credits and not rollovers.
 import test_tabs { BrowserTab, css, open_tab }
 import ./reader {
-  add_building, close_month, encloses, figures, give_new_meter, go_into, open_mill_yard, read_month,
-  shown, tap_digits,
+  add_building, close_month, encloses, figures, give_new_meter, go_into, insist_on_new_meter,
+  open_mill_yard, read_month, shown, tap_digits,
 }
 
 with test_tabs
@@ -100,7 +100,7 @@ test "a reading can be behind a new meter's first, though its home used water" {
 test "a final reading that's behind is brought forward from a locked home, and credited once" {
   tab = open_mill_yard()
   read_month(tab, "01031.0")
-  give_new_meter(tab, "0099.5", "0000.5")
+  insist_on_new_meter(tab, "0099.5", "0000.5")
   expect shown(tab, ".records") == "New at 0000.5, old one used −0.5 m³, behind"
   read_month(tab, "locked 003.4 0311.5")
   expect tab.texts(css(".remarks li"))[0]

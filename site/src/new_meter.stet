@@ -1,10 +1,12 @@
 // The key and the form for a meter of hers that has been replaced.
 import widgets/dialog
+import widgets/toasts
 import ./notepad
 import ./round
+import ./rules/amount { Amount }
 import ./rules/building { Building }
 import ./rules/listing { Field, FittersTag, Refusal }
-import ./rules/meter { Meter }
+import ./rules/meter { Meter, Reading }
 
 pub view NewMeterKey(building: Building, meter: Meter) {
   var is_open = false
@@ -21,16 +23,35 @@ pub view TagForm(building: Building, meter: Meter, on.close) {
   var typed = FittersTag.of(meter)
   var refusal: Refusal? = none
 
-  fn save() {
+  action save() {
+    skip if running
+
     replacement = @typed.to_replacement(meter) catch refused {
       @refusal = refused
       Window.scroll_into_view("refusal")
       return
     }
 
-    notepad.clear()
-    round.replace_meter(building, meter, replacement)
-    on.close()
+    @refusal = none
+    seen = copy meter
+    if seen.is_wild_final(replacement.final) {
+      is_sure = await dialog.confirm(
+        "Save this final reading?",
+        detail: doubt_about(seen, replacement.final),
+        accept: "Yes, save it",
+        decline: "No, go back",
+        is_destructive: true,
+      )
+      if not is_sure { return }
+    }
+
+    if round.replace_meter(building, seen, replacement) {
+      notepad.clear()
+    } else {
+      toasts.show("Another tab has changed this meter. Look at it again.", kind: :error)
+    }
+
+    await on.close()
   }
 
   <form on.submit={save()}>
@@ -47,6 +68,12 @@ pub view TagForm(building: Building, meter: Meter, on.close) {
       <button class="primary">"Save"</button>
     </footer>
   </form>
+}
+
+fn doubt_about(meter: Meter, final: Reading) -> Text {
+  counted = Amount.measured(meter.old_one_counted_at(final)).with_unit()
+  usual = Amount.measured(meter.usual_use()).with_unit()
+  "The old meter counted {counted}, and the usual use is {usual} a month. Check the tag."
 }
 
 // This doesn't ask for a phone's decimal keys, which in some countries have a comma and no point.

@@ -1,7 +1,7 @@
 import test_tabs { BoundingBox, BrowserTab, css, open_tab }
 import ./reader {
   close_month, current_meter, encloses, figures, final_field, first_field, gap, give_new_meter,
-  go_into, open_building, open_mill_yard, read_month, shown, tap_digits,
+  go_into, insist_on_new_meter, open_building, open_mill_yard, read_month, shown, tap_digits,
 }
 
 with test_tabs
@@ -120,13 +120,13 @@ test "the main meter can be new too" {
 
 test "a new meter outlasts a reload, and can be undone, corrected and started over" {
   tab = open_at_1a()
-  give_new_meter(tab, "0160.0", "0000.5")
+  insist_on_new_meter(tab, "0160.0", "0000.5")
   tab.reload()
   expect shown(tab, ".records") == "New at 0000.5, old one used 60.0 m³"
   tab.click("Undo")
   expect shown(tab, ".records") == "Last 0100.0" and figures(tab) == "31.0 | 31.0 | 0.0 | 1.0"
 
-  give_new_meter(tab, "0160.0", "0000.5")
+  insist_on_new_meter(tab, "0160.0", "0000.5")
   give_new_meter(tab, "0106.0", "0000.5")
   read_month(tab, "0005.5 003.4 0311.5")
   expect figures(tab) == balanced
@@ -139,7 +139,7 @@ test "a new meter outlasts a reload, and can be undone, corrected and started ov
 
 test "a correction starts from her figures, wants the old register's digits, and is one step" {
   tab = open_at_1a()
-  give_new_meter(tab, "0160.0", "000.5")
+  insist_on_new_meter(tab, "0160.0", "000.5")
   tab.click("New meter")
   expect (tab.value(final_field), tab.value(first_field)) == ("0160.0", "000.5")
   tab.click("Cancel")
@@ -291,4 +291,21 @@ test "each estimated month allows as much again, and the question fits a small p
   box = tab.bounding_box(css("[role=alertdialog]"))
   parts = tab.bounding_boxes(css("[role=alertdialog] :is(h2, p, button)"))
   expect encloses(window, box) and parts.size == 4 and parts.all(part => encloses(box, part))
+}
+
+test "a yes saves nothing if another tab has read that meter, or closed its month, since" {
+  first = open_at_1a()
+  second = open_tab(first.address())
+  give_new_meter(first, "0016.0", "0000.5")
+  read_month(second, "0111.0")
+  if each(true, false) {
+    read_month(second, "003.4 0311.5")
+    close_month(second)
+    read_month(second, "01061.0")
+  }
+
+  before = second.screen()
+  first.click("Yes, save it")
+  expect first.is_visible("Another tab has changed this meter. Look at it again.")
+  expect second.screen() == before
 }

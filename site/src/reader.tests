@@ -112,6 +112,11 @@ pub fn give_new_meter(tab: BrowserTab, final: Str, first: Str) {
   tab.click("Save")
 }
 
+pub fn insist_on_new_meter(tab: BrowserTab, final: Str, first: Str) {
+  give_new_meter(tab, final, first)
+  tab.click("Yes, save it")
+}
+
 pub const month_one = "01031.0 0111.0 locked 0311.5"
 
 // The gap, the main, the homes, the allowed gap, and the verdict if she's at the result.

@@ -150,8 +150,13 @@ pub fn enter(building: Building, findings: [Finding]) {
   change_visit(building, visit => visit.enter(building, findings))
 }
 
-pub fn replace_meter(building: Building, meter: Meter, replacement: Replacement) {
+// Changes nothing if another tab has read or changed the meter since she saw it.
+pub fn replace_meter(building: Building, meter: Meter, replacement: Replacement) -> Bool {
+  book = @books.all.get(building.id) else return false
+  if book.standing().meter(meter.label) != meter { return false }
+  if not book.visit.now.tally.can_replace(meter) { return false }
   change_visit(building, visit => visit.replace_meter(meter, replacement))
+  true
 }
 
 pub fn undo(building: Building) { change_visit(building, visit => visit.undo()) }

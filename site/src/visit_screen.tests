@@ -1,7 +1,7 @@
 import test_tabs { BoundingBox, BrowserTab, css }
 import ./reader {
   add_building, close_month, current_meter, damaged_round, drag, encloses, enter, gap,
-  give_new_meter, go_into, mill_yard, open_building, point, read_month, shown, tap_digits,
+  give_new_meter, go_into, insist_on_new_meter, mill_yard, open_building, point, read_month, shown, tap_digits,
 }
 
 with test_tabs
@@ -178,12 +178,12 @@ test "any phone has room for a long label, and a second new meter at a home that
   set_time_limit(120s)
   screen = screens[each(0..screens.size)]
   tab = open_own_building_on(screen, "Main, 01000.0, 30\nWWWW, 00000.0, 30")
-  give_new_meter(tab, "99949.9", "00000.0")
+  insist_on_new_meter(tab, "99949.9", "00000.0")
   read_month(tab, "locked")
   close_month(tab)
   read_month(tab, "01061.0")
   for first in ["00000.0", "000.0"] {
-    give_new_meter(tab, "99949.9", first)
+    insist_on_new_meter(tab, "99949.9", first)
     expect shown(tab, ".records")
       == "New at {first}, old one used 99949.9 m³, 99949.9 brought forward, ≈ 30.0 already charged"
     expect_both_keys_in_a_clear_view(tab, screen)

@@ -100,6 +100,17 @@ pub fn Meter.replaced_by(self, replacement: Replacement) -> Meter {
   }
 }
 
+// What the meter that began the month counted, if it was taken out at `final`.
+pub fn Meter.old_one_counted_at(self, final: Reading) -> Int {
+  @old_register().advance(@replaced?.start else @start, final)
+}
+
+pub fn Meter.is_wild_final(self, final: Reading) -> Bool {
+  claim result == not @could_end_at(final)
+
+  not (0 <= @old_one_counted_at(final) <= 2 * @usual_use() * (1 + @estimates.size))
+}
+
 // Whether the old meter turned forward, by no more than twice the usual use for this month and for
 // each that was estimated since its last real reading.
 pub spec fn Meter.could_end_at(self, final: Reading) -> Bool {
