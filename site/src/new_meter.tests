@@ -202,18 +202,37 @@ test "so is a bad first reading" {
   expect_refusal("0106.0", first, first_field, "it must have 4, 5 or 6 digits")
 }
 
-test "New meter is offered only at a meter of her own that has no entry" {
+test "New meter is offered only at a meter of her own that has no reading" {
   tab = open_mill_yard()
   read_month(tab, "01031.0 0111.0 locked")
   for lamp in ["Main, read", "1A, read", "1B, estimated", "2A, unread"] {
     tab.click(lamp)
-    expect tab.is_visible("New meter") == (lamp == "2A, unread")
+    expect tab.is_visible("New meter") == (lamp is "1B, estimated" | "2A, unread")
   }
 
   made_up = open_building("juniper")
   expect not made_up.is_visible("New meter")
   read_month(made_up, "0013.5")
   expect not made_up.is_visible("New meter")
+}
+
+test "a home that was locked can get its new meter, and keeps its estimate until she reads it" {
+  tab = open_at_1a()
+  read_month(tab, "locked 003.4 0311.5")
+  tab.click("1A, estimated")
+  give_new_meter(tab, "0106.0", "0000.5")
+  estimate = "Estimated at ≈ 10.0 m³, until you read it"
+  with_new_meter = "≈ 1.1 | {estimate} | New at 0000.5, old one used 6.0 m³"
+  expect shown(tab, ".gap .segments, .tag, .records") == with_new_meter
+  read_month(tab, "0005.5")
+  expect figures(tab) == balanced and ledger_line(tab, 1) == "1A | new 0000.5 | 0005.5 | 11.0"
+  tab.click("1A, read")
+  expect not tab.is_visible("New meter")
+
+  tab.click("Undo")
+  expect shown(tab, ".gap .segments, .tag, .records") == with_new_meter
+  tab.click("Undo")
+  expect shown(tab, ".gap .segments, .tag, .records") == "≈ 1.1 | {estimate} | Last 0100.0"
 }
 
 test "keys that she presses in the form don't reach the pad, whose digits go only when she saves" {

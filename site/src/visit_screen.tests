@@ -1,7 +1,8 @@
 import test_tabs { BoundingBox, BrowserTab, css }
 import ./reader {
   add_building, close_month, current_meter, damaged_round, drag, encloses, enter, gap,
-  give_new_meter, go_into, insist_on_new_meter, mill_yard, open_building, point, read_month, shown, tap_digits,
+  give_new_meter, go_into, insist_on_new_meter, mill_yard, open_building, point, read_month, shown,
+  tap_digits,
 }
 
 with test_tabs
@@ -171,6 +172,22 @@ test "a small phone shows New meter and Locked with the keys or dials, before an
     give_new_meter(tab, final, first)
     expect shown(tab, ".records").starts_with("New at {first}")
     expect_both_keys_in_a_clear_view(tab, screen)
+  }
+}
+
+test "any phone shows New meter, the estimate and the keys or dials at an estimated home" {
+  set_time_limit(120s)
+  screen = screens[each(0..screens.size)]
+  meters = "Main, 01000.0, 30\nWWWW, 0100.0, 999.9"
+  tab = open_own_building_on(screen, meters, is_left_handed: each(false, true))
+  read_month(tab, "locked")
+  tab.click("WWWW, estimated")
+  for is_replaced in [false, true] {
+    if is_replaced { give_new_meter(tab, "0106.0", "000.5") }
+    expect_a_clear_view(tab, screen)
+    for part in [".placard .key", ".tag"] {
+      expect encloses(tab.bounding_box(css(".beam")), tab.bounding_box(css(part)))
+    }
   }
 }
 
