@@ -75,8 +75,9 @@ pub fn Tally.record(edit self, meter: Meter, reading: Reading) {
 }
 
 pub fn Tally.can_replace(self, meter: Meter) -> Bool {
+  // Wherever she can still make a first reading, she can say which meter it's of.
   claim result
-    == (not @entries.has(meter.label) and (meter.label == main_label or not @entries.is_empty()))
+    == (@taken(meter) is none and (meter.label == main_label or not @entries.is_empty()))
 
   @can_read(meter) and not @has(meter)
 }

@@ -52,7 +52,7 @@ test "undo goes back through every earlier tally" (steps: List<Step>) {
   var visit = Visit(), earlier = List<Text>()
   for step in [Step.enter(0, 500_300)] + steps {
     before = noted(visit)
-    entered = visit.now.tally.entries.keys()
+    has_reading = sample.meters().map(meter => visit.now.tally.taken(meter) is not none)
     match step {
       :enter(at, reading) => read(edit visit, sample.meters()[at], reading)
       :replace(at, replacement) => visit.replace_meter(sample.meters()[at], replacement)
@@ -66,9 +66,7 @@ test "undo goes back through every earlier tally" (steps: List<Step>) {
 
     match step {
       :enter(_, _) | :start_over => earlier.push(before)
-      :replace(0, _) if entered.is_empty() => earlier.push(before)
-      :replace(at, _) if entered.has("Main") and not entered.has(sample.meters()[at].label) =>
-        earlier.push(before)
+      :replace(at, _) if not has_reading[at] and (at == 0 or has_reading[0]) => earlier.push(before)
       :undo => expect noted(visit) == (earlier.pop() else before)
       else => expect noted(visit) == before
     }
