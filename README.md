@@ -43,13 +43,14 @@ one, after a yes. "Clear the round" clears only their open months.
 
 - **Locked** uses the estimate, at any home with no entry. If she gets in later, her reading
   replaces it, as a first look. Each is one undo step.
-- **New meter** is offered at any meter that has no entry, Main too. It takes two figures from the
-  fitter's tag: the old meter's final reading, with all of the old register's digits, and the new
-  one's first, whose 4 (dials), 5 or 6 digits give its register. Each has a point before its last
-  digit. Anything else is refused, by its field, and her text is kept. The month's use is what the
-  old meter counted plus what the new one has, and the usual use stays as it was. It's one undo
-  step, and using it again there that month corrects both figures. Starting the building over, or
-  clearing the round, takes it away. Once the month is closed, the new meter is an ordinary one.
+- **New meter** is offered at any meter that has no reading, Main too. At an estimated home, the
+  estimate stays until she reads the meter. It takes two figures from the fitter's tag: the old
+  meter's final reading, with all of the old register's digits, and the new one's first, whose 4
+  (dials), 5 or 6 digits give its register. Each has a point before its last digit. Anything else is
+  refused, by its field, and her text is kept. The month's use is what the old meter counted plus
+  what the new one has, and the usual use stays as it was. It's one undo step, and using it again
+  there that month corrects both figures. Starting the building over, or clearing the round, takes
+  it away. Once the month is closed, the new meter is an ordinary one.
 - **A wild final reading waits for a yes.** That's one where the old meter counted less than nothing,
   or over twice the usual use for this month and for each month estimated since its last real
   reading. The question gives what it counted and the usual use, and says to check the tag. After a
@@ -57,7 +58,8 @@ one, after a yes. "Clear the round" clears only their open months.
 - **Close the month** is offered at "Balanced", "Possible leak" and "Possible meter fault". It waits
   for a yes, and can't be undone. The report is kept under the month's number, and never changes.
   Each reading becomes its meter's last, and each use without ≈ replaces the oldest month of its
-  history, unless it's a credit. An estimated home keeps its last real reading, and remembers each estimate since.
+  history, unless it's a credit. An estimated home keeps its last real reading, and remembers each
+  estimate since.
 - **Catching up.** When that home is next read, its use is the water since its last real reading,
   less those estimates, so no water is charged twice or lost. The use is marked ≈, and is a credit
   if it's negative. Once it's entered, the allowed gap grows by a quarter of each of those
@@ -68,8 +70,8 @@ caught up, since the main meter counted that water in the month when it flowed.
 
 **A wrong figure within those bounds still passes,** and so does any first reading. The fitter's
 figures aren't searched for slips, so one can survive every recheck, and be reported as a possible
-leak or meter fault. To correct it once that meter has an entry, she has to undo back to before the
-entry, or start the building over. At a locked home, a wrong one doesn't show in the gap until the
+leak or meter fault. To correct it once that meter has a reading, she has to undo back to before the
+reading, or start the building over. At a locked home, a wrong one doesn't show in the gap until the
 catch-up. By then its month is closed, and it can't be corrected.
 
 ## The rules, and how they're checked
@@ -92,7 +94,7 @@ and they leave out three things:
 | Closing a month | A month closes exactly at "Balanced", "Possible leak" or "Possible meter fault". The next has no entries, no undo steps and no meter that's new. Each reading becomes its meter's last. A use replaces the oldest month of history, unless it's marked ≈ or is a credit. Closing, and removing a building, wait for a yes | That two tabs can't close a month twice |
 | A closed month's report never changes | Closing puts the report under its month's number, and changes no earlier one | That it's the report she could copy then, and outlasts reloads, "Clear the round" and a tab whose save failed |
 | A bad list is refused | A building that's accepted has 1 to 30 homes, an allowed gap of at most 999.9, last readings that its registers can show, and nothing charged | Which lists are accepted, what they're read as, and each refusal's words |
-| A new meter | Only the form makes one, at any meter that she can read and that has no entry. Its figures fit their registers, and replace any that she gave there earlier in the month. It changes no entry and no other meter, and keeps the home's history and estimates. Entries, moves and walks leave it in place, and starting over takes it away | Which figures are accepted, what they're read as, and each refusal's words. Where the key is offered, that cancelling changes nothing, that clearing the round takes it away, and how the screen, the ledger and the report show it |
+| A new meter | Only the form makes one, at any meter that she can read and that has no reading, even if it's estimated. Its figures fit their registers, and replace any that she gave there earlier in the month. It changes no entry and no other meter, and keeps the home's history and estimates. Entries, moves and walks leave it in place, and starting over takes it away | Which figures are accepted, what they're read as, and each refusal's words. Where the key is offered, that cancelling changes nothing, that clearing the round takes it away, and how the screen, the ledger and the report show it |
 | A wild final reading is questioned | No final reading outside the bounds above is saved without a yes, and the form's test for one is true of just those | The question's words, that one within the bounds is saved at once, that a no keeps her text, and that the question fits 375×553 and 760×360 |
 | A reading lands on its own meter | A reading or an estimate goes to the meter that it's for, and changes no other. "Rush the rest" touches only meters with no entry, once each. A full row of typed digits gives the number that it spells | That a key adds its digit, and that digits don't linger on the pad or move to another meter |
 | A correction keeps the first reading | No later entry changes it. A meter is confirmed exactly when its last two looks agree | The report's "corrected from" |
@@ -108,7 +110,7 @@ and they leave out three things:
 | The search finds the slip | At unconfirmed meters, it finds each slip of these kinds that would close the gap by itself, however unusual the true use: one digit wrong, two adjacent digits swapped, one dial hand misplaced while the others are exact, and neighbors exchanged or read twice. Neighbors are homes that are next to each other in the list, with the same kind of register | Which of them she's shown, in what order and with what titles. A walk shows four at most, so the true slip may not be among them. Finding two slips at once |
 | A suggested slip explains the gap | Each slip that the search finds is at unconfirmed meters, and the gap that it "would leave" is the one that correcting it gives. That gap is allowed, which the search checks on every call | That a walk suggests only slips that the search found |
 | Dials forgive a thumb | Hands that are each within 0.4 of a number of their true places give the exact reading | Turning a drag into a hand's place |
-| A small screen needs no scrolling | | On eight phone screens, among them 375×553 and 760×360, with either hand: the gap, the whole register, her entry and the keys or dials are in view and uncovered, and keys are 44 pixels or more each way. On those two, so are the current lamp and "Locked" in a building of 30 homes, and "New meter" and "Locked" before a replacement and after one |
+| A small screen needs no scrolling | | On eight phone screens, among them 375×553 and 760×360, with either hand: the gap, the whole register, her entry and the keys or dials are in view and uncovered, and keys are 44 pixels or more each way. On those two, so are the current lamp and "Locked" in a building of 30 homes, and "New meter" and "Locked" before a replacement and after one. On all eight, so are "New meter" and the estimate at an estimated home |
 | A result comes within a second | | site/test/largest.mjs times four buildings of 30 homes, whose readings are all far from usual. In one, every meter is new |
 | An idle page stops drawing | | site/test/idle.mjs finds no endless animation in the style sheets, and sees the street, a meter, the result and a walk come to rest |
 | The page opens offline | | site/test/offline.mjs loads a build of the site, stops the server, restarts Chromium and finishes a building. own_building.mjs adds one of her own offline, closes a month, replaces a meter, and finds it all after Chromium is killed |
@@ -134,9 +136,9 @@ a page.
   dials is 950.0 or more.
 - A negative use is a **credit**. It's unusual, stays out of the history, and has ≈ only if it rests
   on estimates. A use under half or over twice the usual is flagged, but never refused.
-- A reading is **doubtful** if it isn't confirmed, and either its use is flagged or it differs from her
-  first entry for that meter. An estimate never is. With an allowed gap and a doubtful reading, the
-  result is "Recheck needed", and the walk goes to just those meters, four at a time. An unusual
+- A reading is **doubtful** if it isn't confirmed, and either its use is flagged or it differs from
+  her first entry for that meter. An estimate never is. With an allowed gap and a doubtful reading,
+  the result is "Recheck needed", and the walk goes to just those meters, four at a time. An unusual
   reading that reads the same twice is accepted, and keeps its remark.
 - **A slip that looks ordinary and leaves an allowed gap is accepted,** since it can't be told from a
   true reading. It can hide a leak: Juniper Mansions is "Balanced" with 2A as 1194.3 for 1184.3.

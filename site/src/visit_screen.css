@@ -32,6 +32,7 @@ main {
 
 .tag {
   position: absolute;
+  top: 0;
   z-index: 1;
   margin: 0;
   padding: 0 0.7rem;

@@ -79,7 +79,7 @@ pub fn Tally.can_replace(self, meter: Meter) -> Bool {
   claim result
     == (@taken(meter) is none and (meter.label == main_label or not @entries.is_empty()))
 
-  @can_read(meter) and not @has(meter)
+  @can_read(meter) and @taken(meter) is none
 }
 
 pub fn Tally.can_estimate(self, meter: Meter) -> Bool {

@@ -115,7 +115,7 @@ fn Progress.next_stop(self, building: Building, from: Meter) -> Text? {
 }
 
 // Notes a new meter as one step, in place of any earlier figures for it. Does nothing at a meter
-// that has an entry, since that was made on the register which she knew of then.
+// that has a reading, since that was made on the register which she knew of then.
 pub fn Visit.replace_meter(edit self, meter: Meter, replacement: Replacement) {
   claim if old @now.tally.can_replace(meter) {
     @now.replacements.get(meter.label) == replacement and identical(undone(self), old self)
