@@ -29,3 +29,51 @@ test "after a click on Undo, Enter on a short reading undoes nothing, until she 
   tab.press("enter")
   expect current_meter(tab) == "2A" and gap(tab) == "15.3"
 }
+
+// She's at 1B, on its keys, with a locked home and some undo steps behind her.
+fn open_at_1b() -> BrowserTab {
+  tab = open_mill_yard()
+  tab.set_reduced_motion(true)
+  read_month(tab, "01031.0 locked")
+  tab.click("Keys")
+  tab
+}
+
+// Every control that the screen offers, with one digit standing for all ten.
+fn controls(tab: BrowserTab) -> List<Text> {
+  named = tab.screen().split('[').list()[1..].map(rest => "{rest.cut(']').0.cut(':').0}")
+  named.filter(name => not name.ends_with("disabled") and (name.size > 1 or name == "7"))
+}
+
+test "whatever she clicks, before typing or after, Enter enters her reading or does nothing" {
+  set_time_limit(120s)
+  tab = open_at_1b()
+  offered = controls(tab)
+  expect offered.has("Undo") and offered.has("1A, estimated") and offered.has("7")
+  control = offered[each(0..offered.size)]
+  (before, after) = each(("", "0"), ("0", ""), ("0 0 3 4", ""))
+  press_each(tab, before)
+  tab.click(control)
+  if control == "New meter" or (control == "More" and each(true, false)) { tab.press("escape") }
+  press_each(tab, after)
+
+  // Some of them take her away from the reading.
+  if not shown(tab, ".draft").contains("0") { return }
+  (screen, is_whole) = (tab.screen(), tab.is_enabled("Enter"))
+  tab.press("enter")
+  if is_whole {
+    expect gap(tab) == "≈ 12.6" and current_meter(tab) == "2A"
+  } else {
+    expect tab.screen() == screen
+  }
+}
+
+test "a control that she reaches by the keyboard works by Enter, even in the middle of a reading" {
+  set_time_limit(120s)
+  tab = open_at_1b()
+  press_each(tab, "0 tab enter enter")
+  expect shown(tab, ".draft") == "011._"
+  tab.click("More")
+  press_each(tab, "end enter")
+  expect current_meter(tab) == "Main" and gap(tab) == "__._"
+}
