@@ -100,7 +100,8 @@ and they leave out three things:
 | A correction keeps the first reading | No later entry changes it. A meter is confirmed exactly when its last two looks agree | The report's "corrected from" |
 | Estimates stay marked | The homes' total, the gap, the allowed gap and the gap that a suggestion would leave are marked exactly when a home is estimated or its catch-up is entered, and a marked amount prints with ≈. An estimate is the average of five months, is made for just the one home, and never replaces an entry | The marks in the bar, the advice, the suggestions, the ledger, the report and the street |
 | The allowed gap | It's the building's own, plus a quarter of each estimate that's made or caught up this month, each rounded down to a tenth. No reading this month can widen it by being large. An earlier month's can, by raising a home's estimate | |
-| Suggestions never change a reading | Starting or giving up a walk leaves the tally as it was. The search can't change the tally. Only the Enter key, the dial pad, a locked cupboard, the Locked key and a rush can make an entry. Only the top bar and the keyboard can undo, and only the top bar can start over | That a recheck starts blank, and that the page doesn't show the entry of a stop that's ahead |
+| Suggestions never change a reading | Starting or giving up a walk leaves the tally as it was. The search can't change the tally. Only the Enter key, on the screen or the keyboard, the dial pad, a locked cupboard, the Locked key and a rush can make an entry. Only the top bar and the keyboard can undo, and only the top bar can start over | That a recheck starts blank, and that the page doesn't show the entry of a stop that's ahead |
+| Enter is for the reading | | While there's a reading on the pad, Enter enters it or does nothing, after a click on any control at a meter. One that she then reaches by Tab, or a menu item by the arrows, still works by Enter |
 | Undo is exact | Undo after an entry, an estimate, a new meter, a rush or a fresh start gives back the whole visit, with its new meters and its earlier steps. Moving between meters changes neither the tally nor those steps. "Clear the round", which has no undo, waits for a yes | Undo after a reload, and that a held Ctrl+Z undoes one step |
 | The main meter comes first | No home has an entry until the main has a reading, and after that any meter can be read | |
 | A doubtful reading never balances a building | A building is balanced exactly when it's complete, its gap is allowed and no reading is doubtful. While the gap is allowed, a walk is offered only to doubtful meters. An entry takes just its own stop off the walk, unless it leaves the gap allowed. Then only the doubtful stops remain | That the result, the street and the report say so, for saved rounds too, and the reason that's given for each stop |

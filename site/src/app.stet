@@ -21,7 +21,7 @@ const config = site.Config { base: "./", offline: site.Offline {} }
 
 // Only the Enter key, a locked cupboard and rushing can make an entry, so no suggestion can.
 claim never uses Visit.enter except [notepad.enter, Locked, LockedKey, round.hurry]
-claim never uses notepad.enter except [EnterKey, DialPad]
+claim never uses notepad.enter except [EnterKey, DialPad, keyboard.press_enter]
 
 // Nor can one change a meter, which only the form for a fitter's tag does.
 claim never uses Visit.replace_meter except [TagForm]
@@ -53,6 +53,8 @@ view Page() {
   <div
     class="app dark"
     on.keydown={if @building is some(building) { keyboard.press(building, event) }}
+    on.keyup={keyboard.note_release()}
+    on.pointerdown={keyboard.note_click()}
   >
     if @building is some(building) {
       <VisitScreen key={building.id} building={building}/>

@@ -1,7 +1,5 @@
 import test_tabs { BrowserTab, css }
-import ./reader {
-  current_meter, gap, open_building, open_mill_yard, read_month, shown, tap_digits, type_month,
-}
+import ./reader { current_meter, gap, open_building, open_mill_yard, read_month, shown, type_month }
 
 with test_tabs
 
@@ -66,6 +64,14 @@ test "whatever she clicks, before typing or after, Enter enters her reading or d
   } else {
     expect tab.screen() == screen
   }
+}
+
+test "nor does it press a menu item that she has clicked" {
+  tab = open_at_1b()
+  tab.press("0")
+  for control in ["More", "Keypad for the left thumb"] { tab.click(control) }
+  tab.press("enter")
+  expect tab.count(css(".left-handed")) == 1 and shown(tab, ".draft") == "0__._"
 }
 
 test "a control that she reaches by the keyboard works by Enter, even in the middle of a reading" {

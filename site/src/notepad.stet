@@ -17,6 +17,10 @@ pub fn draft_for(building: Building, meter: Meter) -> Draft {
   if meter.register == :dials and @prefers_dials { Draft.blank_dials() } else { :typed([]) }
 }
 
+pub fn is_begun(building: Building, meter: Meter) -> Bool {
+  @jotted is some((id, owner, _)) and id == building.id and owner == meter
+}
+
 pub fn write(building: Building, meter: Meter, take draft: Draft) {
   @jotted = (building.id, meter, draft)
 }

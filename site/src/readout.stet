@@ -8,7 +8,7 @@ import ./volume { Volume }
 pub view Readout(meter: Meter, draft: Draft) {
   reading = draft.reading(meter.register)
 
-  <section class="readout" aria-label="Your reading">
+  <section id="reading" class="readout" aria-label="Your reading" tabindex="-1">
     <div class="draft"><Segments text={with_blanks(meter.register, draft)}/></div>
     <History meter={meter} reading={reading}/>
     <p class="records">
