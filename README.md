@@ -89,7 +89,7 @@ and they leave out three things:
 |-|-|-|
 | The homes' use plus the gap is the main meter's use | Always, even if a reading is wrong, since the gap is whatever is left over | The printed digits |
 | The ledger has each meter once, Main first and then the homes in walking order | | At every size from 1 to 30 homes, with unread meters, estimates, catch-ups and a walk. Unless a walk is hiding a stop, the homes' lines add up to the total under them. With 30 homes, scrolling alone reaches every line and then the sum, at 375×553, 760×360 and 1280×800 |
-| No water is charged twice or lost | From one real reading to any later one, a meter's monthly uses add up to the water that passed, through any estimates, rollovers, credits and new meters. This assumes that from each figure to the next, hers or the fitter's, a register goes back by 50.0 m³ at most, or forward by over 50.0 less than a whole turn | The "already charged" and "brought forward" figures, and a credit's words and bar |
+| No water is charged twice or lost | From one real reading to any later one, a meter's monthly uses add up to the water that passed, through any estimates, rollovers, credits and new meters. This assumes that from each figure to the next, hers or the fitter's, a register goes back by 50.0 m³ at most, and doesn't come within 50.0 of a whole turn forward | The "already charged" and "brought forward" figures, and a credit's words and bar |
 | A reading just behind the last isn't a rollover | It's behind exactly when it's 0.1 to 50.0 m³ short of the last one, through zero too, and then counts as that much negative water. A negative use is never ordinary, and never joins the history | That the screen and the report say so, and the bar when Main is behind |
 | Closing a month | A month closes exactly at "Balanced", "Possible leak" or "Possible meter fault". The next has no entries, no undo steps and no meter that's new. Each reading becomes its meter's last. A use replaces the oldest month of history, unless it's marked ≈ or is a credit. Closing, and removing a building, wait for a yes | That two tabs can't close a month twice |
 | A closed month's report never changes | Closing puts the report under its month's number, and changes no earlier one | That it's the report she could copy then, and outlasts reloads, "Clear the round" and a tab whose save failed |
@@ -116,7 +116,7 @@ and they leave out three things:
 | An idle page stops drawing | | site/test/idle.mjs finds no endless animation in the style sheets, and sees the street, a meter, the result and a walk come to rest |
 | The page opens offline | | site/test/offline.mjs loads a build of the site, stops the server, restarts Chromium and finishes a building. own_building.mjs adds one of her own offline, closes a month, replaces a meter, and finds it all after Chromium is killed |
 | Entries aren't lost | | site/test/killed.mjs kills Chromium two seconds after an entry, and finds the tally and its undo steps. Every screen warns while a save has failed. A building that was saved before "New meter" existed opens with its month, undo steps and reports |
-| What another tab has saved wins | Given what's saved, a tab's unsaved change is kept if that's a copy which it began from, and otherwise gives way | That it's checked before each save, and the notices. Two tabs are compared with a model, through drawn readings, closed months, removals and failed saves |
+| What another tab has saved wins | Given what's saved, a tab's unsaved change is kept if that's a copy which it began from, and otherwise gives way | That it's checked before each save, and the notices. Two tabs are compared with a model, through drawn readings, closed months, removals and failed saves. site/test/behind.mjs has a tab that never hears of the other's save |
 | A lost round is announced | | For several kinds of damaged save, at the street and at a building, through entries, reloads, a second tab and failed saves |
 
 Some things are checked as values are made: that no two of a building's meters share a label, that

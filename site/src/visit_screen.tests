@@ -1,4 +1,4 @@
-import test_tabs { BoundingBox, BrowserTab, css }
+import test_tabs { BoundingBox, BrowserTab, css, open_tab }
 import ./reader {
   add_building, close_month, current_meter, damaged_round, drag, encloses, enter, gap,
   give_new_meter, go_into, insist_on_new_meter, mill_yard, open_building, point, read_month, shown,
@@ -266,4 +266,20 @@ test "a long ledger doesn't push the keys out of a wide window" {
   tab = open_on(desk, "alder")
   go_into_largest_building(tab)
   expect_keys_to_fit(tab, desk)
+}
+
+test "the notice of dropped entries hides nothing on a small phone, even with a failed save's" {
+  set_time_limit(120s)
+  screen = each(upright, sideways)
+  tab = open_own_building_on(screen, mill_yard)
+  tab.set_storage_full(true)
+  read_month(tab, "0111.0")
+  tab.set_storage_full(false)
+  read_month(open_tab(tab.address()), "0112.0")
+  expect tab.count(css("main [role=alert]")) == 1
+  expect_both_keys_in_a_clear_view(tab, screen)
+  tab.set_storage_full(true)
+  tab.click("2A, unread")
+  expect tab.count(css("main [role=alert]")) == 2
+  expect_both_keys_in_a_clear_view(tab, screen)
 }

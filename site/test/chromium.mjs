@@ -162,10 +162,14 @@ export async function inChromium(profile, steps, { isKilled = false } = {}) {
   });
   const exited = once(browser, "exit");
   const send = connect(browser);
-  try {
+  const openTab = async () => {
     const { targetId } = await send("Target.createTarget", { url: "about:blank" });
     const { sessionId } = await send("Target.attachToTarget", { targetId, flatten: true });
-    return await steps(new Tab((method, params) => send(method, params, sessionId)));
+    return new Tab((method, params) => send(method, params, sessionId));
+  };
+
+  try {
+    return await steps(await openTab(), openTab);
   } finally {
     if (isKilled) process.kill(-browser.pid, "SIGKILL");
     else send("Browser.close");
