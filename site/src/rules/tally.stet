@@ -76,8 +76,7 @@ pub fn Tally.record(edit self, meter: Meter, reading: Reading) {
 
 pub fn Tally.can_replace(self, meter: Meter) -> Bool {
   // Wherever she can still make a first reading, she can say which meter it's of.
-  claim result
-    == (@taken(meter) is none and (meter.label == main_label or not @entries.is_empty()))
+  claim result == (@taken(meter) is none and (meter.label == main_label or not @entries.is_empty()))
 
   @can_read(meter) and @taken(meter) is none
 }
