@@ -59,6 +59,5 @@ pub fn press_enter(building: Building, key: KeyEvent) {
   meter = round.visit_to(building).meter_in(building) else return
   if @has_moved_focus or not notepad.is_begun(building, meter) { return }
   key.prevent_default()
-  Window.focus("reading")
   notepad.enter(building, meter)
 }
