@@ -1,8 +1,8 @@
-// Mill Yard's later months, after 1B was locked and charged ≈ 8.2 in the first.
-import test_tabs { css }
+// Mill Yard's months after a home was locked. In `open_month_two` that was 1B, charged ≈ 8.2.
+import test_tabs { BrowserTab, css }
 import ./reader {
-  close_month, figures, give_new_meter, open_mill_yard, open_month_two, read_month, shown,
-  tap_digits,
+  close_month, figures, give_new_meter, insist_on_new_meter, open_mill_yard, open_month_two,
+  read_month, shown, tap_digits, type_month,
 }
 
 with test_tabs
@@ -109,4 +109,66 @@ test "a home with a new meter can be locked, and the old one's water is charged 
   expect shown(tab, ".records") == "Last 0011.5"
   read_month(tab, "0019.5 0334.5")
   expect figures(tab) == "0.5 | 30.0 | 29.5 | 1.0 | Balanced"
+}
+
+// 1A is locked in month 1. She goes back and gives its new meter, but doesn't read it.
+fn open_after_unread_new_meter() -> BrowserTab {
+  tab = open_mill_yard()
+  read_month(tab, "01031.0 locked 003.4 0311.5")
+  tab.click("1A, estimated")
+  give_new_meter(tab, "0106.0", "0000.5")
+  tab.click("Result")
+  expect figures(tab) == "≈ 1.1 | 31.0 | ≈ 29.9 | ≈ 3.5 | Balanced"
+  close_month(tab)
+  tab
+}
+
+test "a new meter that's given after the estimate, and never read, has its water brought forward" {
+  tab = open_after_unread_new_meter()
+  read_month(tab, "01061.0")
+  expect shown(tab, ".records") == "Last 0000.5, 6.0 brought forward, ≈ 10.0 already charged"
+  read_month(tab, "0015.5 011.6 0323.0")
+  expect tab.texts(css("td"))[4..8] == ["1A", "0000.5", "0015.5", "≈ 11.0"]
+  expect figures(tab) == "≈ −0.7 | 30.0 | ≈ 30.7 | ≈ 3.5 | Balanced"
+}
+
+test "a catch-up with two new meters, a correction and a credit has each remark once, in order" {
+  tab = open_after_unread_new_meter()
+  read_month(tab, "01046.5")
+  insist_on_new_meter(tab, "0000.2", "0001.0")
+  expect shown(tab, ".records")
+    == "New at 0001.0, old one used −0.3 m³, behind, 6.0 brought forward, ≈ 10.0 already charged"
+  read_month(tab, "0008.0 011.6 0323.0")
+  for _ in 0..2 {
+    tab.click(css("#lamp-1"))
+    read_month(tab, "0000.8")
+  }
+
+  expect figures(tab) == "≈ 0.3 | 15.5 | ≈ 15.2 | ≈ 3.5 | Balanced"
+  tab.click("Copy report")
+  report = tab.copied() else panic("nothing was copied")
+  expect report.split_text("\n\n").list().last() == """
+    1A has 6.0 m³ brought forward from an earlier meter, to count in its catch-up.
+    1A had an old meter whose final reading is 0.3 m³ behind its last.
+    1A was already charged ≈ 10.0 m³ since its last reading, and counted 5.5 m³, so it has a credit of ≈ 4.5 m³.
+    1A was corrected from 0008.0 to 0000.8.
+    1A read the same twice.
+    1A is 0.2 m³ behind its new meter’s first reading.
+    1A has a new meter, and its use includes −0.3 m³ from the old one.
+    1A used ≈ −4.5 m³, which is far from usual.
+    """
+}
+
+test "after six locked months, the catch-up allows a quarter of all six estimates" {
+  set_time_limit(120s)
+  tab = open_mill_yard()
+  for month in 1..=6 {
+    at_1b = ((995 + 8 * month) % 1000).zero_pad(3)
+    type_month(tab, "0{1000 + 30 * month}.0 locked {at_1b}.0 0{300 + 12 * month}.0")
+    close_month(tab)
+  }
+
+  type_month(tab, "01225.0 0170.0 051.0 0384.0")
+  expect tab.texts(css("td"))[4..8] == ["1A", "0100.0", "0170.0", "≈ 10.0"]
+  expect figures(tab) == "≈ 15.0 | 45.0 | ≈ 30.0 | ≈ 16.0 | Balanced"
 }

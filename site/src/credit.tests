@@ -111,3 +111,19 @@ test "a final reading that's behind is brought forward from a locked home, and c
   expect shown(tab, ".records") == "Last 0000.5, −0.5 brought forward, ≈ 10.0 already charged"
   expect preview_of(tab, "0021.0") == "Used ≈ 10.0 m³"
 }
+
+test "a main meter that stays behind is a possible fault, and closing leaves its usual use alone" {
+  tab = open_mill_yard()
+  entries = ["00999.0", "0111.0", "003.4", "0311.5"]
+  read_month(tab, entries.join(" "))
+  for i, entry in entries {
+    tab.click(css("#lamp-{i}"))
+    read_month(tab, entry)
+  }
+
+  expect shown(tab, ".findings h2") == "Possible meter fault"
+  tab.click("Copy report")
+  expect (tab.copied() else "").lines().has("Homes 30.9 + gap −31.9 = main −1.0 m³")
+  close_month(tab)
+  expect shown(tab, ".records, .usual") == "Last 00999.0 | usually 30.0"
+}

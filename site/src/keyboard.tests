@@ -1,5 +1,8 @@
 import test_tabs { BrowserTab, css }
-import ./reader { current_meter, gap, open_building, open_mill_yard, read_month, shown, type_month }
+import ./reader {
+  current_meter, final_field, first_field, gap, open_building, open_mill_yard, read_month, shown,
+  tap_digits, type_month,
+}
 
 with test_tabs
 
@@ -82,4 +85,28 @@ test "a control that she reaches by the keyboard works by Enter, even in the mid
   tab.click("More")
   press_each(tab, "end enter")
   expect current_meter(tab) == "Main" and gap(tab) == "__._"
+}
+
+test "Enter in the form for a new meter saves that, and doesn't enter the reading on the pad" {
+  tab = open_mill_yard()
+  tab.set_reduced_motion(true)
+  read_month(tab, "01031.0")
+  tap_digits(tab, "00055")
+  tab.click("New meter")
+  tab.type(final_field, "0106.0")
+  tab.type(first_field, "0000.5")
+  tab.press_in(first_field, "enter")
+  expect shown(tab, ".records") == "New at 0000.5, old one used 6.0 m³"
+  expect current_meter(tab) == "1A" and shown(tab, ".draft") == "____._" and gap(tab) == "31.0"
+}
+
+test "at a locked cupboard, digits and Backspace do nothing, and Enter uses the estimate" {
+  tab = open_building("heron")
+  tab.set_reduced_motion(true)
+  type_month(tab, "402647 33242")
+  expect shown(tab, ".locked h2") == "1B is locked"
+  before = tab.screen()
+  always(() => tab.screen() == before, () => press_each(tab, "1 8 backspace"))
+  tab.press("enter")
+  expect current_meter(tab) == "2A" and shown(tab, ".draft") == "____._" and gap(tab) == "≈ 36.3"
 }
