@@ -11,22 +11,22 @@ pub helper shelf(on.drop) {
   live records = storage.records<Book>(
     "buildings",
     shows_notice: false,
-    on.outside_change: if @records.has_failed { catch_up() },
+    on.outside_change: if @records.has_failed { yield_to_other_tabs() },
   )
 
   var backlog = Backlog<Book>()
-  live is_behind = @records.has_failed or save_again.running
+  live has_backlog = @records.has_failed or save_again.running
 
-  pub live all = if @is_behind { @backlog.over(@records.all) } else { @records.all }
+  pub live all = if @has_backlog { @backlog.over(@records.all) } else { @records.all }
   pub live is_loading = @records.is_loading
   pub live has_unreadable = @records.is_unavailable or not @records.unreadable.is_empty()
   pub live has_failed = @records.has_failed and not @backlog.is_all_dropped()
 
   // None removes the building.
   pub fn set(id: Str, book: Book?) {
-    if @records.is_saved and not @is_behind { @backlog = Backlog() }
+    if @records.is_saved and not @has_backlog { @backlog = Backlog() }
     @backlog.note(id, @all.get(id), book)
-    if @is_behind { save_again() } else { write(id, book) }
+    if @has_backlog { save_again() } else { write(id, book) }
   }
 
   pub fn change(id: Str, make_change: fn(edit Book)) {
@@ -40,7 +40,7 @@ pub helper shelf(on.drop) {
   }
 
   // This only reads, since she may be in the middle of her next step in the other tab.
-  action catch_up() {
+  action yield_to_other_tabs() {
     restart if running
 
     _ = await meet_saved()
