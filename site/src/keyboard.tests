@@ -110,3 +110,33 @@ test "at a locked cupboard, digits and Backspace do nothing, and Enter uses the 
   tab.press("enter")
   expect current_meter(tab) == "2A" and shown(tab, ".draft") == "____._" and gap(tab) == "≈ 36.3"
 }
+
+test "at a dial that she has tabbed to, Enter enters a whole reading, unless Shift is held" {
+  set_time_limit(120s)
+  tab = open_at_1b()
+  press_each(tab, "0 0 3 4")
+  tab.click("Dials")
+  tab.focus("Tens")
+  press_each(tab, "tab shift+enter")
+  expect tab.is_focused("Ones") and current_meter(tab) == "1B"
+  tab.press("enter")
+  expect gap(tab) == "≈ 12.6" and current_meter(tab) == "2A"
+}
+
+test "if she presses the keypad's digits by Enter, the last one passes the focus to the Enter key" {
+  set_time_limit(120s)
+  tab = open_at_1b()
+  press_each(tab, "0 tab enter enter enter")
+  expect shown(tab, ".draft") == "011.1" and tab.is_focused("Enter")
+  tab.press("enter")
+  expect gap(tab) == "≈ 4.9" and current_meter(tab) == "2A"
+}
+
+test "with nothing on the pad, Enter presses the control that she last clicked, Undo too" {
+  tab = open_building("alder")
+  tab.set_reduced_motion(true)
+  type_month(tab, "128759 04657 13034")
+  tab.click("Undo")
+  tab.press("enter")
+  expect current_meter(tab) == "1A" and gap(tab) == "35.3"
+}

@@ -120,3 +120,13 @@ test "holding Ctrl+Z undoes just one step" {
   for _ in 0..5 { tab.key_repeat("z") }
   expect gap(tab) == "26.9"
 }
+
+test "half a reading waits at its meter while she uses the estimate at a locked cupboard" {
+  tab = open_building("heron")
+  enter(tab, ["402647"])
+  tap_digits(tab, "332")
+  tab.click("1B, unread")
+  tab.press("7")
+  for control in ["Use the estimate", "1A, unread"] { tab.click(control) }
+  expect shown(tab, ".draft") == "332_._"
+}
