@@ -1,12 +1,11 @@
 // A real keyboard does what the keypad does.
 import page
 import widgets/shortcuts { Command }
-import ./basement
 import ./notepad
 import ./round
 import ./rules/building { Building }
 import ./rules/meter { Digit }
-import ./street
+import ./situation { Situation }
 
 type Press = digit(Digit) | erase | undo
 
@@ -40,8 +39,9 @@ pub fn press(building: Building, key: KeyEvent) {
     return
   }
 
-  meter = round.visit_to(building).meter_in(building) else return
-  if street.is_made_up(building) and basement.look_at(building, meter).reading is none { return }
+  visit = round.visit_to(building)
+  meter = visit.meter_in(building) else return
+  if Situation.at(building, meter, visit.now).controls is not :pad { return }
   if pressed is :digit(digit) {
     notepad.type_digit(building, meter, digit)
   } else {

@@ -3,7 +3,6 @@ import ./round
 import ./rules/amount { Amount }
 import ./rules/building { Building }
 import ./rules/meter { Meter }
-import ./rules/visit { Finding }
 import ./segments { Segments }
 
 pub view Locked(building: Building, meter: Meter, is_estimated: Bool) {
@@ -19,7 +18,7 @@ pub view Locked(building: Building, meter: Meter, is_estimated: Bool) {
       class="key go"
       autofocus
       disabled={is_estimated}
-      on.click={round.enter(building, [Finding { meter, reading: none }])}
+      on.click={round.estimate(building, meter)}
     >
       if is_estimated { "Estimated" } else { "Use the estimate" }
     </button>

@@ -4,7 +4,6 @@ import ./rules/building { Building }
 import ./rules/dials { Hand }
 import ./rules/draft { Draft }
 import ./rules/meter { Digit, Meter }
-import ./rules/visit { Finding }
 
 // The building's id is kept too, since two of her buildings can have meters that are just alike.
 var jotted: (Text, Meter, Draft)? = none
@@ -12,13 +11,16 @@ var jotted: (Text, Meter, Draft)? = none
 // Whichever way she chose to enter the last dial meter, the next one starts that way.
 var prefers_dials = true
 
-pub fn draft_for(building: Building, meter: Meter) -> Draft {
-  if @jotted is some((id, owner, draft)) and id == building.id and owner == meter { return draft }
-  if meter.register == :dials and @prefers_dials { Draft.blank_dials() } else { :typed([]) }
+fn jotted_at(building: Building, meter: Meter) -> Draft? {
+  (id, owner, draft) = try @jotted
+  if id == building.id and owner == meter { draft } else { none }
 }
 
-pub fn is_begun(building: Building, meter: Meter) -> Bool {
-  @jotted is some((id, owner, _)) and id == building.id and owner == meter
+pub fn is_begun(building: Building, meter: Meter) -> Bool { jotted_at(building, meter) is not none }
+
+pub fn draft_for(building: Building, meter: Meter) -> Draft {
+  if jotted_at(building, meter) is some(draft) { return draft }
+  if meter.register == :dials and @prefers_dials { Draft.blank_dials() } else { :typed([]) }
 }
 
 pub fn write(building: Building, meter: Meter, take draft: Draft) {
@@ -50,7 +52,7 @@ pub fn switch_input(building: Building, meter: Meter) {
 pub fn enter(building: Building, meter: Meter) {
   reading = draft_for(building, meter).reading(meter.register) else return
   clear()
-  round.enter(building, [Finding { meter, reading }])
+  round.enter(building, meter, reading)
 }
 
 pub fn undo(building: Building) {

@@ -3,7 +3,7 @@
 import ./rules/book { Book }
 import ./rules/building { Building }
 import ./rules/visit { Finding, Visit }
-import ./rules/meter { Meter, Replacement }
+import ./rules/meter { Meter, Reading, Replacement }
 import ./rules/tally { Tally }
 import ./basement
 import ./made_up_shelf { made_up_shelf }
@@ -71,8 +71,12 @@ fn change_visit(building: Building, change: pure fn(edit Visit)) {
   }
 }
 
-pub fn enter(building: Building, findings: [Finding]) {
-  change_visit(building, visit => visit.enter(building, findings))
+pub fn enter(building: Building, meter: Meter, reading: Reading) {
+  change_visit(building, visit => visit.enter(building, [Finding { meter, reading }]))
+}
+
+pub fn estimate(building: Building, meter: Meter) {
+  change_visit(building, visit => visit.enter(building, [Finding { meter, reading: none }]))
 }
 
 // Changes nothing if another tab has read or changed the meter since she saw it.

@@ -1,4 +1,3 @@
-import ./basement
 import ./dial_pad { DialPad }
 import ./gauge { Gauge }
 import ./keypad { Keypad }
@@ -15,8 +14,8 @@ import ./rules/meter { Meter }
 import ./rules/verdict { judge }
 import ./rules/visit { Progress }
 import ./save_warning { SaveWarning }
+import ./situation { Situation, Tag }
 import ./skyline { Skyline }
-import ./street
 import ./top_bar { TopBar }
 import ./torch { Torch }
 import ./wording
@@ -46,37 +45,46 @@ pub view VisitScreen(building: Building) {
 }
 
 view AtMeter(building: Building, meter: Meter, now: Progress) {
-  sight = if street.is_made_up(building) { some(basement.look_at(building, meter)) } else { none }
+  situation = Situation.at(building, meter, now)
 
   <div class="beam">
-    if sight is some(seen) {
-      <Torch key={meter.label} meter={meter} sight={seen}/>
-    } else {
-      <Placard key={meter.label} building={building} meter={meter} tally={now.tally}/>
+    match situation.beam {
+      :torch(sight) => <Torch key={meter.label} meter={meter} sight={sight}/>
+      :placard(can_replace, can_estimate) => <Placard
+        key={meter.label}
+        building={building}
+        meter={meter}
+        can_replace={can_replace}
+        can_estimate={can_estimate}
+      />
     }
-    // On a walk, the panel shows neither the earlier entry nor the guess, which could sway her eye.
-    if now.walk.has(meter.label) {
-      <p class="tag">"Read it afresh · {now.walk.size.with_noun("stop", "stops")} left"</p>
-    } else if now.tally.taken(meter) is some(taken) {
-      <p class="tag">"Entered as {meter.register.show(taken.reading)}"</p>
-    } else if sight is none and now.tally.has(meter) {
-      <p class="tag">"Estimated at {now.tally.use_of(meter).with_unit()}, until you read it"</p>
-    } else if sight is not none
-        and now.tally.has(building.main)
-        and not now.tally.is_complete(building) {
-      <button class="plain tag hurry" on.click={round.hurry(building)}>"Rush the rest »"</button>
-    }
+    if situation.tag is some(tag) { <CornerTag building={building} meter={meter} tag={tag}/> }
   </div>
   <div class="controls">
-    if sight is some(seen) and seen.reading is none {
-      <Locked building={building} meter={meter} is_estimated={now.tally.has(meter)}/>
-    } else {
-      draft = notepad.draft_for(building, meter)
-      <Readout meter={meter} draft={draft}/>
-      match draft {
-        :typed(_) => <Keypad building={building} meter={meter}/>
-        :dialed(_) => <DialPad key={meter.label} building={building} meter={meter}/>
-      }
+    match situation.controls {
+      :pad => <Pad building={building} meter={meter}/>
+      :locked_cupboard(is_estimated) =>
+        <Locked building={building} meter={meter} is_estimated={is_estimated}/>
     }
   </div>
+}
+
+view CornerTag(building: Building, meter: Meter, tag: Tag) {
+  match tag {
+    :reread(left) => <p class="tag">"Read it afresh · {left.with_noun("stop", "stops")} left"</p>
+    :entered(reading) => <p class="tag">"Entered as {meter.register.show(reading)}"</p>
+    :estimated(used) => <p class="tag">"Estimated at {used.with_unit()}, until you read it"</p>
+    :rush =>
+      <button class="plain tag hurry" on.click={round.hurry(building)}>"Rush the rest »"</button>
+  }
+}
+
+view Pad(building: Building, meter: Meter) {
+  draft = notepad.draft_for(building, meter)
+
+  <Readout meter={meter} draft={draft}/>
+  match draft {
+    :typed(_) => <Keypad building={building} meter={meter}/>
+    :dialed(_) => <DialPad key={meter.label} building={building} meter={meter}/>
+  }
 }
