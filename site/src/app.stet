@@ -2,7 +2,6 @@ import router
 import site
 import widgets/dialog
 import widgets/toasts
-import ./dial_pad { DialPad }
 import ./keyboard
 import ./keypad { EnterKey }
 import ./locked { Locked }
@@ -21,7 +20,7 @@ const config = site.Config { base: "./", offline: site.Offline {} }
 
 // Only the Enter key, a locked cupboard and rushing can make an entry, so no suggestion can.
 claim never uses Visit.enter except [notepad.enter, Locked, LockedKey, round.hurry]
-claim never uses notepad.enter except [EnterKey, DialPad, keyboard.press_enter]
+claim never uses notepad.enter except [EnterKey, keyboard.press_enter]
 
 // Nor can one change a meter, which only the form for a fitter's tag does.
 claim never uses Visit.replace_meter except [TagForm]

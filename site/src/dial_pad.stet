@@ -11,7 +11,7 @@ pub view DialPad(building: Building, meter: Meter) {
   var grip: Grip? = none
 
   <div class="dial-pad">
-    <div class="dials" on.keydown.enter.prevent={notepad.enter(building, meter)}>
+    <div class="dials">
       for place in 0..4 {
         <Dial building={building} meter={meter} place={place} grip={edit @grip}/>
       }

@@ -1,10 +1,11 @@
-// A real keyboard does what the keypad does.
+// A real keyboard does what the keypad does. All that decides where its Enter goes is in this file,
+// and `press_enter` has the rule. A dialog keeps its keys to itself, so none of them gets here.
 import page
 import widgets/shortcuts { Command }
 import ./notepad
 import ./round
 import ./rules/building { Building }
-import ./rules/meter { Digit }
+import ./rules/meter { Digit, Meter }
 import ./situation { Situation }
 
 type Press = digit(Digit) | erase | undo
@@ -48,16 +49,24 @@ pub fn press(building: Building, key: KeyEvent) {
     notepad.erase(building, meter)
   }
 
+  // Typing takes the focus from whatever she had clicked or tabbed to.
   @has_moved_focus = false
-
-  // A whole reading gives the focus to the Enter key. Until then, it mustn't stay on another.
-  if notepad.draft_for(building, meter).reading(meter.register) is none { Window.focus("reading") }
+  Window.focus(if notepad.reading_for(building, meter) is none { "reading" } else { "enter" })
 }
 
-// While there's a reading on the pad, Enter is for that, unless she has gone to another control.
+// The pad takes Enter while it has a reading, whole or not, unless she has gone by a key to a
+// control that has a use for Enter. In every other case, the browser presses the focused control.
 pub fn press_enter(building: Building, key: KeyEvent) {
   meter = round.visit_to(building).meter_in(building) else return
-  if @has_moved_focus or not notepad.is_begun(building, meter) { return }
+  if not notepad.is_begun(building, meter) { return }
+  is_plain_enter_at_dial = not key.shift and page.exists("[role=slider]:focus")
+  if @has_moved_focus and not is_plain_enter_at_dial { return }
   key.prevent_default()
   notepad.enter(building, meter)
+}
+
+// She may be pressing the keypad's digits by Tab and Enter. After the last, her next Enter then
+// presses the Enter key, and not that digit again.
+pub fn focus_enter_if_whole(building: Building, meter: Meter) {
+  if notepad.reading_for(building, meter) is not none { Window.focus("enter") }
 }

@@ -1,4 +1,5 @@
 import icons { Icon }
+import ./keyboard
 import ./notepad
 import ./rules/building { Building }
 import ./rules/meter { Meter }
@@ -9,7 +10,10 @@ pub view Keypad(building: Building, meter: Meter) {
       <button
         class="key"
         class.zero={digit == 0}
-        on.click={notepad.type_digit(building, meter, digit)}
+        on.click={
+          notepad.type_digit(building, meter, digit)
+          keyboard.focus_enter_if_whole(building, meter)
+        }
       >
         "{digit}"
       </button>
@@ -30,7 +34,7 @@ pub view EnterKey(building: Building, meter: Meter, ...button) {
   <button
     id="enter"
     class="key go"
-    disabled={notepad.draft_for(building, meter).reading(meter.register) is none}
+    disabled={notepad.reading_for(building, meter) is none}
     on.click={notepad.enter(building, meter)}
     ...
   >

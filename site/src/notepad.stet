@@ -3,7 +3,7 @@ import ./round
 import ./rules/building { Building }
 import ./rules/dials { Hand }
 import ./rules/draft { Draft }
-import ./rules/meter { Digit, Meter }
+import ./rules/meter { Digit, Meter, Reading }
 
 // The building's id is kept too, since two of her buildings can have meters that are just alike.
 var jotted: (Text, Meter, Draft)? = none
@@ -23,6 +23,11 @@ pub fn draft_for(building: Building, meter: Meter) -> Draft {
   if meter.register == :dials and @prefers_dials { Draft.blank_dials() } else { :typed([]) }
 }
 
+// This is none until the reading on the pad is whole.
+pub fn reading_for(building: Building, meter: Meter) -> Reading? {
+  draft_for(building, meter).reading(meter.register)
+}
+
 pub fn write(building: Building, meter: Meter, take draft: Draft) {
   @jotted = (building.id, meter, draft)
 }
@@ -31,9 +36,6 @@ pub fn clear() { @jotted = none }
 
 pub fn type_digit(building: Building, meter: Meter, digit: Digit) {
   write(building, meter, draft_for(building, meter).with_digit(meter.register, digit))
-
-  // With the focus there, a keyboard's Enter key enters the reading.
-  if draft_for(building, meter).reading(meter.register) is not none { Window.focus("enter") }
 }
 
 pub fn erase(building: Building, meter: Meter) {
@@ -50,7 +52,7 @@ pub fn switch_input(building: Building, meter: Meter) {
 }
 
 pub fn enter(building: Building, meter: Meter) {
-  reading = draft_for(building, meter).reading(meter.register) else return
+  reading = reading_for(building, meter) else return
   clear()
   round.enter(building, meter, reading)
 }
