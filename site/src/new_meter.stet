@@ -71,7 +71,7 @@ pub view TagForm(building: Building, meter: Meter, on.close) {
 }
 
 fn doubt_about(meter: Meter, final: Reading) -> Text {
-  counted = Amount.measured(meter.old_one_counted_at(final)).with_unit()
+  counted = Amount.measured(meter.taken_out_at(final).water()).with_unit()
   usual = Amount.measured(meter.usual_use()).with_unit()
   "The old meter counted {counted}, and the usual use is {usual} a month. Check the tag."
 }

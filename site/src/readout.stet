@@ -16,8 +16,8 @@ pub view Readout(meter: Meter, draft: Draft) {
         "Last {meter.register.show(meter.start)}"
       } else {
         "New at {meter.register.show(meter.start)}, old one used "
-        <Volume amount={Amount.measured(meter.carried_over())}/>
-        if meter.carried_over() < 0 { ", behind" }
+        <Volume amount={Amount.measured(meter.old_meter_water())}/>
+        if meter.old_meter_water() < 0 { ", behind" }
       }
       if meter.brought_forward != 0 {
         ", {Amount.measured(meter.brought_forward).figure()} brought forward"

@@ -78,15 +78,15 @@ pub fn remarks(building: Building, tally: Tally) -> List<Text> {
 fn remarks_on(meter: Meter, tally: Tally) -> List<Text> {
   if not tally.has(meter) { return [] }
   used = tally.use_of(meter).with_unit()
-  carried = Amount.measured(meter.carried_over()).with_unit()
+  carried = Amount.measured(meter.old_meter_water()).with_unit()
   var found = List<Text>()
   if meter.brought_forward != 0 {
     earlier = Amount.measured(meter.brought_forward).with_unit()
     found.push("has {earlier} brought forward from an earlier meter, to count in its catch-up")
   }
 
-  if meter.carried_over() < 0 {
-    behind = Amount.measured(-meter.carried_over()).with_unit()
+  if meter.old_meter_water() < 0 {
+    behind = Amount.measured(-meter.old_meter_water()).with_unit()
     found.push("had an old meter whose final reading is {behind} behind its last")
   }
 
@@ -111,7 +111,7 @@ fn remarks_on(meter: Meter, tally: Tally) -> List<Text> {
   }
 
   if meter.is_behind_at(taken.reading) {
-    behind = Amount.measured(-meter.turned_to(taken.reading)).with_unit()
+    behind = Amount.measured(-meter.present_meter_water(taken.reading)).with_unit()
     mark = if meter.replaced is none { "last" } else { "new meter’s first" }
     found.push("is {behind} behind its {mark} reading")
   }
@@ -132,7 +132,7 @@ fn remarks_on(meter: Meter, tally: Tally) -> List<Text> {
 fn already_charged(meter: Meter, tally: Tally) -> Text {
   charged = "was already charged {meter.charged().with_unit()} since its last reading"
   taken = tally.taken(meter) else return charged
-  counted = Amount.measured(meter.counted_at(taken.reading)).with_unit()
+  counted = Amount.measured(meter.total_water(taken.reading)).with_unit()
   used = tally.use_of(meter)
   outcome = if used.tenths < 0 { "it has a credit of" } else { "its use is" }
   "{charged}, and counted {counted}, so {outcome} {used.abs().with_unit()}"

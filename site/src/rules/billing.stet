@@ -1,6 +1,6 @@
 // Why no water is charged twice or lost, however many months a home is locked, and however often
 // its meter is replaced. Nothing here runs.
-import ./book { carried_forward, fitted }
+import ./book { fitted, in_next_month }
 import ./meter { Meter, Reading, Register, Replacement, max_months, turns, use_is_what_flowed }
 import ./tally { Tally }
 
@@ -46,7 +46,7 @@ spec fn through_present_meter(month: Month, unread: Int) -> Int {
 spec fn billed(meter: Meter, months: [Month]) -> Int {
   month = months.first() else return 0
   standing = fitted(meter, month.replacement)
-  month.tally.use_of(standing).tenths + billed(carried_forward(standing, month.tally), months[1..])
+  month.tally.use_of(standing).tenths + billed(in_next_month(standing, month.tally), months[1..])
 }
 
 // Straight after a real reading nothing is charged, brought forward or unread, so the uses are just
@@ -65,7 +65,7 @@ pub proof fn bills_add_up_to_the_water(meter: Meter, unread: Int, months: [Month
   through_old = if first.replacement is none { 0 } else { unread + first.water_before }
   through_new = through_present_meter(first, unread)
   still_unread = if first.tally.taken(meter) is none { through_new } else { 0 }
-  next = carried_forward(standing, first.tally)
+  next = in_next_month(standing, first.tally)
   if first.tally.taken(meter) is some(taken) {
     use_is_what_flowed(standing, through_old, through_new, taken.reading)
   }

@@ -60,7 +60,7 @@ pub fn Book.close_month(edit self, report: Str) -> Bool {
 
   claim every i, earlier in old @reports { @reports.get(i) == earlier }
 
-  // The next month starts unread, with no undo steps, and each meter is carried into it.
+  // The next month starts unread, with no undo steps, and each meter goes on into it.
   claim if result {
     @visit.now.tally.entries.is_empty() and not @visit.can_undo()
   }
@@ -76,8 +76,8 @@ pub fn Book.close_month(edit self, report: Str) -> Bool {
   ended = copy @visit.now.tally
   standing = @standing()
   if not judge(standing, ended).is_final() { return false }
-  main = carried_forward(standing.main, ended)
-  homes = standing.homes.map(home => carried_forward(home, ended))
+  main = in_next_month(standing.main, ended)
+  homes = standing.homes.map(home => in_next_month(home, ended))
   @building = Building { ..standing, main, homes }
   @visit = Visit()
   @reports.push(report)
@@ -88,13 +88,13 @@ spec fn follows(next: Building, closed: Building, tally: Tally) -> Bool {
   next.id == closed.id
     and next.name == closed.name
     and next.tolerance == closed.tolerance
-    and next.main == carried_forward(closed.main, tally)
+    and next.main == in_next_month(closed.main, tally)
     and next.homes.size == closed.homes.size
-    and every i, home in closed.homes { next.homes[i] == carried_forward(home, tally) }
+    and every i, home in closed.homes { next.homes[i] == in_next_month(home, tally) }
 }
 
 // The meter as the next month finds it.
-pub fn carried_forward(meter: Meter, tally: Tally) -> Meter {
+pub fn in_next_month(meter: Meter, tally: Tally) -> Meter {
   claim result.label == meter.label and result.register == meter.register
   claim result.replaced is none
   spec billed = tally.use_of(meter)
@@ -102,7 +102,7 @@ pub fn carried_forward(meter: Meter, tally: Tally) -> Meter {
     result.start == read.reading and result.estimates.is_empty() and result.brought_forward == 0
   } else {
     result.start == meter.start
-      and result.brought_forward == meter.brought_forward + meter.carried_over()
+      and result.brought_forward == meter.brought_forward + meter.old_meter_water()
       and result.estimates.size == meter.estimates.size + 1
       and result.charged().tenths == meter.charged().tenths + billed.tenths
   }
@@ -122,7 +122,7 @@ pub fn carried_forward(meter: Meter, tally: Tally) -> Meter {
     ..meter,
     replaced: none,
     estimates: meter.estimates + [u32(used.tenths)],
-    brought_forward: meter.brought_forward + meter.carried_over(),
+    brought_forward: meter.brought_forward + meter.old_meter_water(),
   }
 
   [_, second, third, fourth, fifth] = meter.history

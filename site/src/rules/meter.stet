@@ -1,5 +1,11 @@
 // A water meter, and how much water a reading of it stands for. Readings and volumes are whole
 // numbers of tenths of a cubic meter, so no sum is ever rounded.
+//
+// A home's `total_water` since it was last read has three parts, from the earliest:
+// - `brought_forward`, from meters that were taken out in earlier months, while it was locked
+// - `old_meter_water`, from the meter that was taken out this month
+// - `present_meter_water`, from the meter that's there now
+// Its use for the month is that total, less the estimates that it has been `charged`.
 import json { Json }
 import ./amount { Amount }
 
@@ -49,29 +55,39 @@ pub OldMeter is Json
 pub Replacement is Json
 pub Meter is Json
 
-fn Register.advance(self, from: Reading, to: Reading) -> Int {
-  (to - from + max_behind).floor_mod(@capacity) - max_behind
+// The water that takes a register from one figure to another. A figure that's up to 50.0 m³ behind
+// the first, through zero too, is negative water. Any other was reached by turning forward.
+fn Register.water_between(self, from: Reading, to: Reading) -> Int {
+  behind = (from - to).floor_mod(@capacity)
+  if behind <= max_behind { -behind } else { @capacity - behind }
 }
 
-// The water that has passed since it was last read, if the meter now shows `reading`.
-pub fn Meter.counted_at(self, reading: Reading) -> Int {
+pub fn OldMeter.water(self) -> Int { @register.water_between(@start, @final) }
+
+// What this month's old meter counted, which is nothing if there isn't one.
+pub fn Meter.old_meter_water(self) -> Int { @replaced?.water() else 0 }
+
+// What the meter that's there now has counted, if it shows `reading`.
+pub fn Meter.present_meter_water(self, reading: Reading) -> Int {
+  @register.water_between(@start, reading)
+}
+
+// All the water that has gone to its home since that was last read.
+pub fn Meter.total_water(self, reading: Reading) -> Int {
   // Only its own register and the old one can be behind, each by 50.0 m³ at most.
   claim result >= @brought_forward - 2 * 500
 
-  @brought_forward + @carried_over() + @turned_to(reading)
+  @brought_forward + @old_meter_water() + @present_meter_water(reading)
 }
-
-// The part of that water which this register counted.
-pub fn Meter.turned_to(self, reading: Reading) -> Int { @register.advance(@start, reading) }
 
 // What's left to charge of that water. It's negative, a credit, if the estimates were too high or
 // the register is behind.
-pub fn Meter.use_at(self, reading: Reading) -> Int { @counted_at(reading) - @charged().tenths }
+pub fn Meter.use_at(self, reading: Reading) -> Int { @total_water(reading) - @charged().tenths }
 
 pub fn Meter.marked_use_at(self, reading: Reading) -> Amount {
   claim result.tenths == @use_at(reading) and result.is_estimated == not @estimates.is_empty()
 
-  Amount.measured(@counted_at(reading)).minus(@charged())
+  Amount.measured(@total_water(reading)).minus(@charged())
 }
 
 pub fn Meter.charged(self) -> Amount {
@@ -79,12 +95,6 @@ pub fn Meter.charged(self) -> Amount {
 
   tenths = @estimates.sum(estimate => Int(estimate))
   if @estimates.is_empty() { Amount.measured(0) } else { Amount.estimated(tenths) }
-}
-
-// The water that the old meter counted before it was replaced.
-pub fn Meter.carried_over(self) -> Int {
-  removed = @replaced else return 0
-  removed.register.advance(removed.start, removed.final)
 }
 
 // The new meter that takes this one's place, and keeps its home's history and estimates.
@@ -100,15 +110,15 @@ pub fn Meter.replaced_by(self, replacement: Replacement) -> Meter {
   }
 }
 
-// What the meter that began the month counted, if it was taken out at `final`.
-pub fn Meter.old_one_counted_at(self, final: Reading) -> Int {
-  @old_register().advance(@replaced?.start else @start, final)
+// The meter that began the month, as it would be if it were taken out at `final`.
+pub fn Meter.taken_out_at(self, final: Reading) -> OldMeter {
+  OldMeter { register: @old_register(), start: @replaced?.start else @start, final }
 }
 
 pub fn Meter.is_wild_final(self, final: Reading) -> Bool {
   claim result == not @could_end_at(final)
 
-  not (0 <= @old_one_counted_at(final) <= 2 * @usual_use() * (1 + @estimates.size))
+  not (0 <= @taken_out_at(final).water() <= 2 * @usual_use() * (1 + @estimates.size))
 }
 
 // Whether the old meter turned forward, by no more than twice the usual use for this month and for
@@ -125,7 +135,7 @@ pub fn Meter.old_register(self) -> Register { @replaced?.register else @register
 pub fn Meter.is_behind_at(self, reading: Reading) -> Bool {
   claim result == (1 <= (@start - reading).floor_mod(@register.capacity) <= 500)
 
-  @turned_to(reading) < 0
+  @present_meter_water(reading) < 0
 }
 
 pub fn Meter.rolls_over_at(self, reading: Reading) -> Bool {

@@ -30,3 +30,10 @@ expect Register.drums.show(4573) == "0457.3"
 expect Register.dials.show(0) == "000.0"
 expect Register.drums.digits(4573) == [0, 4, 5, 7, 3]
 expect reading_of([0, 4, 5, 7, 3]) == 4573
+
+test "a register is behind by up to 50.0 m³, through zero too, and has rolled over beyond that" {
+  expect Register.dials.water_between(600, 100) == -500
+  expect Register.dials.water_between(600, 99) == 9499
+  expect Register.dials.water_between(2, 9502) == -500
+  expect Register.dials.water_between(2, 9501) == 9499
+}

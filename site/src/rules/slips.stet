@@ -90,7 +90,7 @@ fn Explanation.shift(self) -> Int {
   claim result == shift_of(@guesses)
 
   @guesses.sum(guess => {
-    more = guess.meter.counted_at(guess.likely) - guess.meter.counted_at(guess.entered)
+    more = guess.meter.total_water(guess.likely) - guess.meter.total_water(guess.entered)
     if guess.meter.label == main_label { more } else { -more }
   })
 }
@@ -347,7 +347,7 @@ fn read_twice(meter: Meter, tally: Tally, totals: Totals) -> Explanation? {
 
   entered = try unconfirmed_reading(meter, tally)
   capacity = meter.register.capacity
-  wanted = meter.turned_to(entered) + totals.gap.tenths
+  wanted = meter.present_meter_water(entered) + totals.gap.tenths
   least = if wanted >= -totals.tolerance.tenths { 0 } else { -max_behind }
   likely = (meter.start + wanted.clamp(least, capacity - max_behind - 1)).floor_mod(capacity)
   Explanation { guesses: [Guess { meter, slip: :neighbor_read_twice, entered, likely }] }
