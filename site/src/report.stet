@@ -2,6 +2,7 @@
 import ./rules/building { Building }
 import ./rules/tally { Tally }
 import ./rules/verdict { judge }
+import ./remarks
 import ./wording
 
 pub fn write(building: Building, tally: Tally) -> Text {
@@ -14,6 +15,6 @@ pub fn write(building: Building, tally: Tally) -> Text {
   })
 
   sum = "Homes {totals.homes.figure()} + gap {totals.gap.figure()} = main {totals.main.with_unit()}"
-  remarks = wording.remarks(building, tally)
-  [heading, lines.join("\n"), sum, remarks.join("\n")].join("\n\n").trim()
+  notes = remarks.write(building, tally)
+  [heading, lines.join("\n"), sum, notes.join("\n")].join("\n\n").trim()
 }

@@ -4,6 +4,7 @@ import widgets/toasts
 import ./leads { Leads }
 import ./ledger { Ledger }
 import ./notepad
+import ./remarks
 import ./report
 import ./round
 import ./rules/building { Building }
@@ -54,7 +55,7 @@ pub view Result(building: Building, tally: Tally, verdict: Verdict) {
       <Leads building={building} tally={tally} leads={walk.leads}/>
     }
     <ul class="remarks">
-      for remark in wording.remarks(building, tally) { <li>{remark}</li> }
+      for remark in remarks.write(building, tally) { <li>{remark}</li> }
     </ul>
     <div class="phone-only"><Ledger building={building} tally={tally} stops_ahead={[]}/></div>
   </section>

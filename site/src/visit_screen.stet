@@ -58,13 +58,18 @@ view AtMeter(building: Building, meter: Meter, now: Progress) {
         can_estimate={can_estimate}
       />
     }
-    if situation.tag is some(tag) { <CornerTag building={building} meter={meter} tag={tag}/> }
+    if situation.tag is some(tag) {
+      <CornerTag building={building} meter={meter} tag={tag}/>
+    }
   </div>
   <div class="controls">
     match situation.controls {
       :pad => <Pad building={building} meter={meter}/>
-      :locked_cupboard(is_estimated) =>
-        <Locked building={building} meter={meter} is_estimated={is_estimated}/>
+      :locked_cupboard(is_estimated) => <Locked
+        building={building}
+        meter={meter}
+        is_estimated={is_estimated}
+      />
     }
   </div>
 }
@@ -74,8 +79,9 @@ view CornerTag(building: Building, meter: Meter, tag: Tag) {
     :reread(left) => <p class="tag">"Read it afresh · {left.with_noun("stop", "stops")} left"</p>
     :entered(reading) => <p class="tag">"Entered as {meter.register.show(reading)}"</p>
     :estimated(used) => <p class="tag">"Estimated at {used.with_unit()}, until you read it"</p>
-    :rush =>
-      <button class="plain tag hurry" on.click={round.hurry(building)}>"Rush the rest »"</button>
+    :rush => <button class="plain tag hurry" on.click={round.hurry(building)}>
+      "Rush the rest »"
+    </button>
   }
 }
 

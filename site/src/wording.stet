@@ -1,6 +1,4 @@
 // The words and lamp colors that the page uses for what the rules find.
-import ./rules/amount { Amount }
-import ./rules/building { Building }
 import ./rules/meter { Meter }
 import ./rules/tally { Tally, Totals }
 import ./rules/verdict { Verdict }
@@ -67,73 +65,4 @@ pub fn advice(verdict: Verdict, totals: Totals) -> Text {
     :overcount =>
       "{finding}, even after rechecking. No leak can do that, so have the meters tested."
   }
-}
-
-// What the office should know about particular meters.
-pub fn remarks(building: Building, tally: Tally) -> List<Text> {
-  building.meters()
-    .flat_map(meter => remarks_on(meter, tally).map(words => "{meter.label} {words}."))
-}
-
-fn remarks_on(meter: Meter, tally: Tally) -> List<Text> {
-  if not tally.has(meter) { return [] }
-  used = tally.use_of(meter).with_unit()
-  carried = Amount.measured(meter.old_meter_water()).with_unit()
-  var found = List<Text>()
-  if meter.brought_forward != 0 {
-    earlier = Amount.measured(meter.brought_forward).with_unit()
-    found.push("has {earlier} brought forward from an earlier meter, to count in its catch-up")
-  }
-
-  if meter.old_meter_water() < 0 {
-    behind = Amount.measured(-meter.old_meter_water()).with_unit()
-    found.push("had an old meter whose final reading is {behind} behind its last")
-  }
-
-  if not meter.estimates.is_empty() { found.push(already_charged(meter, tally)) }
-  taken = tally.taken(meter) else {
-    found.push("was locked, so {used} is an estimate, and the gap rests on it")
-    if meter.replaced is not none {
-      found.push("has a new meter, and {carried} from the old one will count in its catch-up")
-    }
-
-    return found
-  }
-
-  if taken.reading != taken.first_reading {
-    (from, to) = (meter.register.show(taken.first_reading), meter.register.show(taken.reading))
-    found.push("was corrected from {from} to {to}")
-  }
-
-  if taken.is_confirmed { found.push("read the same twice") }
-  if meter.rolls_over_at(taken.reading) {
-    found.push("is below its last reading, which counts as a rollover")
-  }
-
-  if meter.is_behind_at(taken.reading) {
-    behind = Amount.measured(-meter.present_meter_water(taken.reading)).with_unit()
-    mark = if meter.replaced is none { "last" } else { "new meter’s first" }
-    found.push("is {behind} behind its {mark} reading")
-  }
-
-  if meter.replaced is not none {
-    found.push("has a new meter, and its use includes {carried} from the old one")
-  }
-
-  // A catch-up's credit is given above, with what was already charged.
-  if meter.use_at(taken.reading) < 0 and meter.estimates.is_empty() {
-    found.push("has a credit of {tally.use_of(meter).abs().with_unit()}")
-  }
-
-  if not meter.is_ordinary_at(taken.reading) { found.push("used {used}, which is far from usual") }
-  found
-}
-
-fn already_charged(meter: Meter, tally: Tally) -> Text {
-  charged = "was already charged {meter.charged().with_unit()} since its last reading"
-  taken = tally.taken(meter) else return charged
-  counted = Amount.measured(meter.total_water(taken.reading)).with_unit()
-  used = tally.use_of(meter)
-  outcome = if used.tenths < 0 { "it has a credit of" } else { "its use is" }
-  "{charged}, and counted {counted}, so {outcome} {used.abs().with_unit()}"
 }
