@@ -116,7 +116,7 @@ and they leave out three things:
 | An idle page stops drawing | | site/test/idle.mjs finds no endless animation in the style sheets, and sees the street, a meter, the result and a walk come to rest |
 | The page opens offline | | site/test/offline.mjs loads a build of the site, stops the server, restarts Chromium and finishes a building. own_building.mjs adds one of her own offline, closes a month, replaces a meter, and finds it all after Chromium is killed |
 | Entries aren't lost | | site/test/killed.mjs kills Chromium two seconds after an entry, and finds the tally and its undo steps. Every screen warns while a save has failed. A building that was saved before "New meter" existed opens with its month, undo steps and reports |
-| What another tab has saved wins | Given what's saved, a tab's unsaved change is kept if that's a copy which it began from, and otherwise gives way | That it's checked before each save, and the notices. Two tabs are compared with a model, through drawn readings, closed months, removals and failed saves. site/test/behind.mjs has a tab that never hears of the other's save |
+| What another tab has saved wins | Given what's saved, a tab's unsaved change is kept if that's a copy which it began from, and otherwise gives way | That it's checked before each save, and the notices. Two tabs are compared with a model, through drawn readings, closed months, removals and failed saves. site/test/frozen_tab.mjs has a tab that never hears of the other's save |
 | A lost round is announced | | For several kinds of damaged save, at the street and at a building, through entries, reloads, a second tab and failed saves |
 
 Some things are checked as values are made: that no two of a building's meters share a label, that

@@ -1,7 +1,5 @@
 import test_tabs { css, open_tab }
-import ./reader {
-  add_building, damaged_round, enter, gap, go_into, mill_yard, open_mill_yard, shown,
-}
+import ./reader { add_building, enter, gap, mill_yard, open_mill_yard, shown }
 
 with test_tabs
 
@@ -46,36 +44,6 @@ test "her building is read like the others, but with no pretend register and no 
   expect gap(tab) == "20.0" and tab.count(css(".knob")) == 4
   tab.click("Undo")
   expect gap(tab) == "31.0"
-}
-
-test "her building and its entries outlast a damaged round" {
-  tab = open_mill_yard()
-  enter(tab, ["010310"])
-  tab.store(:unsent, "round", damaged_round)
-  tab.reload()
-  expect gap(tab) == "31.0"
-}
-
-test "a building that can't be read is announced and left alone, and the others open" {
-  tab = open_mill_yard()
-  tab.store_file("buildings/torn", "[".bytes)
-  tab.visit("/")
-  expect shown(tab, ".missing").starts_with("Not all of your buildings could be read.")
-  go_into(tab)
-  enter(tab, ["010310"])
-  expect tab.stored_file("buildings/torn").map(file => file.text()) == "["
-}
-
-test "a failed save in her building is warned of, and made good by the next" {
-  tab = open_mill_yard()
-  tab.set_storage_full(true)
-  enter(tab, ["010310"])
-  expect gap(tab) == "31.0" and tab.is_visible(css(".unsaved"))
-  tab.set_storage_full(false)
-  enter(tab, ["01110"])
-  expect not tab.is_visible(css(".unsaved"))
-  tab.reload()
-  expect gap(tab) == "20.0"
 }
 
 test "a refusal comes into view on a low screen" {

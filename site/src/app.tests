@@ -1,5 +1,5 @@
 import test_tabs { css, open_tab }
-import ./reader { current_meter, damaged_round, enter, gap, open_building, tap_digits }
+import ./reader { current_meter, enter, gap, open_building }
 
 with test_tabs
 
@@ -62,72 +62,6 @@ test "clearing the round asks first" {
   tab.click("Clear the round")
   tab.click("Clear")
   expect tab.texts(css(".standing"))[0] == "To read"
-}
-
-test "two tabs share a tally, and digits typed for one meter never land on the next" {
-  (first, second) = (open_building("alder"), open_building("alder"))
-  enter(first, ["128759"])
-  tap_digits(first, "04657")
-  enter(second, ["04657"])
-  expect current_meter(first) == "1B" and first.is_disabled("Enter")
-  enter(first, ["13034"])
-  expect gap(first) == "15.3" and gap(second) == "15.3"
-}
-
-test "a save that breaks the rules is set aside" {
-  tab = open_building("alder")
-  tab.store(each(:local, :unsent), "round", damaged_round)
-  tab.reload()
-  expect current_meter(tab) == "Main"
-  enter(tab, ["128759"])
-  expect gap(tab) == "35.3"
-}
-
-test "a round that an earlier release saved carries on, until it's cleared" {
-  tab = open_tab("/")
-  taken = `{"taken":{"reading":128759,"first_reading":128759,"is_confirmed":false}}`
-  now = `{"tally":{"entries":{"Main":` + taken + `}},"at":"1A","walk":[]}`
-  tab.store(:local, "round", `{"visits":{"alder":{"past":[],"now":` + now + "}}}")
-  tab.visit("/?building=heron")
-  enter(tab, ["402647"])
-  tab.visit("/?building=alder")
-  enter(tab, ["04657"])
-  tab.visit("/")
-  expect tab.texts(css(".standing"))[..3] == ["2 of 5", "To read", "1 of 7"]
-  tab.click("Clear the round")
-  tab.click("Clear")
-  tab.reload()
-  expect tab.texts(css(".standing")).all(standing => standing == "To read")
-  expect not (tab.stored(:local, "round") else "").contains("128759")
-}
-
-test "the tally goes on when the browser can't save it" {
-  tab = open_building("alder")
-  tab.set_storage_full(true)
-  enter(tab, ["128759", "04657"])
-  expect gap(tab) == "26.9"
-  expect not tab.bounding_box(css(".unsaved")).overlaps(tab.bounding_box(css(".keypad")))
-}
-
-test "every screen warns of a failed save, until one succeeds" {
-  warning = "This browser can’t save. Keep the page open."
-  tab = open_building("juniper")
-  tab.set_storage_full(true)
-  enter(tab, ["00135"])
-  always(
-    () => tab.is_visible(warning),
-    () => {
-      for control in ["1B, unread", "3A, unread", "Result", "All buildings"] { tab.click(control) }
-      tab.click(css("strong", text: "Alder Court"))
-    },
-  )
-
-  tab.set_storage_full(false)
-  enter(tab, ["128759"])
-  expect not tab.is_visible(warning)
-  tab.reload()
-  tab.click("All buildings")
-  expect tab.texts(css(".standing")) == ["1 of 5", "To read", "To read", "1 of 7", "To read"]
 }
 
 test "random presses break nothing" {

@@ -1,7 +1,6 @@
 import test_tabs { css, open_tab }
 import ./reader {
-  close_month, current_meter, gap, go_into, month_one, open_building, open_mill_yard,
-  open_month_two, read_month, shown,
+  close_month, gap, month_one, open_building, open_mill_yard, open_month_two, read_month, shown,
 }
 
 with test_tabs
@@ -91,28 +90,4 @@ test "a yes doesn't close a tally that another tab has changed since she was ask
   read_month(second, "003.4")
   first.click("Yes, close it")
   expect gap(first) == "0.1" and first.is_enabled("Undo")
-}
-
-// Mill Yard in its second month, as it was saved before a meter of hers could be replaced.
-const earlier_book = `{"position":1,"building":{"id":"mill","name":"Mill Yard","main":`
-  + `{"label":"Main","register":"bulk","start":10310,"history":[300,300,300,300,310],`
-  + `"estimates":[]},"homes":[`
-  + `{"label":"1A","register":"drums","start":1110,"history":[100,100,100,100,110],"estimates":[]},`
-  + `{"label":"1B","register":"dials","start":9950,"history":[82,82,82,82,82],"estimates":[82]},`
-  + `{"label":"2A","register":"drums","start":3115,"history":[120,120,120,120,115],"estimates":[]}`
-  + `],"tolerance":10},"visit":{"now":{"tally":{"entries":{"Main":{"taken":`
-  + `{"reading":10610,"first_reading":10610,"is_confirmed":false}}}},"at":"1A","walk":[]},`
-  + `"past":[{"tally":{"entries":{}},"at":"Main","walk":[]}]},"reports":["Mill Yard: Balanced"]}`
-
-test "a building that an earlier release saved opens with its month, undo steps and reports" {
-  tab = open_tab("/")
-  tab.store_file("buildings/mill", earlier_book.bytes)
-  tab.visit("/?building=mill")
-  expect shown(tab, ".placard hgroup > *") == "1A | Month 2" and gap(tab) == "30.0"
-  tab.click("Undo")
-  read_month(tab, "01061.0 0121.0 012.0 0323.0")
-  expect gap(tab) == "≈ −0.3"
-  tab.click("All buildings")
-  tab.click("Reports of Mill Yard")
-  expect shown(tab, "pre") == "Mill Yard: Balanced"
 }

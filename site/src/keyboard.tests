@@ -1,13 +1,39 @@
 import test_tabs { BrowserTab, css }
 import ./reader {
-  current_meter, final_field, first_field, gap, open_building, open_mill_yard, read_month, shown,
-  tap_digits, type_month,
+  current_meter, enter, final_field, first_field, gap, open_building, open_mill_yard, read_month,
+  shown, tap_digits, type_month,
 }
 
 with test_tabs
 
 fn press_each(tab: BrowserTab, keys: Str) {
   for key in keys.words() { tab.press(key) }
+}
+
+test "a visit can be typed on a keyboard, even at a dial meter" {
+  tab = open_building("foundry")
+  press_each(tab, "6 1 6 9 backspace 8 2 enter enter 2 7 8 9 enter 0 0 4 7 enter")
+  expect gap(tab) == "28.6" and current_meter(tab) == "2A"
+  tab.press("ctrl+z")
+  expect gap(tab) == "37.1" and current_meter(tab) == "1B"
+}
+
+test "the keyboard still works once the Enter key that had the focus is disabled" {
+  tab = open_building("alder")
+
+  // This moves the test to Chromium, whose focus is what matters here.
+  tab.set_reduced_motion(true)
+  press_each(tab, "1 2 8 7 5 9 enter 0 4 6 5 5 backspace 7 enter")
+  expect gap(tab) == "26.9"
+}
+
+test "holding Ctrl+Z undoes just one step" {
+  tab = open_building("alder")
+  enter(tab, ["128759", "04657", "13034"])
+  tab.key_down("Control")
+  tab.key_down("z")
+  for _ in 0..5 { tab.key_repeat("z") }
+  expect gap(tab) == "26.9"
 }
 
 // Reduced motion moves a test to Chromium, whose focus is what matters here.

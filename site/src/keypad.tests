@@ -1,7 +1,6 @@
 import test_tabs { css }
 import ./reader {
-  add_building, current_meter, enter, gap, go_into, open_building, open_mill_yard, shown,
-  tap_digits,
+  add_building, current_meter, enter, go_into, open_building, open_mill_yard, shown, tap_digits,
 }
 
 with test_tabs
@@ -59,26 +58,6 @@ test "Enter moves under the left thumb, and stays there" {
   expect tab.bounding_box("Enter").x < tab.bounding_box(css(".zero")).x
 }
 
-test "a visit can be typed on a keyboard, even at a dial meter" {
-  tab = open_building("foundry")
-  for key in "6 1 6 9 backspace 8 2 enter enter 2 7 8 9 enter 0 0 4 7 enter".words() {
-    tab.press(key)
-  }
-
-  expect gap(tab) == "28.6" and current_meter(tab) == "2A"
-  tab.press("ctrl+z")
-  expect gap(tab) == "37.1" and current_meter(tab) == "1B"
-}
-
-test "the keyboard still works once the Enter key that had the focus is disabled" {
-  tab = open_building("alder")
-
-  // This moves the test to Chromium, whose focus is what matters here.
-  tab.set_reduced_motion(true)
-  for key in "1 2 8 7 5 9 enter 0 4 6 5 5 backspace 7 enter".words() { tab.press(key) }
-  expect gap(tab) == "26.9"
-}
-
 test "the history's bars are the last five months, and then this one" {
   tab = open_building("alder")
   tab.set_reduced_motion(true)
@@ -110,15 +89,6 @@ test "undoing or starting over leaves no half-typed reading behind" {
   }
 
   expect current_meter(tab) == "Main" and shown(tab, ".draft") == "_____._"
-}
-
-test "holding Ctrl+Z undoes just one step" {
-  tab = open_building("alder")
-  enter(tab, ["128759", "04657", "13034"])
-  tab.key_down("Control")
-  tab.key_down("z")
-  for _ in 0..5 { tab.key_repeat("z") }
-  expect gap(tab) == "26.9"
 }
 
 test "half a reading waits at its meter while she uses the estimate at a locked cupboard" {

@@ -5,6 +5,8 @@ import test_tabs { BoundingBox, BrowserTab, css, open_tab, role }
 pub const damaged_round = `{"visits":{"alder":{"past":[],"now":`
   + `{"tally":{"entries":{"Main":"estimated"}},"at":"1A","walk":[]}}}}`
 
+pub const cant_save = "This browser can’t save. Keep the page open."
+
 pub fn open_building(id: Str) -> BrowserTab {
   tab = open_tab("/?building={id}")
   tab.resize(390, 760)

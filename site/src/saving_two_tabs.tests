@@ -1,14 +1,13 @@
-// A tab whose save has failed, and which another tab may have got ahead of since.
+// Two tabs that change the same buildings, above all after a save has failed in one of them.
 import random
 import test_tabs { BrowserTab, css, open_tab }
 import ./reader {
-  add_building, close_month, gap, go_into, open_building, open_mill_yard, read_month, shown,
-  type_month,
+  add_building, cant_save, close_month, current_meter, enter, gap, go_into, open_building,
+  open_mill_yard, read_month, shown, tap_digits, type_month,
 }
 
 with test_tabs
 
-const warning = "This browser can’t save. Keep the page open."
 const dropped = "Another tab changed the same building, so this tab’s unsaved entries were dropped."
 
 fn alerts(tab: BrowserTab) -> Text { shown(tab, "p[role=alert], [role=alert] p") }
@@ -17,7 +16,7 @@ fn read_unsaved(tab: BrowserTab, entries: Str) {
   tab.set_storage_full(true)
   read_month(tab, entries)
   tab.set_storage_full(false)
-  expect alerts(tab) == warning
+  expect alerts(tab) == cant_save
 }
 
 fn open_with_unsaved_1a() -> BrowserTab {
@@ -28,6 +27,16 @@ fn open_with_unsaved_1a() -> BrowserTab {
 }
 
 fn tap_main(tab: BrowserTab) { tab.click(css("#lamp-0")) }
+
+test "two tabs share a tally, and digits typed for one meter never land on the next" {
+  (first, second) = (open_building("alder"), open_building("alder"))
+  enter(first, ["128759"])
+  tap_digits(first, "04657")
+  enter(second, ["04657"])
+  expect current_meter(first) == "1B" and first.is_disabled("Enter")
+  enter(first, ["13034"])
+  expect gap(first) == "15.3" and gap(second) == "15.3"
+}
 
 test "a tab that's behind can't erase the months that another has closed" {
   first = open_with_unsaved_1a()
@@ -103,7 +112,7 @@ test "a tab that's behind doesn't write over a building that it can't read" {
   key = "buildings/{tab.address().cut('=').1 else ""}"
   tab.store_file(key, "[]".bytes)
   read_month(tab, "003.4")
-  expect alerts(tab) == warning and tab.stored_file(key).map(file => file.text()) == "[]"
+  expect alerts(tab) == cant_save and tab.stored_file(key).map(file => file.text()) == "[]"
 }
 
 test "another tab's save wins in a made-up building too" {
@@ -222,7 +231,7 @@ test "whichever saves fail, each tab shows what's saved, under its entries that 
     for t, tab in tabs {
       for b, name in names { expect_to_show(tab, name, unsaved[t].get(b) else saved[b]) }
       expect alerts(tab).contains(dropped) == has_lost[t]
-      expect alerts(tab).contains(warning) == not unsaved[t].is_empty()
+      expect alerts(tab).contains(cant_save) == not unsaved[t].is_empty()
     }
   }
 
