@@ -1,8 +1,8 @@
 // Mill Yard's months after a home was locked. In `open_month_two` that was 1B, charged ≈ 8.2.
 import test_tabs { BrowserTab, css }
 import ./reader {
-  close_month, figures, give_new_meter, insist_on_new_meter, open_mill_yard, open_month_two,
-  read_month, shown, tap_digits, type_month,
+  close_month, figures, give_new_meter, insist_on_new_meter, ledger_lines, open_mill_yard,
+  open_month_two, read_month, shown, tap_digits, type_month,
 }
 
 with test_tabs
@@ -18,7 +18,7 @@ test "a home is caught up through a rollover, and the month after that has no ma
   tab.click("Enter")
   read_month(tab, "0323.0")
   expect figures(tab) == caught_up
-  expect tab.texts(css("td"))[8..12] == ["1B", "995.0", "012.0", "≈ 8.8"]
+  expect ledger_lines(tab)[2] == "1B | 995.0 | 012.0 | ≈ 8.8"
   expect tab.texts(css(".remarks li"))[0]
     == "1B was already charged ≈ 8.2 m³ since its last reading, "
       + "and counted 17.0 m³, so its use is ≈ 8.8 m³."
@@ -34,7 +34,8 @@ test "a slip in a catch-up is suggested, and keeps the month open until it's put
   tab = open_month_two()
   read_month(tab, "01061.0 0121.0 021.0 0323.0")
   expect figures(tab) == "≈ −9.3 | 30.0 | ≈ 39.3 | ≈ 3.0 | Recheck needed"
-  expect tab.texts(css("td"))[11] == "≈ 17.8" and not tab.is_visible("Close the month")
+  expect ledger_lines(tab)[2] == "1B | 995.0 | 021.0 | ≈ 17.8"
+  expect not tab.is_visible("Close the month")
 
   // This guess comes before the true 012.0, since its use is nearer to the usual.
   expect shown(tab, "ol li:first-child > *")
@@ -89,7 +90,7 @@ test "a home with a new meter can be locked, and the old one's water is charged 
   give_new_meter(tab, "001.0", "0000.5")
   read_month(tab, "locked 0311.5")
   expect figures(tab) == "≈ 0.3 | 31.0 | ≈ 30.7 | ≈ 3.0 | Balanced"
-  expect tab.texts(css("td"))[8..12] == ["1B", "new 0000.5", "locked", "≈ 8.2"]
+  expect ledger_lines(tab)[2] == "1B | new 0000.5 | locked | ≈ 8.2"
   expect tab.texts(css(".remarks li"))[1]
     == "1B has a new meter, and 6.0 m³ from the old one will count in its catch-up."
 
@@ -128,7 +129,7 @@ test "a new meter that's given after the estimate, and never read, has its water
   read_month(tab, "01061.0")
   expect shown(tab, ".records") == "Last 0000.5, 6.0 brought forward, ≈ 10.0 already charged"
   read_month(tab, "0015.5 011.6 0323.0")
-  expect tab.texts(css("td"))[4..8] == ["1A", "0000.5", "0015.5", "≈ 11.0"]
+  expect ledger_lines(tab)[1] == "1A | 0000.5 | 0015.5 | ≈ 11.0"
   expect figures(tab) == "≈ −0.7 | 30.0 | ≈ 30.7 | ≈ 3.5 | Balanced"
 }
 
@@ -169,6 +170,6 @@ test "after six locked months, the catch-up allows a quarter of all six estimate
   }
 
   type_month(tab, "01225.0 0170.0 051.0 0384.0")
-  expect tab.texts(css("td"))[4..8] == ["1A", "0100.0", "0170.0", "≈ 10.0"]
+  expect ledger_lines(tab)[1] == "1A | 0100.0 | 0170.0 | ≈ 10.0"
   expect figures(tab) == "≈ 15.0 | 45.0 | ≈ 30.0 | ≈ 16.0 | Balanced"
 }

@@ -1,17 +1,13 @@
 import random
-import test_tabs { BoundingBox, BrowserTab, css, open_tab }
+import test_tabs { BrowserTab, css, open_tab }
 import ./reader {
-  add_building, close_month, current_meter, encloses, enter, enter_rightly, go_into, open_building,
-  shown, type_month,
+  add_building, close_month, current_meter, encloses, enter, enter_rightly, go_into, ledger_lines,
+  ledger_rows, open_building, shown, type_month, window_box,
 }
 import ./rules/listing { max_homes }
 import ./street
 
 with test_tabs
-
-fn lines(tab: BrowserTab) -> List<Text> {
-  tab.texts(css("td")).chunks(4).map(cells => cells.join(" | "))
-}
 
 fn read_heron_wharf() -> BrowserTab {
   tab = open_building("heron")
@@ -24,7 +20,7 @@ fn read_heron_wharf() -> BrowserTab {
 test "the ledger has a line for each meter, on a phone and on a desk" {
   tab = read_heron_wharf()
   tab.resize(each(390, 1280), 800)
-  expect lines(tab) == [
+  expect ledger_lines(tab) == [
     "Main | 40211.8 | 40264.7 | 52.9",
     "1A | 3315.0 | 3324.2 | 9.2",
     "1B | 1880.4 | locked | ≈ 7.4",
@@ -67,11 +63,11 @@ test "a wide window's ledger hides the stops of a walk, until she gives it up" {
   tab.resize(1280, 800)
   enter(tab, ["128759", "04657", "13304", "08397", "20869"])
   tab.click("Recheck 1B → Main")
-  expect lines(tab)[..3]
+  expect ledger_lines(tab)[..3]
     == ["Main | 12840.6 | reread | ?", "1A | 0457.3 | 0465.7 | 8.4", "1B | 1291.8 | reread | ?"]
   expect shown(tab, ".sum") == "Homes 61.9 m³ + Gap −26.6 m³ = Main 35.3 m³"
   tab.click("Result")
-  expect lines(tab)[..3] == [
+  expect ledger_lines(tab)[..3] == [
     "Main | 12840.6 | 12875.9 | 35.3",
     "1A | 0457.3 | 0465.7 | 8.4",
     "1B | 1291.8 | 1330.4 | 38.6",
@@ -85,18 +81,20 @@ test "on any walk, the page shows a reading exactly when its meter isn't a stop 
   enter_rightly(tab)
   tab.click("Rush the rest »")
   while shown(tab, ".findings h2") == "Recheck needed" {
-    before = tab.texts(css("td"))
+    before = ledger_rows(tab)
     tab.click(css(".next .go"))
     tab.reload()
     while tab.is_visible(css(".torch")) {
       (ahead, page) = (tab.texts(css(".on-walk span")), shown(tab, ".app"))
-      now = tab.texts(css("td"))
-      for i, cells in now.chunks(4) {
+      now = ledger_rows(tab)
+      for i, cells in now {
         expect (cells[2..] == ["reread", "?"]) == ahead.has(cells[0])
 
         // If she confused two neighbors, a stop's entry may rightly be on the other's line.
-        entry = before[4 * i + 2]
-        if ahead.has(cells[0]) and not now.has(entry) { expect not page.contains(entry) }
+        entry = before[i][2]
+        if ahead.has(cells[0]) and not now.any(row => row.has(entry)) {
+          expect not page.contains(entry)
+        }
       }
 
       enter_rightly(tab)
@@ -130,10 +128,10 @@ test "scrolling alone reaches each of thirty homes' lines and then the sum, on a
   tab.resize(width, height)
   read_long_row(tab)
   expect shown(tab, ".findings h2") == "Balanced"
-  expect lines(tab) == ["Main | 01000.0 | 01300.0 | 300.0"] + usual_lines(30)
+  expect ledger_lines(tab) == ["Main | 01000.0 | 01300.0 | 300.0"] + usual_lines(30)
   expect shown(tab, ".sum") == "Homes 300.0 m³ + Gap 0.0 m³ = Main 300.0 m³"
 
-  window = BoundingBox { x: 0.0, y: 0.0, width: F64(width), height: F64(height) }
+  window = window_box(width, height)
   view = tab.bounding_box(css(pane))
   expect encloses(window, view)
 
@@ -154,7 +152,7 @@ test "the ledger has the last of twenty-five homes" {
   set_time_limit(120s)
   tab = open_long_row(homes: 25)
   type_month(tab, "01250.0 " + "0110.0 ".repeat(25))
-  expect lines(tab) == ["Main | 01000.0 | 01250.0 | 250.0"] + usual_lines(25)
+  expect ledger_lines(tab) == ["Main | 01000.0 | 01250.0 | 250.0"] + usual_lines(25)
   expect shown(tab, ".sum") == "Homes 250.0 m³ + Gap 0.0 m³ = Main 250.0 m³"
 }
 
@@ -162,37 +160,37 @@ test "a late home's line is marked when it's locked, and again when it's caught 
   set_time_limit(120s)
   tab = open_long_row()
   read_long_row(tab, home: 27, other: "locked")
-  expect lines(tab).get(27) == "H27 | 0100.0 | locked | ≈ 10.0"
+  expect ledger_lines(tab).get(27) == "H27 | 0100.0 | locked | ≈ 10.0"
   expect shown(tab, ".sum") == "Homes ≈ 300.0 m³ + Gap ≈ 0.0 m³ = Main 300.0 m³"
   expect tab.texts(css(".gauge dd")).last() == "≈ 3.5 m³"
   close_month(tab)
   type_month(tab, "01600.0 " + "0120.0 ".repeat(30))
-  expect lines(tab).get(27) == "H27 | 0100.0 | 0120.0 | ≈ 10.0"
-  expect lines(tab).get(30) == "H30 | 0110.0 | 0120.0 | 10.0"
+  expect ledger_lines(tab).get(27) == "H27 | 0100.0 | 0120.0 | ≈ 10.0"
+  expect ledger_lines(tab).get(30) == "H30 | 0110.0 | 0120.0 | 10.0"
 }
 
 test "a late home's line is hidden while it's a stop, and then has its new reading" {
   set_time_limit(120s)
   tab = open_long_row()
   read_long_row(tab, home: 28, other: "0117.0")
-  expect lines(tab).get(28) == "H28 | 0100.0 | 0117.0 | 17.0"
+  expect ledger_lines(tab).get(28) == "H28 | 0100.0 | 0117.0 | 17.0"
   expect shown(tab, ".sum") == "Homes 307.0 m³ + Gap −7.0 m³ = Main 300.0 m³"
   tab.click(css(".next .go"))
-  expect lines(tab).get(28) == "H28 | 0100.0 | reread | ?"
+  expect ledger_lines(tab).get(28) == "H28 | 0100.0 | reread | ?"
   expect current_meter(tab) == "H28"
   type_month(tab, "0110.0")
-  expect lines(tab).get(28) == "H28 | 0100.0 | 0110.0 | 10.0"
+  expect ledger_lines(tab).get(28) == "H28 | 0100.0 | 0110.0 | 10.0"
 }
 
 test "the last home's line has dashes until it's read, and again after an undo" {
   tab = open_long_row()
   type_month(tab, "01300.0")
-  expect lines(tab).size == 31 and lines(tab)[30] == "H30 | 0100.0 | – | –"
+  expect ledger_lines(tab).size == 31 and ledger_lines(tab)[30] == "H30 | 0100.0 | – | –"
   tab.click("H30, unread")
   type_month(tab, "0110.0")
-  expect lines(tab)[30] == "H30 | 0100.0 | 0110.0 | 10.0"
+  expect ledger_lines(tab)[30] == "H30 | 0100.0 | 0110.0 | 10.0"
   tab.click("Undo")
-  expect lines(tab)[30] == "H30 | 0100.0 | – | –"
+  expect ledger_lines(tab)[30] == "H30 | 0100.0 | – | –"
 }
 
 // A printed volume, such as "≈ −8.4 m³", in tenths. An unread meter's dash counts for nothing.
@@ -203,7 +201,7 @@ fn tenths_in(figure: Str) -> Int {
 }
 
 fn expect_a_whole_ledger(tab: BrowserTab, labels: List<Text>) {
-  rows = tab.texts(css("td")).chunks(4).map(cells => (cells[0], cells[3]))
+  rows = ledger_rows(tab).map(cells => (cells[0], cells[3]))
   expect rows.map(row => row.0) == labels
   stops = tab.texts(css(".on-walk span"))
   expect rows.filter(row => row.1 == "?").map(row => row.0) == stops

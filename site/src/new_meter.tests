@@ -1,16 +1,13 @@
-import test_tabs { BoundingBox, BrowserTab, css, open_tab }
+import test_tabs { BrowserTab, css, open_tab }
 import ./reader {
   close_month, current_meter, encloses, figures, final_field, first_field, gap, give_new_meter,
-  go_into, insist_on_new_meter, open_building, open_mill_yard, read_month, shown, tap_digits,
+  go_into, insist_on_new_meter, ledger_lines, open_building, open_mill_yard, read_month, shown,
+  tap_digits, window_box,
 }
 
 with test_tabs
 
 const balanced = "0.1 | 31.0 | 30.9 | 1.0 | Balanced"
-
-fn ledger_line(tab: BrowserTab, position: Int) -> Text {
-  tab.texts(css("td"))[4 * position..4 * position + 4].join(" | ")
-}
 
 fn open_at_1a() -> BrowserTab {
   tab = open_mill_yard()
@@ -48,7 +45,7 @@ test "a home's use is what its old meter counted and what its new one has" {
   tab = open_with_new_1a()
   expect shown(tab, ".records, .usual") == "New at 0000.5, old one used 6.0 m³ | usually 10.0"
   read_month(tab, "0005.5 003.4 0311.5")
-  expect figures(tab) == balanced and ledger_line(tab, 1) == "1A | new 0000.5 | 0005.5 | 11.0"
+  expect figures(tab) == balanced and ledger_lines(tab)[1] == "1A | new 0000.5 | 0005.5 | 11.0"
   tab.click("Copy report")
   expect tab.copied() == first_report
   tab.click("All buildings")
@@ -63,7 +60,7 @@ test "in the next month it's an ordinary meter, and the closed month's report st
   expect shown(tab, ".records, .usual") == "Last 0005.5 | usually 10.2"
   read_month(tab, "0015.5 011.6 0323.0")
   expect figures(tab) == "0.3 | 30.0 | 29.7 | 1.0 | Balanced"
-  expect ledger_line(tab, 1) == "1A | 0005.5 | 0015.5 | 10.0" and not tab.screen().contains("new")
+  expect ledger_lines(tab)[1] == "1A | 0005.5 | 0015.5 | 10.0" and not tab.screen().contains("new")
   tab.click("All buildings")
   expect tab.texts(css(".name small"))[0] == "Month 2 · 3 homes · dials"
 
@@ -93,7 +90,7 @@ test "dials that rolled over give way to drums, and undo brings the dials back" 
 
   give_new_meter(tab, "001.0", "0000.0")
   read_month(tab, "0002.4 0311.5")
-  expect figures(tab) == balanced and ledger_line(tab, 2) == "1B | new 0000.0 | 0002.4 | 8.4"
+  expect figures(tab) == balanced and ledger_lines(tab)[2] == "1B | new 0000.0 | 0002.4 | 8.4"
   expect shown(tab, ".remarks li")
     == "1B has a new meter, and its use includes 6.0 m³ from the old one."
 }
@@ -103,14 +100,14 @@ test "drums can give way to dials, which then roll over" {
   give_new_meter(tab, "0106.0", "999.0")
   expect tab.count(css(".knob")) == 4
   read_month(tab, "004.0 003.4 0311.5")
-  expect figures(tab) == balanced and ledger_line(tab, 1) == "1A | new 999.0 | 004.0 | 11.0"
+  expect figures(tab) == balanced and ledger_lines(tab)[1] == "1A | new 999.0 | 004.0 | 11.0"
 }
 
 test "the main meter can be new too" {
   tab = open_mill_yard()
   give_new_meter(tab, "01012.0", "0000.0")
   read_month(tab, "0019.0 0111.0 003.4 0311.5")
-  expect figures(tab) == balanced and ledger_line(tab, 0) == "Main | new 0000.0 | 0019.0 | 31.0"
+  expect figures(tab) == balanced and ledger_lines(tab)[0] == "Main | new 0000.0 | 0019.0 | 31.0"
   tab.click("All buildings")
   expect tab.texts(css(".name small"))[0] == "Month 1 · 3 homes · dials · new meter"
   go_into(tab)
@@ -132,9 +129,9 @@ test "a new meter outlasts a reload, and can be undone, corrected and started ov
   expect figures(tab) == balanced
   start_over(tab)
   tab.resize(1280, 800)
-  expect ledger_line(tab, 1) == "1A | 0100.0 | – | –"
+  expect ledger_lines(tab)[1] == "1A | 0100.0 | – | –"
   tab.click("Undo")
-  expect figures(tab) == balanced and ledger_line(tab, 1) == "1A | new 0000.5 | 0005.5 | 11.0"
+  expect figures(tab) == balanced and ledger_lines(tab)[1] == "1A | new 0000.5 | 0005.5 | 11.0"
 }
 
 test "a correction starts from her figures, wants the old register's digits, and is one step" {
@@ -169,7 +166,7 @@ test "a slip in reading the new meter is suggested" {
   tab = open_with_new_1a()
   read_month(tab, "0050.5 003.4 0311.5")
   expect figures(tab) == "−44.9 | 31.0 | 75.9 | 1.0 | Recheck needed"
-  expect ledger_line(tab, 1) == "1A | new 0000.5 | 0050.5 | 56.0"
+  expect ledger_lines(tab)[1] == "1A | new 0000.5 | 0050.5 | 56.0"
   expect tab.texts(css(".guess"))[0] == "1A 0050.5 may be 0005.5"
   for _ in 0..2 {
     tab.click(css(".next .go"))
@@ -225,7 +222,7 @@ test "a home that was locked can get its new meter, and keeps its estimate until
   with_new_meter = "≈ 1.1 | {estimate} | New at 0000.5, old one used 6.0 m³"
   expect shown(tab, ".gap .segments, .tag, .records") == with_new_meter
   read_month(tab, "0005.5")
-  expect figures(tab) == balanced and ledger_line(tab, 1) == "1A | new 0000.5 | 0005.5 | 11.0"
+  expect figures(tab) == balanced and ledger_lines(tab)[1] == "1A | new 0000.5 | 0005.5 | 11.0"
   tab.click("1A, read")
   expect not tab.is_visible("New meter")
 
@@ -306,7 +303,7 @@ test "each estimated month allows as much again, and the question fits a small p
   // A correction is measured from the old meter's last reading too.
   give_new_meter(tab, "0140.1", "0000.5")
   expect question(tab).starts_with("The old meter counted 40.1 m³, and the usual use is 10.0 m³")
-  window = BoundingBox { x: 0.0, y: 0.0, width: F64(width), height: F64(height) }
+  window = window_box(width, height)
   box = tab.bounding_box(css("[role=alertdialog]"))
   parts = tab.bounding_boxes(css("[role=alertdialog] :is(h2, p, button)"))
   expect encloses(window, box) and parts.size == 4 and parts.all(part => encloses(box, part))

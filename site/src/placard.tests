@@ -1,6 +1,7 @@
-import test_tabs { css }
+import test_tabs
 import ./reader {
-  current_meter, figures, month_one, open_building, open_mill_yard, read_month, shown, tap_digits,
+  current_meter, figures, ledger_lines, month_one, open_building, open_mill_yard, read_month, shown,
+  tap_digits,
 }
 
 with test_tabs
@@ -14,7 +15,7 @@ test "a reading replaces a locked home's estimate as a first look, and each is o
   expect shown(tab, ".tag") == "Estimated at ≈ 8.2 m³, until you read it"
   read_month(tab, "003.4")
   expect figures(tab) == "0.1 | 31.0 | 30.9 | 1.0 | Balanced"
-  expect tab.texts(css("td"))[8..12] == ["1B", "995.0", "003.4", "8.4"]
+  expect ledger_lines(tab)[2] == "1B | 995.0 | 003.4 | 8.4"
   expect not tab.screen().contains("≈") and not tab.screen().contains("corrected")
 
   tab.reload()

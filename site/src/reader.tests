@@ -38,6 +38,17 @@ pub fn gap(tab: BrowserTab) -> Text { shown(tab, ".gap .segments") }
 
 pub fn current_meter(tab: BrowserTab) -> Text { shown(tab, ".lamp[aria-current] span") }
 
+// The ledger's rows, whose cells are the meter, its last reading, its entry and its use.
+pub fn ledger_rows(tab: BrowserTab) -> List<List<Text>> {
+  tab.texts(css("td")).chunks(4).map(cells => cells.map(cell => cell))
+}
+
+pub fn ledger_lines(tab: BrowserTab) -> List<Text> { ledger_rows(tab).map(row => row.join(" | ")) }
+
+pub fn window_box(width: Int, height: Int) -> BoundingBox {
+  BoundingBox { x: 0.0, y: 0.0, width: F64(width), height: F64(height) }
+}
+
 pub fn encloses(outer: BoundingBox, inner: BoundingBox) -> Bool {
   outer.x <= inner.x
     and outer.y <= inner.y

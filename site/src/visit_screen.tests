@@ -1,8 +1,8 @@
-import test_tabs { BoundingBox, BrowserTab, css, open_tab }
+import test_tabs { BrowserTab, css, open_tab }
 import ./reader {
   add_building, close_month, current_meter, damaged_round, drag, encloses, enter, gap,
   give_new_meter, go_into, insist_on_new_meter, mill_yard, open_building, point, read_month, shown,
-  tap_digits,
+  tap_digits, window_box,
 }
 
 with test_tabs
@@ -26,7 +26,7 @@ fn open_on(screen: Screen, building: Str, is_left_handed: Bool = false) -> Brows
 }
 
 fn expect_keys_to_fit(tab: BrowserTab, screen: Screen) {
-  window = BoundingBox { x: 0.0, y: 0.0, width: F64(screen.width), height: F64(screen.height) }
+  window = window_box(screen.width, screen.height)
 
   // A test's click scrolls to its key, so the page as a whole has to fit too.
   expect encloses(window, tab.bounding_box(css(".app")))
