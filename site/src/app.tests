@@ -72,15 +72,3 @@ test "random presses break nothing" {
   tab.run_random_steps(80)
   expect tab.count(css("h1")) == 1
 }
-
-test "every key is on the screen of a small phone, and large enough for a thumb" {
-  tab = open_building("tannery")
-  tab.resize(340, 620)
-  enter(tab, ["872189"])
-  tab.click(each("1A, unread", "1B, unread", "2B, unread", "Rush the rest »"))
-  expect not tab.overflows_horizontally(css("html"))
-  expect tab.count(css(".key")) > 0
-  for box in tab.bounding_boxes(css(".key")) {
-    expect box.y + box.height <= 620.0 and min(box.width, box.height) >= 44.0
-  }
-}

@@ -30,6 +30,7 @@ fn expect_keys_to_fit(tab: BrowserTab, screen: Screen) {
 
   // A test's click scrolls to its key, so the page as a whole has to fit too.
   expect encloses(window, tab.bounding_box(css(".app")))
+  expect not tab.overflows_horizontally(css("html")) and tab.count(css(".key")) > 0
   for key in tab.bounding_boxes(css(".key, .knob")) {
     expect encloses(window, key) and min(key.width, key.height) >= 44.0
   }
@@ -67,7 +68,6 @@ test "a dial meter is read by the dials on a small phone, either way up and with
 // All that she needs at a meter is whole, on the screen, and clear of everything else.
 fn expect_a_clear_view(tab: BrowserTab, screen: Screen) {
   expect_keys_to_fit(tab, screen)
-  expect not tab.overflows_horizontally(css("html"))
   register = ".drum rect, .dial circle, .dial .scale, .shackle, .placard h2"
   beam = tab.bounding_box(css(".beam"))
   for part in tab.bounding_boxes(css(register)) { expect encloses(beam, part) }
@@ -99,8 +99,8 @@ test "on any phone, nothing hides the gap, the register, her entry or a key" {
   expect_a_clear_view(tab, screen)
   enter(tab, ["872189"])
 
-  // These are a locked cupboard, a meter that's upside down, a new one, and one with dials.
-  for label in ["2B", "3A", "4A", "1B"] {
+  // These are plain drums, a locked cupboard, a meter that's upside down, a new one, and dials.
+  for label in ["1A", "2B", "3A", "4A", "1B"] {
     tab.click("{label}, unread")
     expect_a_clear_view(tab, screen)
   }
@@ -110,6 +110,9 @@ test "on any phone, nothing hides the gap, the register, her entry or a key" {
     expect_a_clear_view(tab, screen)
     tab.click(control)
   }
+
+  // She's at the result, which has no register.
+  expect_keys_to_fit(tab, screen)
 
   // The dials have a tag for a stop on a walk, and then for a meter that has been read.
   for control in ["Recheck 1A → 3B → 3A → Main", "3B, unusual", "1B, read"] {

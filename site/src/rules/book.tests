@@ -88,12 +88,13 @@ test "a locked home's old meters are done with too, but their water is still cha
 // A new meter is fitted `below_top` tenths short of rolling over, after `water_before` has flowed.
 data Fitting { water_before: u8, register: Register, below_top: u8 }
 
-test "the uses add up to the water through any new meters, whether or not the home is locked" (
-  months: [(Fitting?, u8, Bool); 8],
-) {
+data Month { fitting: Fitting?, water: u8, is_locked: Bool }
+
+// In each month that she gets in, she reads too high by that month's one of `excesses`.
+fn expect_bills_to_follow_the_water(months: [Month; 8], excesses: [u8; 8]) {
   var book = Book(1, sample), register = Register.dials, shown = 7180, flowed = 0, billed = 0
-  for (fitting, water, is_locked) in months {
-    if fitting is some(fitter) {
+  for i, month in months {
+    if month.fitting is some(fitter) {
       final = (shown + fitter.water_before) % register.capacity
       flowed += fitter.water_before
       register = fitter.register
@@ -101,35 +102,30 @@ test "the uses add up to the water through any new meters, whether or not the ho
       replace_last_home(edit book, Replacement { final, register, first: shown })
     }
 
-    flowed += water
-    shown = (shown + water) % register.capacity
-    reading: Reading? = if is_locked { none } else { shown }
+    flowed += month.water
+    shown = (shown + month.water) % register.capacity
+    reading: Reading? = if month.is_locked {
+      none
+    } else {
+      (shown + excesses[i]) % register.capacity
+    }
+
     billed += read_and_close(edit book, [500_000 + flowed, 1250, none, reading])
     book = json.decode<Book>(json.encode(book))
-    if not is_locked { expect billed == flowed }
+    if not month.is_locked { expect billed == flowed + excesses[i] }
+    expect book.building.homes[2].usual_use() <= 3 * 255
   }
 }
 
-// Each month she reads `excess` tenths too high.
-test "a reading that's a little too high costs a home just that much, until the next one" (
-  months: [(Fitting?, u8, u8, Bool); 8],
+test "the uses add up to the water through any new meters, whether or not the home is locked" (
+  months: [Month; 8],
 ) {
-  var book = Book(1, sample), register = Register.dials, shown = 7180, flowed = 0, billed = 0
-  for (fitting, water, excess, is_locked) in months {
-    if fitting is some(fitter) {
-      final = (shown + fitter.water_before) % register.capacity
-      flowed += fitter.water_before
-      register = fitter.register
-      shown = (-Int(fitter.below_top)).floor_mod(register.capacity)
-      replace_last_home(edit book, Replacement { final, register, first: shown })
-    }
+  expect_bills_to_follow_the_water(months, [0; 8])
+}
 
-    flowed += water
-    shown = (shown + water) % register.capacity
-    reading: Reading? = if is_locked { none } else { (shown + excess) % register.capacity }
-    billed += read_and_close(edit book, [500_000 + flowed, 1250, none, reading])
-    book = json.decode<Book>(json.encode(book))
-    if not is_locked { expect billed == flowed + excess }
-    expect book.building.homes[2].usual_use() <= 3 * 255
-  }
+test "a reading that's a little too high costs a home just that much, until the next one" (
+  months: [Month; 8],
+  excesses: [u8; 8],
+) {
+  expect_bills_to_follow_the_water(months, excesses)
 }
