@@ -95,7 +95,7 @@ test "whatever she clicks, before typing or after, Enter enters her reading or d
   }
 }
 
-test "nor does it press a menu item that she has clicked" {
+test "in the middle of a reading, Enter doesn't press a menu item that she has clicked" {
   tab = open_at_1b()
   tab.press("0")
   for control in ["More", "Keypad for the left thumb"] { tab.click(control) }

@@ -40,7 +40,7 @@ test "half a reading doesn't follow her to another building" {
   expect shown(tab, ".draft") == "_____._"
 }
 
-test "nor to one of her own whose meter is just like it" {
+test "half a reading doesn't follow her to another of her buildings whose meter is just alike" {
   tab = open_mill_yard()
   tap_digits(tab, "010")
   tab.click("All buildings")

@@ -32,7 +32,7 @@ test "the ledger has a line for each meter, on a phone and on a desk" {
   expect shown(tab, ".sum") == "Homes ≈ 52.0 m³ + Gap ≈ 0.9 m³ = Main 52.9 m³"
 }
 
-test "the estimate is still marked in the copied report, and on the street" {
+test "an estimate is marked in the copied report, and on the street" {
   tab = read_heron_wharf()
   tab.click("Copy report")
   expect tab.copied() == """

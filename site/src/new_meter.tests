@@ -52,7 +52,7 @@ test "a home's use is what its old meter counted and what its new one has" {
   expect tab.texts(css(".name small"))[0] == "Month 1 · 3 homes · dials · new meter"
 }
 
-test "in the next month it's an ordinary meter, and the closed month's report stays as it was" {
+test "a new meter is an ordinary one next month, and the closed month's report stays as it was" {
   tab = open_with_new_1a()
   read_month(tab, "0005.5 003.4 0311.5")
   close_month(tab)
@@ -103,7 +103,7 @@ test "drums can give way to dials, which then roll over" {
   expect figures(tab) == balanced and ledger_lines(tab)[1] == "1A | new 999.0 | 004.0 | 11.0"
 }
 
-test "the main meter can be new too" {
+test "the main meter can be replaced" {
   tab = open_mill_yard()
   give_new_meter(tab, "01012.0", "0000.0")
   read_month(tab, "0019.0 0111.0 003.4 0311.5")
@@ -194,7 +194,7 @@ test "a bad final reading is refused, her text stays, and cancelling changes not
   expect_refusal(each("106.0", "0106", ""), "0000.5", final_field, "it must have 5 digits")
 }
 
-test "so is a bad first reading" {
+test "a bad first reading is refused, her text stays, and cancelling changes nothing" {
   first = each("00.5", "000000.5", "-000.5")
   expect_refusal("0106.0", first, first_field, "it must have 4, 5 or 6 digits")
 }
@@ -271,7 +271,7 @@ test "a wild final reading is questioned, and a no leaves her at the form with n
   expect gap(tab) == "__._" and tab.is_disabled("Undo")
 }
 
-test "one that counted from nothing to twice the usual is saved at once" {
+test "a final reading that counted from nothing to twice the usual is saved at once" {
   (final, counted) = each(("0120.0", "20.0"), ("0106.0", "6.0"), ("0100.0", "0.0"))
   tab = open_at_1a()
   give_new_meter(tab, final, "0000.5")
@@ -288,7 +288,7 @@ test "a final reading that's behind is questioned, and a yes saves it" {
   expect shown(tab, ".preview") == "Used 4.5 m³, unusual"
 }
 
-test "each estimated month allows as much again, and the question fits a small phone" {
+test "each estimated month allows a higher final reading, and the question fits a small phone" {
   set_time_limit(120s)
   (width, height) = each((375, 553), (760, 360))
   tab = open_mill_yard()

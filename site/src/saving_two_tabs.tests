@@ -38,7 +38,7 @@ test "two tabs share a tally, and digits typed for one meter never land on the n
   expect gap(first) == "15.3" and gap(second) == "15.3"
 }
 
-test "a tab that's behind can't erase the months that another has closed" {
+test "a tab whose save failed can't erase the months that another has closed" {
   first = open_with_unsaved_1a()
   second = open_tab(first.address())
   var reports = List<Text?>()
@@ -66,7 +66,7 @@ test "a tab that's behind can't erase the months that another has closed" {
   }
 }
 
-test "nor the readings of an open month, and it says so until she dismisses that" {
+test "a tab whose save failed gives way to another's readings, and says so until she dismisses it" {
   first = open_with_unsaved_1a()
   second = open_tab(first.address())
   read_month(second, "0112.0 003.4")
@@ -79,7 +79,7 @@ test "nor the readings of an open month, and it says so until she dismisses that
   expect alerts(first) == ""
 }
 
-test "nor can it bring back a building that was removed, even as it saves another" {
+test "a tab whose save failed can't bring back a removed building, even as it saves another" {
   first = open_with_unsaved_1a()
   second = open_tab("/")
   second.click("Remove Mill Yard")
@@ -92,7 +92,7 @@ test "nor can it bring back a building that was removed, even as it saves anothe
   }
 }
 
-test "if no other tab has changed that building, the next save keeps its entries" {
+test "after a failed save, the next one keeps its entries if no other tab changed the building" {
   first = open_with_unsaved_1a()
   if each(true, false) {
     second = open_tab("/")
@@ -107,7 +107,7 @@ test "if no other tab has changed that building, the next save keeps its entries
   expect gap(first) == "11.6"
 }
 
-test "a tab that's behind doesn't write over a building that it can't read" {
+test "a tab whose save failed doesn't write over a building that it can't read" {
   tab = open_with_unsaved_1a()
   key = "buildings/{tab.address().cut('=').1 else ""}"
   tab.store_file(key, "[]".bytes)
@@ -115,7 +115,7 @@ test "a tab that's behind doesn't write over a building that it can't read" {
   expect alerts(tab) == cant_save and tab.stored_file(key).map(file => file.text()) == "[]"
 }
 
-test "another tab's save wins in a made-up building too" {
+test "in a made-up building, another tab's save wins over unsaved entries" {
   (first, second) = (open_building("alder"), open_building("alder"))
   read_month(first, "12875.9")
   read_unsaved(first, "0465.7")
@@ -124,7 +124,7 @@ test "another tab's save wins in a made-up building too" {
   expect gap(first) == "14.3" and gap(second) == "14.3" and alerts(first) == dropped
 }
 
-test "even if the tab that's behind was frozen, and didn't hear of it" {
+test "another tab's save wins over the unsaved entries of a frozen tab that didn't hear of it" {
   (first, second) = (open_building("alder"), open_tab("/?building=alder", browser: "other"))
   read_unsaved(first, "12875.9")
   read_month(second, "12876.9")
@@ -133,7 +133,7 @@ test "even if the tab that's behind was frozen, and didn't hear of it" {
   expect gap(first) == "36.3" and alerts(first) == dropped
 }
 
-test "and a change to one made-up building doesn't keep another's entries from being saved" {
+test "another tab's change to one made-up building doesn't drop unsaved entries in a second" {
   (first, second) = (open_building("alder"), open_building("heron"))
   read_unsaved(first, "12875.9")
   read_month(second, "40264.7")

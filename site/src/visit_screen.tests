@@ -80,7 +80,7 @@ fn expect_a_clear_view(tab: BrowserTab, screen: Screen) {
   }
 }
 
-// Beside the ticket's two, these are a narrow phone, and others that are upright and sideways.
+// After the two small phones come a narrow one, and others that are upright and sideways.
 const screens: List<Screen> = [
   upright,
   sideways,

@@ -65,7 +65,7 @@ fn replace_last_home(edit book: Book, replacement: Replacement) {
   book.visit.replace_meter(building.homes[2], replacement)
 }
 
-test "a correction starts again from the old meter, and closing is done with that" {
+test "a corrected tag is measured from the old meter, which is forgotten when the month closes" {
   var book = Book(1, sample)
   replace_last_home(edit book, Replacement { final: 7777, register: :bulk, first: 50 })
   replace_last_home(edit book, Replacement { final: 7240, register: :drums, first: 5 })
@@ -74,7 +74,7 @@ test "a correction starts again from the old meter, and closing is done with tha
     == Meter { label: "C", register: :drums, start: 55, history: [100, 100, 100, 100, 110] }
 }
 
-test "a locked home's old meters are done with too, but their water is still charged" {
+test "closing forgets a locked home's old meters, but their water is still charged" {
   var book = Book(1, sample)
   replace_last_home(edit book, Replacement { final: 7240, register: :drums, first: 5 })
   expect read_and_close(edit book, [500_300, 1350, 42_160, none]) == 100

@@ -64,7 +64,7 @@ test "a reading needs all of a register's digits, and its point" {
     == "Line 3: the last reading must have 4, 5 or 6 digits, with a point before the last."
 }
 
-test "other numbers are from 0 to 999.9, with one decimal at most" {
+test "an allowed gap or a usual use is from 0 to 999.9, with one decimal at most" {
   for number in ["0", "0.0", "999", "999.9"] {
     expect answer_to_third("1B, 995.0, {number}") == "accepted"
     expect answer(Listing { ..mill_yard, allowed_gap: number }) == "accepted"

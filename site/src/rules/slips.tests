@@ -7,36 +7,36 @@ fn likeliest(tally: Tally) -> List<Text> {
   best.guesses.map(guess => "{guess.meter.label} {guess.slip.name} {guess.likely}")
 }
 
-test "finds two digits that were swapped" {
+test "the search finds two digits that were swapped" {
   expect likeliest(tally_of([500_300, 1438, 42_162, 7280])) == ["A swapped_digits 1348"]
 }
 
-test "finds a slip that looks like a rollover" {
+test "the search finds a slip that looks like a rollover" {
   expect likeliest(tally_of([500_300, 1348, 24_162, 7280])) == ["B swapped_digits 42162"]
 }
 
-test "finds a slip at the main meter" {
+test "the search finds a slip at the main meter" {
   expect likeliest(tally_of([500_800, 1348, 42_162, 7280])) == ["Main wrong_digit 500300"]
 }
 
-test "finds a dial hand that was read as the number it hadn't reached" {
+test "the search finds a dial hand that was read as the number it hadn't reached" {
   expect likeliest(tally_of([500_300, 1348, 42_162, 7380])) == ["C hand_off_by_one 7280"]
 }
 
-test "finds neighbors that were confused" {
+test "the search finds neighbors that were confused" {
   expect likeliest(tally_of([500_300, 42_162, 1348, 7280]))
     == ["A neighbors_swapped 1348", "B neighbors_swapped 42162"]
 }
 
-test "finds which of two neighbors was never read" {
+test "the search finds which of two neighbors was never read" {
   expect likeliest(tally_of([500_300, 1348, 1348, 7280])) == ["B neighbor_read_twice 42162"]
 }
 
-test "finds a neighbor that was never read, though it used less than the others are over by" {
+test "the search finds a neighbor never read, though it used less than the others are over by" {
   expect likeliest(tally_of([500_191, 1348, 1348, 7280])) == ["B neighbor_read_twice 42060"]
 }
 
-test "finds a neighbor that was never read, though it's behind" {
+test "the search finds a neighbor that was never read, though it's behind" {
   expect likeliest(tally_of([500_180, 1348, 1348, 7280])) == ["B neighbor_read_twice 42042"]
 }
 
@@ -46,7 +46,7 @@ test "a slip that would leave a home's use unusual is listed too, after the like
   expect found.map(one => one.is_long_shot()) == [false, false, true, true, true]
 }
 
-test "finds two slips at once" {
+test "the search finds two slips at once" {
   expect likeliest(tally_of([500_300, 3148, 42_162, 8280]))
     == ["A swapped_digits 1348", "C hand_off_by_one 7280"]
 }
