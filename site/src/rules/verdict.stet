@@ -36,14 +36,12 @@ pub fn judge(building: Building, tally: Tally) -> Verdict {
   // Nothing else keeps her in a building whose gap is allowed.
   claim if is_allowed and result is :recheck(_) { not is_safe_to_bill(building, tally) }
 
-  // Nobody sends for a plumber unless water is missing, or on one look at the main meter.
-  claim if result is :possible_leak { gap > tolerance and tally.is_confirmed(building.main) }
-  claim if result is :overcount { gap < -tolerance and tally.is_confirmed(building.main) }
+  // Nobody sends for a plumber unless water is missing, or tests the meters unless they're over.
+  claim if result is :possible_leak { gap > tolerance }
+  claim if result is :overcount { gap < -tolerance }
 
-  // Nor while a slip could still explain the gap, or an unusual use has had only one look.
-  claim if result is :possible_leak | :overcount { is_above_suspicion(building, tally) }
-
-  // Nor on one look at any meter, since any number of slips, of any kind, could be the cause.
+  // Neither is reported on one look at any meter, since any slips at all could be the cause. That
+  // covers Main, and leaves no odd use or slip to suggest, as those are only at unconfirmed meters.
   claim if result is :possible_leak | :overcount { is_all_confirmed(building, tally) }
 
   // A walk is short, and sends her to no meter twice, nor to one that's locked or confirmed.
@@ -74,11 +72,6 @@ spec fn is_safe_to_bill(building: Building, tally: Tally) -> Bool {
         and meter.usual_use() <= 2 * meter.use_at(taken.reading) <= 4 * meter.usual_use()
     }
   }
-}
-
-spec fn is_above_suspicion(building: Building, tally: Tally) -> Bool {
-  slips.explain(building, tally).is_empty()
-    and every meter in building.meters() { not is_odd(tally, meter) }
 }
 
 spec fn is_all_confirmed(building: Building, tally: Tally) -> Bool {
@@ -146,12 +139,10 @@ fn plan_doubtful_stops(building: Building, tally: Tally) -> Walk {
 }
 
 fn plan_walk(building: Building, tally: Tally) -> Walk {
+  // Main can be a stop, and `wastes_no_stop` needs every stop to have a reading.
   proved require tally.has(building.main)
-  claim result.stops.size <= max_stops
-  claim tally.is_confirmed(building.main) or not result.stops.is_empty()
-  claim if result.stops.is_empty() { is_above_suspicion(building, tally) }
+  claim result.stops.size <= max_stops and wastes_no_stop(building, tally, result.stops)
   claim if result.stops.is_empty() { is_all_confirmed(building, tally) }
-  claim wastes_no_stop(building, tally, result.stops)
 
   var walk = Walk {}
   explanations = slips.explain(building, tally)
@@ -162,8 +153,7 @@ fn plan_walk(building: Building, tally: Tally) -> Walk {
     walk.follow(:slip(found))
   }
 
-  for i, meter in odd_meters(building, tally) {
-    invariant i == 0 or not walk.stops.is_empty()
+  for meter in odd_meters(building, tally) {
     invariant wastes_no_stop(building, tally, walk.stops) and walk.stops.size <= max_stops
 
     walk.follow(:odd_use(meter))
@@ -173,8 +163,7 @@ fn plan_walk(building: Building, tally: Tally) -> Walk {
   if not walk.stops.is_empty() { return walk }
 
   // Long shots get a walk of their own, once nothing likelier is left.
-  for i, found in explanations {
-    invariant i == 0 or not walk.stops.is_empty()
+  for found in explanations {
     invariant wastes_no_stop(building, tally, walk.stops) and walk.stops.size <= max_stops
 
     proof stops_are_suspects(building, tally, found)
@@ -193,6 +182,7 @@ fn plan_second_looks(building: Building, tally: Tally) -> Walk {
   unconfirmed =
     building.meters().filter(meter => slips.unconfirmed_reading(meter, tally) is not none)
   for i, meter in unconfirmed {
+    // This is why a walk with no stops means that every meter is confirmed.
     invariant i == 0 or not walk.stops.is_empty()
     invariant wastes_no_stop(building, tally, walk.stops) and walk.stops.size <= max_stops
 
